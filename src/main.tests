@@ -1,0 +1,25 @@
+// Tests of the whole server, which find each endpoint by themselves.
+import server/access_test { Customer }
+import server/request_search
+import server/scenarios
+import ./scenes { log_in, log_in_owner, sign_up, with_server }
+
+with scenarios
+
+// Each walker is a customer, to be kept apart from the others.
+fn set_up_walker(name: Str) -> Customer {
+  Customer {
+    people: [sign_up(name), log_in(name)],
+    staff: [log_in_owner()],
+    staff_only: ["PUT /corners/:id"],
+  }
+}
+
+test "each endpoint keeps walkers apart" {
+  set_time_limit(5m)
+  access_test.run(with_server, set_up_walker)
+}
+
+test "no sequence of requests breaks a rule" (seed: request_search.Seed) {
+  request_search.run(with_server, seed, set_up_walker)
+}
