@@ -2,16 +2,18 @@
 import server/access_test { Customer }
 import server/request_search
 import server/scenarios
-import ./scenes { log_in, log_in_owner, sign_up, with_server }
+import ./scenes { log_in, log_in_owner, enter_block, sign_up, with_server }
 
 with scenarios
 
 // Each walker is a customer, to be kept apart from the others.
 fn set_up_walker(name: Str) -> Customer {
+  owner = log_in_owner()
+  _ = enter_block(owner, "ab", 2, 2)
   Customer {
     people: [sign_up(name), log_in(name)],
-    staff: [log_in_owner()],
-    staff_only: ["PUT /corners/:id"],
+    staff: [owner],
+    staff_only: ["/corners/*", "/blocks/*"],
   }
 }
 

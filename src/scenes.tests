@@ -1,4 +1,5 @@
 // Helpers for the tests that run the real server on a simulated network, disk and clock.
+import json
 import server/scenarios { Reply, TestClient, anonymous, as_user }
 import ./main
 
@@ -16,3 +17,12 @@ fn enter(path: Str, name: Str) -> TestClient {
 
 // A refusal's status and code, as in "409 in_use".
 pub fn refusal(reply: Reply) -> Text { "{reply.status()} {reply.text_at("error")}" }
+
+// Enters a block of 100 metres and its corners. Its id names those, so "ab" runs from a to b.
+pub fn enter_block(owner: TestClient, id: Str, left: Int, right: Int) -> Reply {
+  (from, to) = (id[..1], id[1..])
+  for corner in [from, to] { _ = owner.put("/corners/{corner}", `{"name":"A corner"}`) }
+  survey =
+    json.object().put("street", "Mill Lane").put("from", from).put("to", to).put("metres", 100)
+  owner.put("/blocks/{id}", survey.put("left", left).put("right", right).finish())
+}

@@ -1,12 +1,25 @@
 // The stored data, and the rules that every change to it has to follow.
 import server/saved_state { Tx }
 import server/store
-import ./streets { Corner }
+import ./streets { Block, Corner }
 
 // The account role of the board's owner. Everyone who signs up has role 0.
 pub const owner_role = 1
 
-pub type State { pub corners: store.Table<Text, Corner> = store.Table() }
+pub data BlockIndexes { corner: store.Index<Text> }
+
+pub BlockIndexes is store.Indexes<Text, Block> {
+  fn add_keys(edit self, _id: Text, block: Block) {
+    @corner.add(block.from)
+    @corner.add(block.to)
+  }
+}
+
+pub type State {
+  pub corners: store.Table<Text, Corner> = store.Table(),
+  pub blocks: store.Table<Text, Block, store.InMemory, BlockIndexes> = store.Table(),
+}
+
 pub State is store.Tables
 
 pub const database = saved_state.Database<State>.new()
@@ -17,13 +30,23 @@ pub State is saved_state.Stored {
   // This runs after every change. If a rule is broken, nothing is saved.
   fn rules(before: State, after: State, edit tx: Tx) {
     // A new table won't compile until it's listed here.
-    State { corners } = after
+    State { corners, blocks } = after
     is_owner = tx.role >= owner_role
 
     same_map = corners.all_changes(before.corners, (_, _, _) => false)
+      and blocks.all_changes(before.blocks, (_, _, _) => false)
     tx.guard_rule("only the owner changes the map", is_owner or same_map)
 
-    few_corners = corners.size() <= 5_000
-    tx.guard_rule("the map has few enough corners", few_corners, message: "The map is full.")
+    has_corners = blocks.all_new_values(before.blocks, block => block.from, id => corners.has(id))
+      and blocks.all_new_values(before.blocks, block => block.to, id => corners.has(id))
+      and corners.all_changes(before.corners, (id, _, _) => {
+        corners.has(id) or blocks.count_by(it => it.corner, id) == 0
+      })
+
+    tx.guard_rule("a block runs between corners of the map", has_corners)
+
+    // A route is planned while other writers wait, so this bounds that wait too.
+    is_small = corners.size() <= 5_000 and blocks.size() <= 5_000
+    tx.guard_rule("the map is within its quota", is_small, message: "The map is full.")
   }
 }

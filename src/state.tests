@@ -1,9 +1,22 @@
 // These tests break each rule in `State.rules` on purpose. The handlers never do, so nothing else
 // would notice if a rule were weakened or removed.
+import ./streets { Survey }
+
+fn block(from: Str, to: Str) -> Block {
+  Block(Survey { street: "Mill Lane", from, to, metres: 100, left: 2, right: 2 })
+}
+
+// Has corners a and b, and the block ab.
+fn small_board() -> State {
+  var state = State {}
+  for id in ["a", "b"] { state.corners.put(id, Corner { name: "Corner" }) }
+  state.blocks.put("ab", block("a", "b"))
+  state
+}
 
 // Returns the rule that `user_id` would break by making this edit, or none if it's allowed.
 fn broken_rule(user_id: Str, make_edit: fn(edit State)) -> Text? {
-  before = State {}
+  before = small_board()
   role = if user_id == "owner" { owner_role } else { 0 }
   var after = copy before, tx = saved_state.fake_tx(user_id, Moment.epoch(), role: role)
   make_edit(edit after)
@@ -18,9 +31,27 @@ fn add_corners(edit state: State, count: Int) {
 test "only the owner changes the map" {
   expect broken_rule("owner", state => add_corners(edit state, 1)) is none
   expect broken_rule("ann", state => add_corners(edit state, 1)) == "only the owner changes the map"
+  expect broken_rule("ann", state => state.blocks.remove("ab")) == "only the owner changes the map"
+}
+
+test "a block runs between corners of the map" {
+  rule = "a block runs between corners of the map"
+  expect broken_rule("owner", state => state.blocks.put("ba", block("b", "a"))) is none
+  expect broken_rule("owner", state => state.blocks.put("az", block("a", "z"))) == rule
+  expect broken_rule("owner", state => state.blocks.put("za", block("z", "a"))) == rule
+  expect broken_rule("owner", state => state.corners.remove("b")) == rule
 }
 
 test "the map has at most 5,000 corners" {
-  expect broken_rule("owner", state => add_corners(edit state, 5_000)) is none
-  expect broken_rule("owner", state => add_corners(edit state, 5_001)) == "The map is full."
+  expect broken_rule("owner", state => add_corners(edit state, 4_998)) is none
+  expect broken_rule("owner", state => add_corners(edit state, 4_999)) == "The map is full."
+}
+
+fn add_blocks(edit state: State, count: Int) {
+  for number in 0..count { state.blocks.put("b{number}", block("a", "b")) }
+}
+
+test "the map has at most 5,000 blocks" {
+  expect broken_rule("owner", state => add_blocks(edit state, 4_999)) is none
+  expect broken_rule("owner", state => add_blocks(edit state, 5_000)) == "The map is full."
 }

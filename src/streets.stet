@@ -1,4 +1,5 @@
 // The parts of the map.
+import json { Json }
 
 // The owner chooses these. They appear in paths, so they're limited to what needs no escaping.
 pub type MapId = Text
@@ -9,3 +10,85 @@ pub type Name = Text
   where not it.is_blank() and it.char_count() <= 100, "must have 1 to 100 characters"
 
 pub data Corner { name: Name }
+
+pub const max_mailboxes = 1_000
+
+pub type Metres = Int where 1 <= it <= 10_000
+pub type MailboxCount = Int where 0 <= it <= max_mailboxes
+
+// A side's mailboxes are numbered from 1, starting at its block's `from` corner.
+pub type MailboxNumber = Int where 1 <= it <= max_mailboxes
+
+pub type Mailbox = waiting | delivered | locked
+
+// One side of a block. Each mailbox is tracked, so that a second walker can take over halfway.
+pub data Side { mailboxes: List<Mailbox> = [] } where mailboxes.size <= max_mailboxes
+
+pub fn Side.new(count: MailboxCount) -> Side { Side { mailboxes: List.filled(count, :waiting) } }
+
+pub fn Side.count(self, wanted: Mailbox) -> Size { @mailboxes.count(mailbox => mailbox == wanted) }
+
+pub fn Side.numbers(self, wanted: Mailbox) -> List<MailboxNumber> {
+  var numbers = List<MailboxNumber>()
+  for index, mailbox in @mailboxes {
+    if mailbox == wanted { numbers.push(index + 1) }
+  }
+
+  numbers
+}
+
+// Adds or removes mailboxes at the far end. Returns none if that would erase a delivery.
+fn Side.resized(self, count: MailboxCount) -> Side? {
+  if count >= @mailboxes.size {
+    return Side { mailboxes: @mailboxes + List.filled(count - @mailboxes.size, Mailbox.waiting) }
+  }
+
+  if @mailboxes[count..].has(:delivered) { return none }
+  Side { mailboxes: @mailboxes[..count] }
+}
+
+// Which side of a block, as seen from its `from` corner.
+pub type Hand = left | right
+
+// The stretch of a street between two corners. They're the same corner for a crescent.
+pub data Block { street: Name, from: MapId, to: MapId, metres: Metres, left: Side, right: Side }
+
+pub fn Block.side(self, hand: Hand) -> edit Side {
+  match hand {
+    :left => @left
+    :right => @right
+  }
+}
+
+pub fn Block.count(self, wanted: Mailbox) -> Int { @left.count(wanted) + @right.count(wanted) }
+
+// What the owner enters for a block.
+pub data Survey is Json {
+  street: Name,
+  from: MapId,
+  to: MapId,
+  metres: Metres,
+  left: MailboxCount,
+  right: MailboxCount,
+}
+
+pub fn Block.new(survey: Survey) -> Block {
+  Survey { street, from, to, metres, left, right } = survey
+  Block { street, from, to, metres, left: Side(left), right: Side(right) }
+}
+
+// Returns the block as it's now described, with what's known of its mailboxes. Returns none if that
+// would erase a delivery, or renumber mailboxes that have been visited.
+pub fn Block.corrected(self, survey: Survey) -> Block? {
+  Survey { street, from, to, metres, left, right } = survey
+  is_visited = @count(:delivered) + @count(:locked) > 0
+  if is_visited and (from != @from or to != @to) { return none }
+  Block {
+    street,
+    from,
+    to,
+    metres,
+    left: try @left.resized(left),
+    right: try @right.resized(right),
+  }
+}

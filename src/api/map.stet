@@ -3,19 +3,95 @@ import error
 import json { Json }
 import server/http { Request, Response, Staff }
 import server/verbs { Verbs }
+import /src/mapping
 import /src/state { database }
-import /src/streets { Corner, MapId, Name }
+import /src/streets { Block, Corner, MailboxNumber, MapId, Name, Side, Survey }
+import ./paging { Listing, Paging, listing }
 
-pub fn add_routes(edit router: http.Router<Text>) { router.write("PUT /corners/:id", put_corner) }
+pub fn add_routes(edit router: http.Router<Text>) {
+  router.read("GET /corners", list_corners)
+  router.write("PUT /corners/:id", put_corner)
+  router.write("DELETE /corners/:id", remove_corner)
+  router.read("GET /blocks", list_blocks)
+  router.read("GET /blocks/:id", show_block)
+  router.write("PUT /blocks/:id", put_block)
+  router.write("DELETE /blocks/:id", remove_block)
+}
 
 data CornerForm is Json { name: Name }
 data CornerView is Json { id: Text, name: Text }
+
+fn list_corners(_: Staff<Text>, request: Request, paging: Paging) -> Listing<CornerView> {
+  database.read(request, state => {
+    listing(state.corners.all()
+      .page(paging.from, paging.limit, (id, corner) => CornerView { id, name: corner.name }))
+  })
+}
 
 fn put_corner(owner: Staff<Text>, request: Request, id: Str, form: CornerForm) -> Response {
   corner_id = new_id(id)
   database.write(request, owner, (state, _) => {
     state.corners.put(corner_id, Corner { name: form.name })
     http.json_of(200, CornerView { id, name: form.name })
+  })
+}
+
+fn remove_corner(owner: Staff<Text>, request: Request, id: Str) -> Response {
+  database.write(request, owner, (state, _) => {
+    mapping.remove_corner(edit state, id)
+    http.empty(204)
+  })
+}
+
+data SideView is Json { mailboxes: Int, delivered: Int, waiting: Int, locked: List<MailboxNumber> }
+
+data BlockView is Json {
+  id: Text,
+  street: Text,
+  from: Text,
+  to: Text,
+  metres: Int,
+  left: SideView,
+  right: SideView,
+}
+
+fn side_view(side: Side) -> SideView {
+  SideView {
+    mailboxes: side.mailboxes.size,
+    delivered: side.count(:delivered),
+    waiting: side.count(:waiting),
+    locked: side.numbers(:locked),
+  }
+}
+
+fn block_view(id: Str, block: Block) -> BlockView {
+  Block { street, from, to, metres, left, right } = block
+  BlockView { id, street, from, to, metres, left: side_view(left), right: side_view(right) }
+}
+
+fn list_blocks(_: Staff<Text>, request: Request, paging: Paging) -> Listing<BlockView> {
+  database.read(request, state => {
+    listing(
+      state.blocks.all().page(paging.from, paging.limit, (id, block) => block_view(id, block))
+    )
+  })
+}
+
+fn show_block(_: Staff<Text>, request: Request, id: Str) -> BlockView {
+  database.read(request, state => block_view(id, error.found(state.blocks.get(id))))
+}
+
+fn put_block(owner: Staff<Text>, request: Request, id: Str, survey: Survey) -> Response {
+  block_id = new_id(id)
+  database.write(request, owner, (state, _) => {
+    http.json_of(200, block_view(id, mapping.put_block(edit state, block_id, survey)))
+  })
+}
+
+fn remove_block(owner: Staff<Text>, request: Request, id: Str) -> Response {
+  database.write(request, owner, (state, _) => {
+    mapping.remove_block(edit state, id)
+    http.empty(204)
   })
 }
 

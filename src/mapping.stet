@@ -1,0 +1,40 @@
+// The owner's changes to the map.
+import error
+import ./state { State }
+import ./streets { Block, MapId, Survey }
+
+// Adds a block, or corrects the one that has this id.
+pub fn put_block(edit state: State, id: MapId, survey: Survey) -> Block {
+  for (field, corner) in [("from", survey.from), ("to", survey.to)] {
+    if not state.corners.has(corner) {
+      fail error.with_field(error.bad_request("isn't a corner", code: "no_such_corner"), field)
+    }
+  }
+
+  block = match state.blocks.get(id) {
+    some(known) => known.corrected(survey) else fail already_visited()
+    none => Block(survey)
+  }
+
+  state.blocks.put(id, block)
+  block
+}
+
+pub fn remove_block(edit state: State, id: Str) {
+  block = error.found(state.blocks.get(id))
+  if block.count(:delivered) > 0 { fail already_visited() }
+  state.blocks.remove(id)
+}
+
+pub fn remove_corner(edit state: State, id: Str) {
+  if not state.corners.has(id) { fail error.not_found() }
+  if state.blocks.count_by(it => it.corner, id) > 0 {
+    fail error.conflict("a block ends at this corner", code: "in_use")
+  }
+
+  state.corners.remove(id)
+}
+
+fn already_visited() -> error.Error {
+  error.conflict("that would lose track of mailboxes that were visited", code: "already_visited")
+}
