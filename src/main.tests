@@ -2,7 +2,7 @@
 import server/access_test { Customer }
 import server/request_search
 import server/scenarios
-import ./scenes { log_in, log_in_owner, enter_block, sign_up, with_server }
+import ./scenes { hired, log_in, log_in_owner, enter_block, with_server }
 
 with scenarios
 
@@ -10,16 +10,23 @@ with scenarios
 fn set_up_walker(name: Str) -> Customer {
   owner = log_in_owner()
   _ = enter_block(owner, "ab", 2, 2)
+  _ = owner.put("/corners/spare", `{"name":"Spare"}`)
+  _ = owner.delete("/corners/spare")
   Customer {
-    people: [sign_up(name), log_in(name)],
+    people: [hired(owner, name), log_in(name)],
     staff: [owner],
-    staff_only: ["/corners/*", "/blocks/*"],
+    staff_only: [
+      "PUT DELETE /corners/:id",
+      "PUT DELETE /blocks/:id",
+      "/walkers",
+      "/walkers/:id/dismiss",
+    ],
   }
 }
 
 test "each endpoint keeps walkers apart" {
   set_time_limit(5m)
-  access_test.run(with_server, set_up_walker)
+  access_test.run(with_server, set_up_walker, [:shared("GET /corners"), :shared("GET /blocks/*")])
 }
 
 test "no sequence of requests breaks a rule" (seed: request_search.Seed) {

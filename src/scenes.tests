@@ -26,3 +26,11 @@ pub fn enter_block(owner: TestClient, id: Str, left: Int, right: Int) -> Reply {
     json.object().put("street", "Mill Lane").put("from", from).put("to", to).put("metres", 100)
   owner.put("/blocks/{id}", survey.put("left", left).put("right", right).finish())
 }
+
+pub fn hired(owner: TestClient, name: Str) -> TestClient {
+  walker = sign_up(name)
+  expect owner.post("/walkers", json.object().put("name", name).finish()).status() == 200
+  walker
+}
+
+pub fn account_path(walker: TestClient) -> Text { "/walkers/{walker.get("/me").text_at("id")}" }

@@ -15,9 +15,12 @@ pub BlockIndexes is store.Indexes<Text, Block> {
   }
 }
 
+pub data Walker { name: Text, is_hired: Bool = true }
+
 pub type State {
   pub corners: store.Table<Text, Corner> = store.Table(),
   pub blocks: store.Table<Text, Block, store.InMemory, BlockIndexes> = store.Table(),
+  pub walkers: store.Table<Text, Walker> = store.Table(),  // by account id
 }
 
 pub State is store.Tables
@@ -30,12 +33,15 @@ pub State is saved_state.Stored {
   // This runs after every change. If a rule is broken, nothing is saved.
   fn rules(before: State, after: State, edit tx: Tx) {
     // A new table won't compile until it's listed here.
-    State { corners, blocks } = after
+    State { corners, blocks, walkers } = after
     is_owner = tx.role >= owner_role
 
     same_map = corners.all_changes(before.corners, (_, _, _) => false)
       and blocks.all_changes(before.blocks, (_, _, _) => false)
     tx.guard_rule("only the owner changes the map", is_owner or same_map)
+
+    same_team = walkers.all_changes(before.walkers, (_, was, now) => was?.is_hired == now?.is_hired)
+    tx.guard_rule("only the owner hires and dismisses", is_owner or same_team)
 
     has_corners = blocks.all_new_values(before.blocks, block => block.from, id => corners.has(id))
       and blocks.all_new_values(before.blocks, block => block.to, id => corners.has(id))

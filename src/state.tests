@@ -55,3 +55,9 @@ test "the map has at most 5,000 blocks" {
   expect broken_rule("owner", state => add_blocks(edit state, 4_999)) is none
   expect broken_rule("owner", state => add_blocks(edit state, 5_000)) == "The map is full."
 }
+
+test "only the owner hires and dismisses" {
+  expect broken_rule("owner", state => state.walkers.put("bo", Walker { name: "bo" })) is none
+  expect broken_rule("bo", state => state.walkers.put("bo", Walker { name: "bo" }))
+    == "only the owner hires and dismisses"
+}

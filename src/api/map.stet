@@ -1,8 +1,9 @@
 // The endpoints for the map.
 import error
 import json { Json }
-import server/http { Request, Response, Staff }
+import server/http { Request, Response, SignedIn, Staff }
 import server/verbs { Verbs }
+import /src/access
 import /src/mapping
 import /src/state { database }
 import /src/streets { Block, Corner, MailboxNumber, MapId, Name, Side, Survey }
@@ -21,8 +22,9 @@ pub fn add_routes(edit router: http.Router<Text>) {
 data CornerForm is Json { name: Name }
 data CornerView is Json { id: Text, name: Text }
 
-fn list_corners(_: Staff<Text>, request: Request, paging: Paging) -> Listing<CornerView> {
+fn list_corners(caller: SignedIn<Text>, request: Request, paging: Paging) -> Listing<CornerView> {
   database.read(request, state => {
+    access.check_sees_map(state, access.viewer_for(caller))
     listing(state.corners.all()
       .page(paging.from, paging.limit, (id, corner) => CornerView { id, name: corner.name }))
   })
@@ -69,16 +71,20 @@ fn block_view(id: Str, block: Block) -> BlockView {
   BlockView { id, street, from, to, metres, left: side_view(left), right: side_view(right) }
 }
 
-fn list_blocks(_: Staff<Text>, request: Request, paging: Paging) -> Listing<BlockView> {
+fn list_blocks(caller: SignedIn<Text>, request: Request, paging: Paging) -> Listing<BlockView> {
   database.read(request, state => {
+    access.check_sees_map(state, access.viewer_for(caller))
     listing(
       state.blocks.all().page(paging.from, paging.limit, (id, block) => block_view(id, block))
     )
   })
 }
 
-fn show_block(_: Staff<Text>, request: Request, id: Str) -> BlockView {
-  database.read(request, state => block_view(id, error.found(state.blocks.get(id))))
+fn show_block(caller: SignedIn<Text>, request: Request, id: Str) -> BlockView {
+  database.read(request, state => {
+    access.check_sees_map(state, access.viewer_for(caller))
+    block_view(id, error.found(state.blocks.get(id)))
+  })
 }
 
 fn put_block(owner: Staff<Text>, request: Request, id: Str, survey: Survey) -> Response {

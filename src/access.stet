@@ -1,0 +1,34 @@
+// Who may see and do what. An endpoint that's for the owner alone takes `http.Staff`, and the
+// others ask here.
+import error
+import server/http
+import ./state { State, Walker, owner_role }
+
+pub check Viewer { id: Text, is_owner: Bool }
+
+pub fn viewer_for(caller: http.SignedIn<Text>) -> Viewer {
+  claim result.id == caller.id, result.is_owner == (caller.role >= owner_role)
+
+  Viewer { id: caller.id, is_owner: caller.role >= owner_role }
+}
+
+// Anyone can make an account, so the map is only for the owner and those who work for her.
+pub fn check_sees_map(state: State, viewer: Viewer) {
+  if not viewer.is_owner { _ = hired_walker(state, viewer.id) }
+}
+
+pub fn hired_walker(state: State, id: Str) -> Walker {
+  claim if succeeds { result.is_hired }
+
+  if state.walkers.get(id) is some(found) and found.is_hired { return found }
+  fail error.forbidden("only a hired walker can do that", code: "not_hired")
+}
+
+// Someone else's account gets 404, as if it didn't exist. A dismissed walker still sees their own,
+// since they may be owed pay.
+pub fn walker(state: State, viewer: Viewer, id: Str) -> Walker {
+  claim if succeeds { viewer.is_owner or id == viewer.id }
+
+  if not viewer.is_owner and id != viewer.id { fail error.not_found() }
+  error.found(state.walkers.get(id))
+}

@@ -1,0 +1,55 @@
+// The endpoints for walkers and their accounts.
+import error
+import json { Json }
+import server/http { Request, Response, SignedIn, Staff }
+import server/verbs { Verbs }
+import /src/access
+import /src/state { Walker, database }
+import /src/team
+import ./paging { Listing, Paging, listing }
+
+pub fn add_routes(edit router: http.Router<Text>) {
+  router.read("GET /me", show_own)
+  router.read("GET /walkers", list)
+  router.read("GET /walkers/:id", show)
+  router.write("POST /walkers", hire)
+  router.write("POST /walkers/:id/dismiss", dismiss)
+}
+
+data WalkerView is Json { id: Text, name: Text, is_hired: Bool }
+
+fn view(id: Str, walker: Walker) -> WalkerView {
+  WalkerView { id, name: walker.name, is_hired: walker.is_hired }
+}
+
+fn list(_: Staff<Text>, request: Request, paging: Paging) -> Listing<WalkerView> {
+  database.read(request, state => {
+    listing(state.walkers.all().page(paging.from, paging.limit, (id, walker) => view(id, walker)))
+  })
+}
+
+fn show(caller: SignedIn<Text>, request: Request, id: Str) -> WalkerView {
+  database.read(request, state => view(id, access.walker(state, access.viewer_for(caller), id)))
+}
+
+fn show_own(caller: SignedIn<Text>, request: Request) -> WalkerView {
+  show(caller, request, caller.id)
+}
+
+data Hiring is Json { name: Text }
+
+fn hire(owner: Staff<Text>, request: Request, hiring: Hiring) -> Response {
+  database.write(request, owner, (state, tx) => {
+    member = tx.members.any_by_name(hiring.name)
+      else fail error.bad_request("nobody has joined by that name", code: "no_such_member")
+    http.json_of(200, view(member.id, team.hire(edit state, member.id, member.name)))
+  })
+}
+
+fn dismiss(owner: Staff<Text>, request: Request, id: Str) -> Response {
+  database.write(
+    request,
+    owner,
+    (state, _) => http.json_of(200, view(id, team.dismiss(edit state, id))),
+  )
+}

@@ -1,0 +1,35 @@
+import server/scenarios
+import /src/scenes { account_path, hired, log_in_owner, refusal, sign_up, with_server }
+
+with scenarios
+
+test "a walker sees the map only while they're hired" {
+  with_server(() => {
+    (owner, ann) = (log_in_owner(), sign_up("ann"))
+    expect refusal(ann.get("/corners")) == "403 not_hired"
+    expect ann.post("/walkers", `{"name":"ann"}`).status() == 403
+
+    expect owner.post("/walkers", `{"name":"ann"}`).status() == 200
+    expect ann.get("/corners").status() == 200
+
+    expect owner.post("{account_path(ann)}/dismiss", "").status() == 200
+    expect refusal(ann.get(each("/corners", "/blocks", "/blocks/ab"))) == "403 not_hired"
+    expect ann.get("/me").json_at("is_hired") == "false"
+  })
+}
+
+test "only someone who has joined can be hired" {
+  with_server(() => {
+    expect refusal(log_in_owner().post("/walkers", `{"name":"ann"}`)) == "400 no_such_member"
+  })
+}
+
+test "an account is shown to its walker and the owner" {
+  with_server(() => {
+    owner = log_in_owner()
+    (ann, bo) = (hired(owner, "ann"), hired(owner, "bo"))
+    expect owner.get(account_path(ann)).text_at("name") == "ann"
+    expect owner.get("/walkers").int_at("items.size") == 2
+    expect bo.get(account_path(ann)).status() == 404
+  })
+}

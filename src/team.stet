@@ -1,0 +1,18 @@
+// Changes to the walkers' accounts.
+import error
+import ./state { State, Walker }
+
+// Someone who is hired again keeps their old account.
+pub fn hire(edit state: State, id: Str, name: Str) -> Walker {
+  var walker = state.walkers.get(id) else Walker { name }
+  walker.is_hired = true
+  state.walkers.put(id, walker)
+  walker
+}
+
+pub fn dismiss(edit state: State, id: Str) -> Walker {
+  var walker = error.found(state.walkers.get(id))
+  walker.is_hired = false
+  state.walkers.put(id, walker)
+  walker
+}
