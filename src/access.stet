@@ -2,6 +2,7 @@
 // others ask here.
 import error
 import server/http
+import server/saved_state { Tx }
 import ./state { State, Walker, owner_role }
 
 pub check Viewer { id: Text, is_owner: Bool }
@@ -10,6 +11,13 @@ pub fn viewer_for(caller: http.SignedIn<Text>) -> Viewer {
   claim result.id == caller.id, result.is_owner == (caller.role >= owner_role)
 
   Viewer { id: caller.id, is_owner: caller.role >= owner_role }
+}
+
+// Use this inside a change, so that the rules are about the same person.
+pub fn writer_for(tx: Tx) -> Viewer {
+  claim result.id == tx.user_id, result.is_owner == (tx.role >= owner_role)
+
+  Viewer { id: tx.user_id, is_owner: tx.role >= owner_role }
 }
 
 // Anyone can make an account, so the map is only for the owner and those who work for her.

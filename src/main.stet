@@ -11,12 +11,14 @@ import server/http
 import server/members
 import server/saved_state
 import ./api/accounts
+import ./api/board
 import ./api/map
 import ./api/walkers
 import ./state { database, owner_role }
 
 fn add_routes(edit router: http.Router<Text>) {
   accounts.add_routes(edit router)
+  board.add_routes(edit router)
   map.add_routes(edit router)
   walkers.add_routes(edit router)
   router.health("/healthz", () => true)

@@ -18,7 +18,9 @@ fn set_up_walker(name: Str) -> Customer {
     staff_only: [
       "PUT DELETE /corners/:id",
       "PUT DELETE /blocks/:id",
+      "/stock",
       "/walkers",
+      "/walkers/:id/returns",
       "/walkers/:id/dismiss",
     ],
   }

@@ -1,6 +1,8 @@
 // The stored data, and the rules that every change to it has to follow.
+import json { Json }
 import server/saved_state { Tx }
 import server/store
+import ./flyers { Ledger }
 import ./streets { Block, Corner }
 
 // The account role of the board's owner. Everyone who signs up has role 0.
@@ -15,12 +17,16 @@ pub BlockIndexes is store.Indexes<Text, Block> {
   }
 }
 
-pub data Walker { name: Text, is_hired: Bool = true }
+pub data Walker { name: Text, is_hired: Bool = true, flyers: Ledger = Ledger() }
+
+// `received` is every flyer that the bakery has had, and `on_hand` is those that are there now.
+pub data Stock is Json { received: Int = 0, on_hand: Size = 0 }
 
 pub type State {
   pub corners: store.Table<Text, Corner> = store.Table(),
   pub blocks: store.Table<Text, Block, store.InMemory, BlockIndexes> = store.Table(),
   pub walkers: store.Table<Text, Walker> = store.Table(),  // by account id
+  pub stock: Stock = Stock {},
 }
 
 pub State is store.Tables
@@ -33,7 +39,7 @@ pub State is saved_state.Stored {
   // This runs after every change. If a rule is broken, nothing is saved.
   fn rules(before: State, after: State, edit tx: Tx) {
     // A new table won't compile until it's listed here.
-    State { corners, blocks, walkers } = after
+    State { corners, blocks, walkers, stock } = after
     is_owner = tx.role >= owner_role
 
     same_map = corners.all_changes(before.corners, (_, _, _) => false)
@@ -42,6 +48,19 @@ pub State is saved_state.Stored {
 
     same_team = walkers.all_changes(before.walkers, (_, was, now) => was?.is_hired == now?.is_hired)
     tx.guard_rule("only the owner hires and dismisses", is_owner or same_team)
+
+    same_stock = stock.received == before.stock.received
+      and walkers.total_change(before.walkers, walker => walker.flyers.returned) == 0
+    tx.guard_rule("only the owner adds to the stock", is_owner or same_stock)
+
+    own_account = walkers.all_changes(before.walkers, (id, _, _) => id == tx.user_id)
+    tx.guard_rule("a walker changes only their own account", is_owner or own_account)
+
+    handed_out =
+      walkers.total_change(before.walkers, walker => walker.flyers.issued - walker.flyers.returned)
+    stock_adds_up = i128(stock.received) - i128(before.stock.received)
+      == i128(stock.on_hand) - i128(before.stock.on_hand) + handed_out
+    tx.guard_rule("every flyer is in stock or in a walker's ledger", stock_adds_up)
 
     has_corners = blocks.all_new_values(before.blocks, block => block.from, id => corners.has(id))
       and blocks.all_new_values(before.blocks, block => block.to, id => corners.has(id))

@@ -1,21 +1,27 @@
 // These tests break each rule in `State.rules` on purpose. The handlers never do, so nothing else
 // would notice if a rule were weakened or removed.
+import error
+import ./stock
 import ./streets { Survey }
 
 fn block(from: Str, to: Str) -> Block {
   Block(Survey { street: "Mill Lane", from, to, metres: 100, left: 2, right: 2 })
 }
 
-// Has corners a and b, and the block ab.
+// Has corners a and b, the block ab, 90 flyers in stock, and Ann, who carries 10.
 fn small_board() -> State {
   var state = State {}
   for id in ["a", "b"] { state.corners.put(id, Corner { name: "Corner" }) }
   state.blocks.put("ab", block("a", "b"))
+  state.stock = Stock { received: 100, on_hand: 90 }
+  var ann = Walker { name: "ann" }
+  ann.flyers.issue(10)
+  state.walkers.put("ann", ann)
   state
 }
 
 // Returns the rule that `user_id` would break by making this edit, or none if it's allowed.
-fn broken_rule(user_id: Str, make_edit: fn(edit State)) -> Text? {
+fn broken_rule(user_id: Str, make_edit: fn(edit State) fails error.Error) -> Text? {
   before = small_board()
   role = if user_id == "owner" { owner_role } else { 0 }
   var after = copy before, tx = saved_state.fake_tx(user_id, Moment.epoch(), role: role)
@@ -60,4 +66,24 @@ test "only the owner hires and dismisses" {
   expect broken_rule("owner", state => state.walkers.put("bo", Walker { name: "bo" })) is none
   expect broken_rule("bo", state => state.walkers.put("bo", Walker { name: "bo" }))
     == "only the owner hires and dismisses"
+}
+
+test "only the owner adds to the stock" {
+  rule = "only the owner adds to the stock"
+  expect broken_rule("owner", state => stock.receive(edit state, 5)) is none
+  expect broken_rule("owner", state => { _ = stock.take_back(edit state, "ann", 5) }) is none
+  expect broken_rule("ann", state => stock.receive(edit state, 5)) == rule
+  expect broken_rule("ann", state => { _ = stock.take_back(edit state, "ann", 5) }) == rule
+}
+
+test "a walker changes only their own account" {
+  expect broken_rule("ann", state => { _ = stock.record_loss(edit state, "ann", 1) }) is none
+  expect broken_rule("bo", state => { _ = stock.record_loss(edit state, "ann", 1) })
+    == "a walker changes only their own account"
+}
+
+test "every flyer is in stock or in a walker's ledger" {
+  rule = "every flyer is in stock or in a walker's ledger"
+  expect broken_rule("owner", state => state.stock.on_hand -= 1) == rule
+  expect broken_rule("owner", state => state.walkers.remove("ann")) == rule
 }

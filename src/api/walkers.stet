@@ -4,7 +4,9 @@ import json { Json }
 import server/http { Request, Response, SignedIn, Staff }
 import server/verbs { Verbs }
 import /src/access
+import /src/flyers { Ledger }
 import /src/state { Walker, database }
+import /src/stock
 import /src/team
 import ./paging { Listing, Paging, listing }
 
@@ -14,12 +16,14 @@ pub fn add_routes(edit router: http.Router<Text>) {
   router.read("GET /walkers/:id", show)
   router.write("POST /walkers", hire)
   router.write("POST /walkers/:id/dismiss", dismiss)
+  router.write("POST /walkers/:id/returns", take_back)
+  router.write("POST /walkers/:id/losses", record_loss)
 }
 
-data WalkerView is Json { id: Text, name: Text, is_hired: Bool }
+data WalkerView is Json { id: Text, name: Text, is_hired: Bool, flyers: Ledger }
 
 fn view(id: Str, walker: Walker) -> WalkerView {
-  WalkerView { id, name: walker.name, is_hired: walker.is_hired }
+  WalkerView { id, name: walker.name, is_hired: walker.is_hired, flyers: walker.flyers }
 }
 
 fn list(_: Staff<Text>, request: Request, paging: Paging) -> Listing<WalkerView> {
@@ -52,4 +56,21 @@ fn dismiss(owner: Staff<Text>, request: Request, id: Str) -> Response {
     owner,
     (state, _) => http.json_of(200, view(id, team.dismiss(edit state, id))),
   )
+}
+
+type FlyerCount = Int where 1 <= it <= 1_000_000
+data FlyersForm is Json { flyers: FlyerCount }
+
+// The owner records this, since it's she who sees the flyers come back.
+fn take_back(owner: Staff<Text>, request: Request, id: Str, form: FlyersForm) -> Response {
+  database.write(request, owner, (state, _) => {
+    http.json_of(200, view(id, stock.take_back(edit state, id, form.flyers)))
+  })
+}
+
+fn record_loss(caller: SignedIn<Text>, request: Request, id: Str, form: FlyersForm) -> Response {
+  database.write(request, caller, (state, tx) => {
+    _ = access.walker(state, access.writer_for(tx), id)
+    http.json_of(200, view(id, stock.record_loss(edit state, id, form.flyers)))
+  })
 }

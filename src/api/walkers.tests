@@ -33,3 +33,13 @@ test "an account is shown to its walker and the owner" {
     expect bo.get(account_path(ann)).status() == 404
   })
 }
+
+test "nobody returns or loses flyers that they don't carry" {
+  with_server(() => {
+    owner = log_in_owner()
+    ann = hired(owner, "ann")
+    expect refusal(owner.post("{account_path(ann)}/returns", `{"flyers":1}`)) == "409 not_carried"
+    expect refusal(ann.post("{account_path(ann)}/losses", `{"flyers":1}`)) == "409 not_carried"
+    expect ann.post("{account_path(ann)}/losses", `{"flyers":-1}`).status() == 400
+  })
+}

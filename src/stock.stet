@@ -1,0 +1,28 @@
+// Flyers going into and out of the bakery's stock, and going missing.
+import error
+import ./state { State, Walker }
+
+// A negative number corrects a mistake, or writes off flyers that never left the bakery.
+pub fn receive(edit state: State, flyers: Int) {
+  if state.stock.on_hand + flyers < 0 {
+    fail error.conflict("only {state.stock.on_hand} flyers are in stock", code: "not_in_stock")
+  }
+
+  state.stock.received += flyers
+  state.stock.on_hand += flyers
+}
+
+pub fn take_back(edit state: State, walker_id: Str, flyers: Size) -> Walker {
+  var walker = error.found(state.walkers.get(walker_id))
+  walker.flyers.take_out(flyers, :returned)
+  state.stock.on_hand += flyers
+  state.walkers.put(walker_id, walker)
+  walker
+}
+
+pub fn record_loss(edit state: State, walker_id: Str, flyers: Size) -> Walker {
+  var walker = error.found(state.walkers.get(walker_id))
+  walker.flyers.take_out(flyers, :lost)
+  state.walkers.put(walker_id, walker)
+  walker
+}
