@@ -1,0 +1,70 @@
+// A walk that has been checked against what its walker asked for.
+import server/store
+import ./streets { Hand, MailboxNumber, MapId, Metres, max_mailboxes }
+
+pub type Minutes = Int where 1 <= it <= 720
+pub type BagSize = Int where 1 <= it <= 5_000
+pub type SecondsPerKm = Int where 1 <= it <= 3_600
+pub type SecondsPerMailbox = Int where 0 <= it <= 600
+
+pub data Pace { seconds_per_km: SecondsPerKm, seconds_per_mailbox: SecondsPerMailbox }
+
+// In milliseconds, where it's exact.
+pub fn Pace.time_for(self, metres: Int, flyers: Int) -> Int {
+  metres * @seconds_per_km + flyers * @seconds_per_mailbox * 1_000
+}
+
+// What a loop has to fit.
+pub data Outing { start: MapId, minutes: Minutes, bag: BagSize, pace: Pace }
+
+// The mailboxes to serve on one side of a block.
+pub data Drop { side: Hand, mailboxes: List<MailboxNumber> }
+  where 1 <= mailboxes.size <= max_mailboxes
+
+// One walk along a block, in either direction. With no drop, it's empty walking.
+pub data Step { block: Text, from: Text, to: Text, metres: Metres, drop: Drop? = none }
+
+pub fn Step.flyers(self) -> Size {
+  if @drop is some(drop) { drop.mailboxes.size } else { 0 }
+}
+
+pub type Loop { pub readonly outing: Outing, pub readonly steps: List<Step> }
+  // It leaves from the walker's corner and returns there, with no gap on the way.
+  claim @steps.size > 0
+    and @steps[0].from == @outing.start
+    and @steps[@steps.size - 1].to == @outing.start
+  claim every i in 1..@steps.size { @steps[i - 1].to == @steps[i].from }
+
+  // It fits the walker's bag and time.
+  claim @steps.sum(step => step.flyers()) <= @outing.bag
+  claim @steps.sum(step => step.metres) * @outing.pace.seconds_per_km
+      + @steps.sum(step => step.flyers()) * @outing.pace.seconds_per_mailbox * 1_000
+    <= @outing.minutes * 60_000
+
+pub Loop is store.Row
+
+// This is the only way to make a Loop, so the planner's own steps need no proof.
+pub fn Loop.checked(outing: Outing, take steps: List<Step>) -> Loop? {
+  claim if result is some(walk) { walk.outing == outing and walk.steps == old steps }
+
+  if steps.is_empty() or steps[0].from != outing.start { return none }
+  if steps[steps.size - 1].to != outing.start { return none }
+  for i in 1..steps.size {
+    if steps[i - 1].to != steps[i].from { return none }
+  }
+
+  (metres, flyers) = (steps.sum(step => step.metres), steps.sum(step => step.flyers()))
+  if flyers > outing.bag { return none }
+  if outing.pace.time_for(metres, flyers) > outing.minutes * 60_000 { return none }
+  Loop { outing, steps }
+}
+
+pub fn Loop.flyers(self) -> Size { @steps.sum(step => step.flyers()) }
+pub fn Loop.metres(self) -> Int { @steps.sum(step => step.metres) }
+
+pub fn Loop.empty_metres(self) -> Int {
+  @steps.sum(step => if step.drop is none { step.metres } else { 0 })
+}
+
+// Rounded up.
+pub fn Loop.minutes(self) -> Int { @outing.pace.time_for(@metres(), @flyers()).ceil_div(60_000) }
