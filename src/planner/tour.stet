@@ -1,0 +1,162 @@
+// Chooses which sides to serve, and in what order. Corners are just positions in a table of
+// distances here, and the tour takes the shortest way from each side to the next.
+import /src/loops { Outing }
+
+// The position of the walker's own corner.
+pub const origin = 0
+
+// A side that has mailboxes waiting. `twin` is the job on the other side of the same block.
+pub data Job { from: Size, to: Size, metres: Int, waiting: Size, twin: Size? = none }
+
+// A job, in the direction that it's walked. It may serve only some of the mailboxes.
+pub data Visit { job: Size, from: Size, to: Size, flyers: Size }
+
+type Tour {
+  outing: Outing,
+  jobs: [Job],
+  distances: [List<Int>],
+  is_visited: List<Bool>,
+  visits: List<Visit> = [],
+  metres: Int = 0,
+  flyers: Int = 0,
+}
+
+// A way to add a visit before the one at `gap`, which makes the tour `detour` metres longer.
+data Insertion { visit: Visit, gap: Size, detour: Int }
+
+// Of jobs that are equally good, the earlier is chosen.
+pub fn choose_visits(outing: Outing, jobs: [Job], distances: [List<Int>]) -> List<Visit> {
+  var tour = Tour { outing, jobs, distances, is_visited: List.filled(jobs.size, false) }
+  tour.fill()
+  while tour.shorten() { tour.fill() }
+  tour.visits
+}
+
+// Keeps adding the side that costs the least empty walking for each flyer.
+fn Tour.fill(edit self) {
+  loop {
+    choices = List.filled_by(@jobs.size, job => @insertion_for(job)).filter_map(choice => choice)
+    Insertion { visit, gap, detour } = choices.min_by(choice => @waste(choice)) else return
+    @visits.insert(gap, visit)
+    @is_visited[visit.job] = true
+    @metres += detour
+    @flyers += visit.flyers
+  }
+}
+
+// Makes one attempt to reorder the visits, and returns whether that saved any walking.
+fn Tour.shorten(edit self) -> Bool {
+  before = @metres
+  @reverse_runs()
+  @move_visits()
+  @metres < before
+}
+
+// Walks a run of visits backward wherever that's shorter, which is known as 2-opt.
+fn Tour.reverse_runs(edit self) {
+  for first in 0..@visits.size {
+    for last in first..@visits.size {
+      (before, after) = (@corner_before(first), @corner_after(last + 1))
+      (start, end) = (@visits[first].from, @visits[last].to)
+      saved = @distance(before, start) + @distance(after, end) - @distance(before, end) - @distance(start, after)
+      if saved <= 0 { continue }
+      @visits[first..last + 1].reverse()
+      for edit visit in @visits[first..last + 1] { visit = visit.reversed() }
+      @metres -= saved
+    }
+  }
+}
+
+// Moves each visit to wherever it adds the least walking.
+fn Tour.move_visits(edit self) {
+  for index in 0..@visits.size {
+    visit = @visits[index]
+    (before, after) = (@corner_before(index), @corner_after(index + 1))
+    detour = @distance(before, visit.from) + @jobs[visit.job].metres + @distance(visit.to, after) - @distance(before, after)
+    if detour == 0 { continue }
+
+    _ = @visits.remove(index)
+    moved = @shortest_insertion(visit.job)
+    if moved.detour < detour {
+      @visits.insert(moved.gap, Visit { ..moved.visit, flyers: visit.flyers })
+      @metres -= detour - moved.detour
+    } else {
+      @visits.insert(index, visit)
+    }
+  }
+}
+
+// Returns none if the job doesn't fit, or isn't worth adding.
+fn Tour.insertion_for(self, index: Size) -> Insertion? {
+  if @is_visited[index] { return none }
+  job = @jobs[index]
+  var insertion = @shortest_insertion(index)
+  insertion.visit.flyers = min(job.waiting, @room_after(insertion.detour))
+  if insertion.visit.flyers == 0 { return none }
+
+  // The last few flyers aren't worth splitting a side, or going further out of the way than to the
+  // end of an adjoining block and back.
+  is_handy = insertion.visit.flyers == job.waiting and insertion.detour <= 2 * job.metres
+  if is_handy or not @is_nearly_full() { insertion } else { none }
+}
+
+fn Tour.shortest_insertion(self, index: Size) -> Insertion {
+  job = @jobs[index]
+  var best_gap = 0, least = Int.max_value(), is_reversed = false
+  for gap in 0..=@visits.size {
+    (before, after) = (@corner_before(gap), @corner_after(gap))
+    saved = @distance(before, after)
+    forward = @distance(job.from, before) + @distance(job.to, after) - saved
+    backward = @distance(job.to, before) + @distance(job.from, after) - saved
+    if min(forward, backward) < least {
+      best_gap = gap
+      least = min(forward, backward)
+      is_reversed = backward < forward
+    }
+  }
+
+  visit = Visit { job: index, from: job.from, to: job.to, flyers: job.waiting }
+  Insertion { visit: if is_reversed { visit.reversed() } else { visit }, gap: best_gap, detour: least + job.metres }
+}
+
+// The empty metres that an insertion adds for each flyer. It's negative for a side that the tour
+// already walks past.
+fn Tour.waste(self, insertion: Insertion) -> F64 {
+  job = @jobs[insertion.visit.job]
+  var empty = insertion.detour - job.metres, flyers: Int = insertion.visit.flyers
+
+  // The way back isn't empty if the other side can be served on it.
+  if empty > 0 and job.twin is some(twin) and not @is_visited[twin] {
+    both = flyers + @jobs[twin].waiting
+    if both <= @room_after(insertion.detour) {
+      empty = max(empty - job.metres, 0)
+      flyers = both
+    }
+  }
+
+  F64(empty) / F64(flyers)
+}
+
+// How many more flyers would fit the bag and the time, after walking `detour` metres more.
+fn Tour.room_after(self, detour: Int) -> Size {
+  Outing { minutes, bag, pace, .. } = @outing
+  spare_time = minutes * 60_000 - pace.time_for(@metres + detour, @flyers)
+  if spare_time < 0 { return 0 }
+  if pace.seconds_per_mailbox == 0 { return bag - @flyers }
+  min(bag - @flyers, spare_time / pace.time_for(0, 1))
+}
+
+// Whether four fifths of the bag or of the time are used.
+fn Tour.is_nearly_full(self) -> Bool {
+  Outing { minutes, bag, pace, .. } = @outing
+  5 * @flyers >= 4 * bag or 5 * pace.time_for(@metres, @flyers) >= 4 * minutes * 60_000
+}
+
+fn Tour.distance(self, from: Size, to: Size) -> Int { @distances[from][to] }
+fn Tour.corner_before(self, gap: Size) -> Size { if gap == 0 { origin } else { @visits[gap - 1].to } }
+
+fn Tour.corner_after(self, gap: Size) -> Size {
+  if gap == @visits.size { origin } else { @visits[gap].from }
+}
+
+fn Visit.reversed(self) -> Visit { Visit { ..self, from: @to, to: @from } }
