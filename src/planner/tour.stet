@@ -49,6 +49,7 @@ fn Tour.shorten(edit self) -> Bool {
   before = @metres
   @reverse_runs()
   @move_visits()
+  @splice_rings()
   @metres < before
 }
 
@@ -84,6 +85,44 @@ fn Tour.move_visits(edit self) {
       @visits.insert(index, visit)
     }
   }
+}
+
+// A run of visits that ends where it began is a ring. If the tour goes out of its way for one, this
+// starts the ring from a corner that the tour passes anyway.
+fn Tour.splice_rings(edit self) {
+  for first in 0..@visits.size {
+    for last in first..@visits.size {
+      (before, after) = (@corner_before(first), @corner_after(last + 1))
+      (start, end) = (@visits[first].from, @visits[last].to)
+      if start != end and before != after { continue }
+      if @distance(before, start) + @distance(after, end) <= @distance(before, after) + @distance(start, end) { continue }
+      @visits = spliced(@visits[first..last + 1], @visits[..first] + @visits[last + 1..]) else continue
+      @metres = @measure()
+    }
+  }
+}
+
+// Returns none if the ring and the rest of the tour have no corner in common.
+fn spliced(ring: [Visit], rest: [Visit]) -> List<Visit>? {
+  var gap_at = Map<Size, Size>()
+  gap_at[origin] = 0
+  for index, visit in rest {
+    gap_at[visit.from] = index
+    gap_at[visit.to] = index + 1
+  }
+
+  for turn, visit in ring {
+    gap = gap_at.get(visit.from) else continue
+    return rest[..gap] + ring[turn..] + ring[..turn] + rest[gap..]
+  }
+
+  none
+}
+
+fn Tour.measure(self) -> Int {
+  var metres = @visits.sum(visit => @jobs[visit.job].metres)
+  for gap in 0..=@visits.size { metres += @distance(@corner_before(gap), @corner_after(gap)) }
+  metres
 }
 
 // Returns none if the job doesn't fit, or isn't worth adding.
