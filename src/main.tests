@@ -19,6 +19,8 @@ fn set_up_walker(name: Str) -> Customer {
       "PUT DELETE /corners/:id",
       "PUT DELETE /blocks/:id",
       "/stock",
+      "PUT /terms",
+      "/walkers/:id/payments",
       "/walkers",
       "/walkers/:id/returns",
       "/walkers/:id/dismiss",
@@ -28,7 +30,11 @@ fn set_up_walker(name: Str) -> Customer {
 
 test "each endpoint keeps walkers apart" {
   set_time_limit(5m)
-  access_test.run(with_server, set_up_walker, [:shared("GET /corners"), :shared("GET /blocks/*")])
+  access_test.run(with_server, set_up_walker, [
+    :shared("GET /terms"),
+    :shared("GET /corners"),
+    :shared("GET /blocks/*"),
+  ])
 }
 
 test "no sequence of requests breaks a rule" (seed: request_search.Seed) {

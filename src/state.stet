@@ -3,6 +3,7 @@ import json { Json }
 import server/saved_state { Tx }
 import server/store
 import ./flyers { Ledger }
+import ./pay { Terms, Wages }
 import ./streets { Block, Corner }
 
 // The account role of the board's owner. Everyone who signs up has role 0.
@@ -17,7 +18,12 @@ pub BlockIndexes is store.Indexes<Text, Block> {
   }
 }
 
-pub data Walker { name: Text, is_hired: Bool = true, flyers: Ledger = Ledger() }
+pub data Walker {
+  name: Text,
+  is_hired: Bool = true,
+  flyers: Ledger = Ledger(),
+  wages: Wages = Wages(),
+}
 
 // `received` is every flyer that the bakery has had, and `on_hand` is those that are there now.
 pub data Stock is Json { received: Int = 0, on_hand: Size = 0 }
@@ -27,6 +33,7 @@ pub type State {
   pub blocks: store.Table<Text, Block, store.InMemory, BlockIndexes> = store.Table(),
   pub walkers: store.Table<Text, Walker> = store.Table(),  // by account id
   pub stock: Stock = Stock {},
+  pub terms: Terms? = none,
 }
 
 pub State is store.Tables
@@ -39,7 +46,7 @@ pub State is saved_state.Stored {
   // This runs after every change. If a rule is broken, nothing is saved.
   fn rules(before: State, after: State, edit tx: Tx) {
     // A new table won't compile until it's listed here.
-    State { corners, blocks, walkers, stock } = after
+    State { corners, blocks, walkers, stock, terms } = after
     is_owner = tx.role >= owner_role
 
     same_map = corners.all_changes(before.corners, (_, _, _) => false)
@@ -52,6 +59,10 @@ pub State is saved_state.Stored {
     same_stock = stock.received == before.stock.received
       and walkers.total_change(before.walkers, walker => walker.flyers.returned) == 0
     tx.guard_rule("only the owner adds to the stock", is_owner or same_stock)
+
+    same_pay = terms == before.terms
+      and walkers.total_change(before.walkers, walker => walker.wages.paid) == 0
+    tx.guard_rule("only the owner sets terms and records payments", is_owner or same_pay)
 
     own_account = walkers.all_changes(before.walkers, (id, _, _) => id == tx.user_id)
     tx.guard_rule("a walker changes only their own account", is_owner or own_account)

@@ -3,12 +3,14 @@
 import error
 import ./stock
 import ./streets { Survey }
+import ./team
 
 fn block(from: Str, to: Str) -> Block {
   Block(Survey { street: "Mill Lane", from, to, metres: 100, left: 2, right: 2 })
 }
 
-// Has corners a and b, the block ab, 90 flyers in stock, and Ann, who carries 10.
+// Has corners a and b, the block ab, 90 flyers in stock, and Ann, who carries 10 and is owed 50
+// cents.
 fn small_board() -> State {
   var state = State {}
   for id in ["a", "b"] { state.corners.put(id, Corner { name: "Corner" }) }
@@ -16,6 +18,7 @@ fn small_board() -> State {
   state.stock = Stock { received: 100, on_hand: 90 }
   var ann = Walker { name: "ann" }
   ann.flyers.issue(10)
+  ann.wages.earn(50)
   state.walkers.put("ann", ann)
   state
 }
@@ -86,4 +89,12 @@ test "every flyer is in stock or in a walker's ledger" {
   rule = "every flyer is in stock or in a walker's ledger"
   expect broken_rule("owner", state => state.stock.on_hand -= 1) == rule
   expect broken_rule("owner", state => state.walkers.remove("ann")) == rule
+}
+
+test "only the owner sets terms and records payments" {
+  rule = "only the owner sets terms and records payments"
+  expect broken_rule("owner", state => state.terms = Terms { cents_per_flyer: 99 }) is none
+  expect broken_rule("owner", state => { _ = team.record_payment(edit state, "ann", 5) }) is none
+  expect broken_rule("ann", state => state.terms = Terms { cents_per_flyer: 99 }) == rule
+  expect broken_rule("ann", state => { _ = team.record_payment(edit state, "ann", 5) }) == rule
 }

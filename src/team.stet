@@ -16,3 +16,11 @@ pub fn dismiss(edit state: State, id: Str) -> Walker {
   state.walkers.put(id, walker)
   walker
 }
+
+// The money itself changes hands outside the board.
+pub fn record_payment(edit state: State, id: Str, cents: Size) -> Walker {
+  var walker = error.found(state.walkers.get(id))
+  walker.wages.pay(cents)
+  state.walkers.put(id, walker)
+  walker
+}

@@ -1,11 +1,20 @@
-// The owner's endpoints for the board as a whole.
+// The endpoints for the board as a whole.
+import error
 import json { Json }
-import server/http { Request, Response, Staff }
+import server/http { Request, Response, SignedIn, Staff }
 import server/verbs { Verbs }
+import /src/access
+import /src/pay { Terms }
 import /src/state { database }
 import /src/stock
 
-pub fn add_routes(edit router: http.Router<Text>) { router.write("POST /stock", add_stock) }
+pub fn add_routes(edit router: http.Router<Text>) {
+  router.write("POST /stock", add_stock)
+  router.read("GET /terms", show_terms)
+
+  // allow(mass-assignment): every one of the terms is the owner's to set
+  router.write("PUT /terms", set_terms)
+}
 
 type StockChange = Int where -1_000_000 <= it <= 1_000_000
 data StockForm is Json { flyers: StockChange }
@@ -14,5 +23,19 @@ fn add_stock(owner: Staff<Text>, request: Request, form: StockForm) -> Response 
   database.write(request, owner, (state, _) => {
     stock.receive(edit state, form.flyers)
     http.json_of(200, state.stock)
+  })
+}
+
+fn show_terms(caller: SignedIn<Text>, request: Request) -> Terms {
+  database.read(request, state => {
+    access.check_on_team(state, access.viewer_for(caller))
+    error.found(state.terms)
+  })
+}
+
+fn set_terms(owner: Staff<Text>, request: Request, terms: Terms) -> Response {
+  database.write(request, owner, (state, _) => {
+    state.terms = terms
+    http.json_of(200, terms)
   })
 }

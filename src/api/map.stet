@@ -24,7 +24,7 @@ data CornerView is Json { id: Text, name: Text }
 
 fn list_corners(caller: SignedIn<Text>, request: Request, paging: Paging) -> Listing<CornerView> {
   database.read(request, state => {
-    access.check_sees_map(state, access.viewer_for(caller))
+    access.check_on_team(state, access.viewer_for(caller))
     listing(state.corners.all()
       .page(paging.from, paging.limit, (id, corner) => CornerView { id, name: corner.name }))
   })
@@ -73,7 +73,7 @@ fn block_view(id: Str, block: Block) -> BlockView {
 
 fn list_blocks(caller: SignedIn<Text>, request: Request, paging: Paging) -> Listing<BlockView> {
   database.read(request, state => {
-    access.check_sees_map(state, access.viewer_for(caller))
+    access.check_on_team(state, access.viewer_for(caller))
     listing(
       state.blocks.all().page(paging.from, paging.limit, (id, block) => block_view(id, block))
     )
@@ -82,7 +82,7 @@ fn list_blocks(caller: SignedIn<Text>, request: Request, paging: Paging) -> List
 
 fn show_block(caller: SignedIn<Text>, request: Request, id: Str) -> BlockView {
   database.read(request, state => {
-    access.check_sees_map(state, access.viewer_for(caller))
+    access.check_on_team(state, access.viewer_for(caller))
     block_view(id, error.found(state.blocks.get(id)))
   })
 }

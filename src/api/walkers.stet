@@ -18,12 +18,20 @@ pub fn add_routes(edit router: http.Router<Text>) {
   router.write("POST /walkers/:id/dismiss", dismiss)
   router.write("POST /walkers/:id/returns", take_back)
   router.write("POST /walkers/:id/losses", record_loss)
+  router.write("POST /walkers/:id/payments", record_payment)
 }
 
-data WalkerView is Json { id: Text, name: Text, is_hired: Bool, flyers: Ledger }
+data PayView is Json { earned: Int, paid: Int, owed: Int }
+data WalkerView is Json { id: Text, name: Text, is_hired: Bool, flyers: Ledger, cents: PayView }
 
 fn view(id: Str, walker: Walker) -> WalkerView {
-  WalkerView { id, name: walker.name, is_hired: walker.is_hired, flyers: walker.flyers }
+  cents = PayView {
+    earned: walker.wages.earned,
+    paid: walker.wages.paid,
+    owed: walker.wages.owed(),
+  }
+
+  WalkerView { id, name: walker.name, is_hired: walker.is_hired, flyers: walker.flyers, cents }
 }
 
 fn list(_: Staff<Text>, request: Request, paging: Paging) -> Listing<WalkerView> {
@@ -72,5 +80,14 @@ fn record_loss(caller: SignedIn<Text>, request: Request, id: Str, form: FlyersFo
   database.write(request, caller, (state, tx) => {
     _ = access.walker(state, access.writer_for(tx), id)
     http.json_of(200, view(id, stock.record_loss(edit state, id, form.flyers)))
+  })
+}
+
+type Payment = Size where it >= 1
+data PaymentForm is Json { cents: Payment }
+
+fn record_payment(owner: Staff<Text>, request: Request, id: Str, form: PaymentForm) -> Response {
+  database.write(request, owner, (state, _) => {
+    http.json_of(200, view(id, team.record_payment(edit state, id, form.cents)))
   })
 }

@@ -43,3 +43,11 @@ test "nobody returns or loses flyers that they don't carry" {
     expect ann.post("{account_path(ann)}/losses", `{"flyers":-1}`).status() == 400
   })
 }
+
+test "nobody is paid what they haven't earned" {
+  with_server(() => {
+    owner = log_in_owner()
+    ann = hired(owner, "ann")
+    expect refusal(owner.post("{account_path(ann)}/payments", `{"cents":1}`)) == "409 not_owed"
+  })
+}

@@ -59,7 +59,10 @@ fn Tour.reverse_runs(edit self) {
     for last in first..@visits.size {
       (before, after) = (@corner_before(first), @corner_after(last + 1))
       (start, end) = (@visits[first].from, @visits[last].to)
-      saved = @distance(before, start) + @distance(after, end) - @distance(before, end) - @distance(start, after)
+      saved = @distance(before, start)
+        + @distance(after, end)
+        - @distance(before, end)
+        - @distance(start, after)
       if saved <= 0 { continue }
       @visits[first..last + 1].reverse()
       for edit visit in @visits[first..last + 1] { visit = visit.reversed() }
@@ -73,7 +76,10 @@ fn Tour.move_visits(edit self) {
   for index in 0..@visits.size {
     visit = @visits[index]
     (before, after) = (@corner_before(index), @corner_after(index + 1))
-    detour = @distance(before, visit.from) + @jobs[visit.job].metres + @distance(visit.to, after) - @distance(before, after)
+    detour = @distance(before, visit.from)
+      + @jobs[visit.job].metres
+      + @distance(visit.to, after)
+      - @distance(before, after)
     if detour == 0 { continue }
 
     _ = @visits.remove(index)
@@ -95,8 +101,13 @@ fn Tour.splice_rings(edit self) {
       (before, after) = (@corner_before(first), @corner_after(last + 1))
       (start, end) = (@visits[first].from, @visits[last].to)
       if start != end and before != after { continue }
-      if @distance(before, start) + @distance(after, end) <= @distance(before, after) + @distance(start, end) { continue }
-      @visits = spliced(@visits[first..last + 1], @visits[..first] + @visits[last + 1..]) else continue
+      if @distance(before, start) + @distance(after, end)
+          <= @distance(before, after) + @distance(start, end) {
+        continue
+      }
+
+      @visits =
+        spliced(@visits[first..last + 1], @visits[..first] + @visits[last + 1..]) else continue
       @metres = @measure()
     }
   }
@@ -155,7 +166,11 @@ fn Tour.shortest_insertion(self, index: Size) -> Insertion {
   }
 
   visit = Visit { job: index, from: job.from, to: job.to, flyers: job.waiting }
-  Insertion { visit: if is_reversed { visit.reversed() } else { visit }, gap: best_gap, detour: least + job.metres }
+  Insertion {
+    visit: if is_reversed { visit.reversed() } else { visit },
+    gap: best_gap,
+    detour: least + job.metres,
+  }
 }
 
 // The empty metres that an insertion adds for each flyer. It's negative for a side that the tour
@@ -192,7 +207,10 @@ fn Tour.is_nearly_full(self) -> Bool {
 }
 
 fn Tour.distance(self, from: Size, to: Size) -> Int { @distances[from][to] }
-fn Tour.corner_before(self, gap: Size) -> Size { if gap == 0 { origin } else { @visits[gap - 1].to } }
+
+fn Tour.corner_before(self, gap: Size) -> Size {
+  if gap == 0 { origin } else { @visits[gap - 1].to }
+}
 
 fn Tour.corner_after(self, gap: Size) -> Size {
   if gap == @visits.size { origin } else { @visits[gap].from }
