@@ -3,6 +3,7 @@
 import error
 import server/http
 import server/saved_state { Tx }
+import ./routes { Route }
 import ./state { State, Walker, owner_role }
 
 pub check Viewer { id: Text, is_owner: Bool }
@@ -40,4 +41,12 @@ pub fn walker(state: State, viewer: Viewer, id: Str) -> Walker {
 
   if not viewer.is_owner and id != viewer.id { fail error.not_found() }
   error.found(state.walkers.get(id))
+}
+
+pub fn route(state: State, viewer: Viewer, id: Str) -> Route {
+  claim if succeeds { viewer.is_owner or result.walker == viewer.id }
+
+  found = error.found(state.routes.get(id))
+  if not viewer.is_owner and found.walker != viewer.id { fail error.not_found() }
+  found
 }

@@ -14,6 +14,7 @@ import ./api/accounts
 import ./api/board
 import ./api/map
 import ./api/walkers
+import ./api/walks
 import ./state { database, owner_role }
 
 fn add_routes(edit router: http.Router<Text>) {
@@ -21,6 +22,7 @@ fn add_routes(edit router: http.Router<Text>) {
   board.add_routes(edit router)
   map.add_routes(edit router)
   walkers.add_routes(edit router)
+  walks.add_routes(edit router)
   router.health("/healthz", () => true)
 }
 

@@ -11,6 +11,7 @@ pub fn put_block(edit state: State, id: MapId, survey: Survey) -> Block {
     }
   }
 
+  check_is_idle(state, id)
   block = match state.blocks.get(id) {
     some(known) => known.corrected(survey) else fail already_visited()
     none => Block(survey)
@@ -22,6 +23,7 @@ pub fn put_block(edit state: State, id: MapId, survey: Survey) -> Block {
 
 pub fn remove_block(edit state: State, id: Str) {
   block = error.found(state.blocks.get(id))
+  check_is_idle(state, id)
   if block.count(:delivered) > 0 { fail already_visited() }
   state.blocks.remove(id)
 }
@@ -33,6 +35,13 @@ pub fn remove_corner(edit state: State, id: Str) {
   }
 
   state.corners.remove(id)
+}
+
+// An open route's length and mailboxes have to stay true.
+fn check_is_idle(state: State, block_id: Str) {
+  if state.routes.count_by(it => it.crosses, block_id) > 0 {
+    fail error.conflict("an open route goes along this block", code: "in_use")
+  }
 }
 
 fn already_visited() -> error.Error {

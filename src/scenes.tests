@@ -34,3 +34,33 @@ pub fn hired(owner: TestClient, name: Str) -> TestClient {
 }
 
 pub fn account_path(walker: TestClient) -> Text { "/walkers/{walker.get("/me").text_at("id")}" }
+
+// Sets up a street from corner a through b to c, with five mailboxes on each of its four sides, and
+// returns the owner. A block takes a minute, and so do ten mailboxes.
+pub fn open_board() -> TestClient {
+  owner = log_in_owner()
+  for id in ["ab", "bc"] { expect enter_block(owner, id, 5, 5).status() == 200 }
+  terms = `{"cents_per_flyer":10,"seconds_per_km":600,"seconds_per_mailbox":6}`
+  expect owner.put("/terms", terms).status() == 200
+  expect owner.post("/stock", `{"flyers":100}`).status() == 200
+  owner
+}
+
+pub fn ask_for_route(walker: TestClient, minutes: Int = 60, bag: Int = 50) -> Reply {
+  walker.post(
+    "/routes",
+    json.object().put("corner", "a").put("minutes", minutes).put("bag", bag).finish(),
+  )
+}
+
+// The sides that a route serves, as in "ab left", sorted.
+pub fn sides_of(route: Reply) -> List<Text> {
+  var sides = List<Text>()
+  for step in json.parse(route.body).at("steps").items() {
+    if step.at("side").opt_text() is some(side) { sides.push("{step.at("block").text()} {side}") }
+  }
+
+  sides.sorted()
+}
+
+pub fn flyers_of(walker: TestClient) -> Text { walker.get("/me").json_at("flyers") }

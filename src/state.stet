@@ -3,7 +3,9 @@ import json { Json }
 import server/saved_state { Tx }
 import server/store
 import ./flyers { Ledger }
+import ./loops { Step }
 import ./pay { Terms, Wages }
+import ./routes { Route }
 import ./streets { Block, Corner }
 
 // The account role of the board's owner. Everyone who signs up has role 0.
@@ -15,6 +17,27 @@ pub BlockIndexes is store.Indexes<Text, Block> {
   fn add_keys(edit self, _id: Text, block: Block) {
     @corner.add(block.from)
     @corner.add(block.to)
+  }
+}
+
+pub data RouteIndexes {
+  walker: store.Index<Text>,
+
+  // These have only the routes that are open.
+  open_for: store.Index<Text>,       // by walker
+  holds: store.Index<(Text, Text)>,  // by block and hand
+  crosses: store.Index<Text>,        // by block
+}
+
+pub RouteIndexes is store.Indexes<Text, Route> {
+  fn add_keys(edit self, _id: Text, route: Route) {
+    @walker.add(route.walker)
+
+    // The store refuses any change that gives a unique key to two routes. That's what keeps a side
+    // from being held twice, so a hold is recorded nowhere else.
+    for (block, hand) in route.held_sides() { @holds.add_unique((block, hand.name)) }
+    @open_for.add_unique(route.walker)
+    for step in route.walk.steps { @crosses.add(step.block) }
   }
 }
 
@@ -32,6 +55,7 @@ pub type State {
   pub corners: store.Table<Text, Corner> = store.Table(),
   pub blocks: store.Table<Text, Block, store.InMemory, BlockIndexes> = store.Table(),
   pub walkers: store.Table<Text, Walker> = store.Table(),  // by account id
+  pub routes: store.Table<Text, Route, store.InMemory, RouteIndexes> = store.Table(),
   pub stock: Stock = Stock {},
   pub terms: Terms? = none,
 }
@@ -46,7 +70,7 @@ pub State is saved_state.Stored {
   // This runs after every change. If a rule is broken, nothing is saved.
   fn rules(before: State, after: State, edit tx: Tx) {
     // A new table won't compile until it's listed here.
-    State { corners, blocks, walkers, stock, terms } = after
+    State { corners, blocks, walkers, routes, stock, terms } = after
     is_owner = tx.role >= owner_role
 
     same_map = corners.all_changes(before.corners, (_, _, _) => false)
@@ -73,6 +97,19 @@ pub State is saved_state.Stored {
       == i128(stock.on_hand) - i128(before.stock.on_hand) + handed_out
     tx.guard_rule("every flyer is in stock or in a walker's ledger", stock_adds_up)
 
+    own_routes = routes.all_old_rows(before.routes, route => route.walker == tx.user_id)
+      and routes.all_new_values(before.routes, route => route.walker, id => id == tx.user_id)
+    tx.guard_rule("a walker changes only their own routes", is_owner or own_routes)
+
+    follows_map = routes.all_new_values(
+      before.routes,
+      route => route.walk,
+      walk => {
+        walk.steps.all(step => blocks.get(step.block) is some(block) and is_true_to(step, block))
+      },
+    )
+    tx.guard_rule("a new route follows real blocks to waiting mailboxes", follows_map)
+
     has_corners = blocks.all_new_values(before.blocks, block => block.from, id => corners.has(id))
       and blocks.all_new_values(before.blocks, block => block.to, id => corners.has(id))
       and corners.all_changes(before.corners, (id, _, _) => {
@@ -85,4 +122,12 @@ pub State is saved_state.Stored {
     is_small = corners.size() <= 5_000 and blocks.size() <= 5_000
     tx.guard_rule("the map is within its quota", is_small, message: "The map is full.")
   }
+}
+
+fn is_true_to(step: Step, block: Block) -> Bool {
+  ends = (step.from, step.to)
+  if ends != (block.from, block.to) and ends != (block.to, block.from) { return false }
+  if step.metres != block.metres { return false }
+  drop = step.drop else return true
+  drop.mailboxes.all(number => block.side(drop.side).is_waiting(number))
 }

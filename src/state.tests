@@ -1,6 +1,7 @@
 // These tests break each rule in `State.rules` on purpose. The handlers never do, so nothing else
 // would notice if a rule were weakened or removed.
 import error
+import ./loops { Drop, Loop, Outing }
 import ./stock
 import ./streets { Survey }
 import ./team
@@ -97,4 +98,42 @@ test "only the owner sets terms and records payments" {
   expect broken_rule("owner", state => { _ = team.record_payment(edit state, "ann", 5) }) is none
   expect broken_rule("ann", state => state.terms = Terms { cents_per_flyer: 99 }) == rule
   expect broken_rule("ann", state => { _ = team.record_payment(edit state, "ann", 5) }) == rule
+}
+
+const first_drop = Drop { side: :left, mailboxes: [1, 2] }
+const first_step = Step { block: "ab", from: "a", to: "b", metres: 100, drop: first_drop }
+
+// A route that takes this step, and comes straight back.
+fn route_for(walker: Str, step: Step) -> Route {
+  outing = Outing { start: "a", minutes: 60, bag: 10, pace: Terms { cents_per_flyer: 10 }.pace() }
+  back = Step { ..step, from: step.to, to: step.from, drop: none }
+  walk = Loop.checked(outing, [step, back]) else panic("it fits")
+  Route { walker, walk, cents_per_flyer: 10, issued_at: Moment.epoch() }
+}
+
+test "a walker changes only their own routes" {
+  expect broken_rule("ann", state => state.routes.put("r", route_for("ann", first_step))) is none
+  expect broken_rule("bo", state => state.routes.put("r", route_for("ann", first_step)))
+    == "a walker changes only their own routes"
+}
+
+test "a new route follows real blocks to waiting mailboxes" {
+  step = each(
+    Step { ..first_step, block: "zz" },
+    Step { ..first_step, to: "z" },
+    Step { ..first_step, metres: 99 },
+    Step { ..first_step, drop: Drop { side: :left, mailboxes: [3] } },
+  )
+
+  expect broken_rule("ann", state => state.routes.put("r", route_for("ann", step)))
+    == "a new route follows real blocks to waiting mailboxes"
+}
+
+test "the store refuses a second hold on a side, and a walker's second open route" {
+  var state = small_board()
+  state.routes.put("r", route_for("ann", first_step))
+  other_side = Step { ..first_step, drop: Drop { ..first_drop, side: :right } }
+  expect not state.routes.has_conflict("s", route_for("bo", other_side))
+  expect state.routes.has_conflict("s", route_for("bo", first_step))
+  expect state.routes.has_conflict("s", route_for("ann", other_side))
 }

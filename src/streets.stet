@@ -28,6 +28,10 @@ pub fn Side.new(count: MailboxCount) -> Side { Side { mailboxes: List.filled(cou
 
 pub fn Side.count(self, wanted: Mailbox) -> Size { @mailboxes.count(mailbox => mailbox == wanted) }
 
+pub fn Side.is_waiting(self, number: MailboxNumber) -> Bool {
+  @mailboxes.get(number - 1) == :waiting
+}
+
 pub fn Side.numbers(self, wanted: Mailbox) -> List<MailboxNumber> {
   var numbers = List<MailboxNumber>()
   for index, mailbox in @mailboxes {

@@ -1,0 +1,77 @@
+// The endpoints for walkers' routes.
+import json { Json }
+import server/http { Created, Reply, Request, Response, SignedIn }
+import server/verbs { Verbs }
+import /src/access
+import /src/dispatch
+import /src/loops { BagSize, Minutes, Step }
+import /src/routes { Route, Status }
+import /src/state { database }
+import /src/streets { Hand, MailboxNumber, MapId }
+
+pub fn add_routes(edit router: http.Router<Text>) {
+  router.read("GET /routes/:id", show)
+
+  // Planning the longest route on the largest map can take longer than the usual limit.
+  router.with(http.Options { cpu: 2s }, group => group.write("POST /routes", ask))
+}
+
+// A step of empty walking has no `side` and no `mailboxes`.
+data StepView is Json {
+  block: Text,
+  from: Text,
+  to: Text,
+  metres: Int,
+  side: Hand?,
+  mailboxes: List<MailboxNumber>?,
+}
+
+data RouteView is Json {
+  id: Text,
+  walker: Text,
+  status: Status,
+  corner: Text,
+  issued_at: Moment,
+  minutes: Int,
+  metres: Int,
+  empty_metres: Int,
+  flyers: Int,
+  cents_per_flyer: Int,
+  steps: List<StepView>,
+}
+
+fn view(id: Str, route: Route) -> RouteView {
+  Route { walker, walk, cents_per_flyer, issued_at, status } = route
+  RouteView {
+    id,
+    walker,
+    status,
+    corner: walk.outing.start,
+    issued_at,
+    minutes: walk.minutes(),
+    metres: walk.metres(),
+    empty_metres: walk.empty_metres(),
+    flyers: walk.flyers(),
+    cents_per_flyer,
+    steps: List.filled_by(walk.steps.size, index => step_view(route, index)),
+  }
+}
+
+fn step_view(route: Route, index: Size) -> StepView {
+  Step { block, from, to, metres, drop } = route.walk.steps[index]
+  StepView { block, from, to, metres, side: drop?.side, mailboxes: drop?.mailboxes }
+}
+
+fn show(caller: SignedIn<Text>, request: Request, id: Str) -> RouteView {
+  database.read(request, state => view(id, access.route(state, access.viewer_for(caller), id)))
+}
+
+data Asking is Json { corner: MapId, minutes: Minutes, bag: BagSize }
+
+fn ask(caller: SignedIn<Text>, request: Request, asking: Asking) -> Response {
+  database.write(request, caller, (state, tx) => {
+    (id, route) =
+      dispatch.issue_route(edit state, edit tx, asking.corner, asking.minutes, asking.bag)
+    Created(view(id, route)).respond()
+  })
+}

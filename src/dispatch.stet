@@ -1,0 +1,69 @@
+// Giving out routes.
+import error
+import server/saved_state { Tx }
+import ./access
+import ./loops { BagSize, Minutes, Outing }
+import ./planner/planner
+import ./routes { Route }
+import ./state { State }
+import ./streets { Hand, MapId }
+
+// Routes are kept for good, so this bounds what one walker can store.
+const max_routes_a_day = 50
+
+// Plans a route for whoever the change is for, and tops up their bag from the stock. Planning is
+// part of the change, so that two walkers who ask at once can't be offered the same side.
+pub fn issue_route(
+  edit state: State,
+  edit tx: Tx,
+  start: MapId,
+  minutes: Minutes,
+  bag: BagSize,
+) -> (Text, Route) {
+  var walker = access.hired_walker(state, tx.user_id)
+  if not state.corners.has(start) {
+    fail error.with_field(error.bad_request("isn't a corner", code: "no_such_corner"), "corner")
+  }
+
+  check_is_free(state, tx.user_id, tx.now)
+  terms = state.terms else fail error.conflict("the owner hasn't set the pay yet", code: "no_terms")
+  flyers = BagSize.of(min(bag, walker.flyers.carried + state.stock.on_hand))
+    else fail error.conflict("there are no flyers in stock", code: "out_of_flyers")
+
+  outing = Outing { start, minutes, bag: flyers, pace: terms.pace() }
+  walk = planner.plan(state.blocks.all().to_list(), held_sides(state), outing)
+    else fail error.conflict("no free mailbox is in reach in that time", code: "no_work")
+
+  top_up = max(walk.flyers() - walker.flyers.carried, 0)
+  walker.flyers.issue(top_up)
+  state.stock.on_hand -= top_up
+  state.walkers.put(tx.user_id, walker)
+
+  id = tx.new_id()
+  route = Route {
+    walker: tx.user_id,
+    walk,
+    cents_per_flyer: terms.cents_per_flyer,
+    issued_at: tx.now,
+  }
+
+  state.routes.insert(id, route)
+  (id, route)
+}
+
+fn check_is_free(state: State, walker_id: Str, now: Moment) {
+  if state.routes.count_by(it => it.open_for, walker_id) > 0 {
+    fail error.conflict("finish or end your open route first", code: "route_open")
+  }
+
+  latest = state.routes.all_with_key(it => it.walker, walker_id).reversed().limit(max_routes_a_day)
+  if latest.map(row => row.value().issued_at).count(time => time > now - 24h) == max_routes_a_day {
+    fail error.new(429, "that's too many routes for one day", code: "too_many_routes")
+  }
+}
+
+fn held_sides(state: State) -> Set<(Text, Hand)> {
+  var held = Set<(Text, Hand)>()
+  for row in state.routes.all_by(it => it.open_for) { held.extend(row.value().held_sides()) }
+  held
+}
