@@ -21,7 +21,7 @@ pub fn writer_for(tx: Tx) -> Viewer {
   Viewer { id: tx.user_id, is_owner: tx.role >= owner_role }
 }
 
-// Anyone can make an account, so the map and the terms are only for the owner and those who work
+// Anyone can make an account, so the board is only for the owner and those who work
 // for her.
 pub fn check_on_team(state: State, viewer: Viewer) {
   if not viewer.is_owner { _ = hired_walker(state, viewer.id) }

@@ -1,9 +1,18 @@
-// A loop that has been given to a walker.
-import ./loops { Loop }
+// A loop that has been given to a walker, and what they've reported of it.
+import json { Json }
+import ./loops { Drop, Loop }
 import ./pay { CentsPerFlyer }
-import ./streets { Hand }
+import ./streets { Hand, MailboxNumber }
 
-pub type Status = open
+// A route is finished once every side has been reported.
+pub type Status = open | finished
+
+// What happened at each of a drop's mailboxes. Those that were missed are still waiting.
+pub data Report is Json {
+  delivered: List<MailboxNumber>,
+  locked: List<MailboxNumber>,
+  missed: List<MailboxNumber>,
+}
 
 pub data Route {
   walker: Text,
@@ -11,14 +20,29 @@ pub data Route {
   cents_per_flyer: CentsPerFlyer,
   issued_at: Moment,
   status: Status = :open,
+  reports: Map<Size, Report> = Map(),  // by the step's index
+  delivered: Size = 0,
 }
 
 // The sides that nobody else may be given, each as its block and hand.
 pub fn Route.held_sides(self) -> List<(Text, Hand)> {
+  if @status is not :open { return [] }
   var sides = List<(Text, Hand)>()
-  for step in @walk.steps {
-    if step.drop is some(drop) { sides.push((step.block, drop.side)) }
+  for index, step in @walk.steps {
+    if step.drop is some(drop) and not @reports.has(index) { sides.push((step.block, drop.side)) }
   }
 
   sides
+}
+
+// Returns the index of the step that serves this side, and its drop.
+pub fn Route.find_drop(self, block: Str, side: Hand) -> (Size, Drop)? {
+  index = try @walk.steps.find_where(step => step.block == block and step.drop?.side == side)
+  (index, try @walk.steps[index].drop)
+}
+
+pub fn Route.add_report(edit self, index: Size, take report: Report) {
+  @delivered += report.delivered.size
+  @reports[index] = report
+  if @status is :open and @held_sides().is_empty() { @status = :finished }
 }

@@ -64,3 +64,20 @@ pub fn sides_of(route: Reply) -> List<Text> {
 }
 
 pub fn flyers_of(walker: TestClient) -> Text { walker.get("/me").json_at("flyers") }
+
+pub fn route_path(route: Reply) -> Text { "/routes/{route.text_at("id")}" }
+
+// `side` is written as in "ab left".
+pub fn report(
+  client: TestClient,
+  route: Reply,
+  side: Str,
+  locked: [Int] = [],
+  missed: [Int] = [],
+) -> Reply {
+  visit = json.object().put("block", side[..2]).put("side", side[3..])
+  client.post(
+    "{route_path(route)}/reports",
+    visit.put("locked", locked).put("missed", missed).finish(),
+  )
+}

@@ -32,6 +32,7 @@ pub data RouteIndexes {
 pub RouteIndexes is store.Indexes<Text, Route> {
   fn add_keys(edit self, _id: Text, route: Route) {
     @walker.add(route.walker)
+    if route.status is not :open { return }
 
     // The store refuses any change that gives a unique key to two routes. That's what keeps a side
     // from being held twice, so a hold is recorded nowhere else.
@@ -74,7 +75,7 @@ pub State is saved_state.Stored {
     is_owner = tx.role >= owner_role
 
     same_map = corners.all_changes(before.corners, (_, _, _) => false)
-      and blocks.all_changes(before.blocks, (_, _, _) => false)
+      and blocks.all_changes(before.blocks, (_, was, now) => was?.survey() == now?.survey())
     tx.guard_rule("only the owner changes the map", is_owner or same_map)
 
     same_team = walkers.all_changes(before.walkers, (_, was, now) => was?.is_hired == now?.is_hired)
@@ -109,6 +110,37 @@ pub State is saved_state.Stored {
       },
     )
     tx.guard_rule("a new route follows real blocks to waiting mailboxes", follows_map)
+
+    keeps_deal = routes.all_changes(before.routes, (_, was, now) => match (was, now) {
+      (some(a), some(b)) => a.walker == b.walker and a.cents_per_flyer == b.cents_per_flyer
+      else => now is not none
+    })
+
+    tx.guard_rule("a route keeps its walker and its rate", keeps_deal)
+
+    flyers_land = blocks.total_change(before.blocks, block => block.count(:delivered))
+      == walkers.total_change(before.walkers, walker => walker.flyers.delivered)
+    tx.guard_rule("each delivered flyer is in one mailbox", flyers_land)
+
+    deliveries_add_up = routes.totals_match(
+      before.routes,
+      key: route => route.walker,
+      amount: route => route.delivered,
+      totals: walkers,
+      totals_before: before.walkers,
+      total: walker => walker.flyers.delivered,
+    )
+    tx.guard_rule("a walker's deliveries are those of their routes", deliveries_add_up)
+
+    pay_adds_up = routes.totals_match(
+      before.routes,
+      key: route => route.walker,
+      amount: route => route.delivered * route.cents_per_flyer,
+      totals: walkers,
+      totals_before: before.walkers,
+      total: walker => walker.wages.earned,
+    )
+    tx.guard_rule("a walker earns each route's rate for each flyer delivered", pay_adds_up)
 
     has_corners = blocks.all_new_values(before.blocks, block => block.from, id => corners.has(id))
       and blocks.all_new_values(before.blocks, block => block.to, id => corners.has(id))

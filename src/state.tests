@@ -2,6 +2,7 @@
 // would notice if a rule were weakened or removed.
 import error
 import ./loops { Drop, Loop, Outing }
+import ./reports { Visit }
 import ./stock
 import ./streets { Survey }
 import ./team
@@ -26,7 +27,10 @@ fn small_board() -> State {
 
 // Returns the rule that `user_id` would break by making this edit, or none if it's allowed.
 fn broken_rule(user_id: Str, make_edit: fn(edit State) fails error.Error) -> Text? {
-  before = small_board()
+  broken_from(small_board(), user_id, make_edit)
+}
+
+fn broken_from(before: State, user_id: Str, make_edit: fn(edit State) fails error.Error) -> Text? {
   role = if user_id == "owner" { owner_role } else { 0 }
   var after = copy before, tx = saved_state.fake_tx(user_id, Moment.epoch(), role: role)
   make_edit(edit after)
@@ -136,4 +140,40 @@ test "the store refuses a second hold on a side, and a walker's second open rout
   expect not state.routes.has_conflict("s", route_for("bo", other_side))
   expect state.routes.has_conflict("s", route_for("bo", first_step))
   expect state.routes.has_conflict("s", route_for("ann", other_side))
+}
+
+// Gives Ann a route, and has her deliver its two flyers.
+fn deliver(edit state: State) {
+  state.routes.put("r", route_for("ann", first_step))
+  _ = reports.record(edit state, "r", Visit { block: "ab", side: :left })
+}
+
+fn broken_after_delivery(make_edit: fn(edit State) fails error.Error) -> Text? {
+  var before = small_board()
+  deliver(edit before)
+  broken_from(before, "owner", make_edit)
+}
+
+test "a route keeps its walker and its rate" {
+  rule = "a route keeps its walker and its rate"
+  expect broken_after_delivery(state => state.routes.remove("r")) == rule
+  expect broken_after_delivery(state => {
+    _ = state.routes.update("r", route => route.walker = "bo")
+  }) == rule
+
+  expect broken_after_delivery(state => {
+    _ = state.routes.update("r", route => route.cents_per_flyer = 1)
+  }) == rule
+}
+
+test "coverage, deliveries and pay move together" {
+  expect broken_after_delivery(state => state.blocks.put("ab", block("a", "b")))
+    == "each delivered flyer is in one mailbox"
+  expect broken_after_delivery(state => {
+    _ = state.routes.update("r", route => route.delivered += 1)
+  }) == "a walker's deliveries are those of their routes"
+
+  expect broken_after_delivery(state => {
+    _ = state.walkers.update("ann", ann => ann.wages.earn(1))
+  }) == "a walker earns each route's rate for each flyer delivered"
 }

@@ -1,4 +1,5 @@
 // The parts of the map.
+import error
 import json { Json }
 
 // The owner chooses these. They appear in paths, so they're limited to what needs no escaping.
@@ -41,6 +42,17 @@ pub fn Side.numbers(self, wanted: Mailbox) -> List<MailboxNumber> {
   numbers
 }
 
+// Records a walker's visit to these mailboxes, which all have to be waiting for one.
+pub fn Side.mark(edit self, numbers: [MailboxNumber], outcome: Mailbox) {
+  for number in numbers {
+    if not @is_waiting(number) {
+      fail error.conflict("mailbox {number} isn't waiting any more", code: "rerouted")
+    }
+
+    @mailboxes[number - 1] = outcome
+  }
+}
+
 // Adds or removes mailboxes at the far end. Returns none if that would erase a delivery.
 fn Side.resized(self, count: MailboxCount) -> Side? {
   if count >= @mailboxes.size {
@@ -74,6 +86,11 @@ pub data Survey is Json {
   metres: Metres,
   left: MailboxCount,
   right: MailboxCount,
+}
+
+pub fn Block.survey(self) -> Survey {
+  (left, right) = (@left.mailboxes.size, @right.mailboxes.size)
+  Survey { street: @street, from: @from, to: @to, metres: @metres, left, right }
 }
 
 pub fn Block.new(survey: Survey) -> Block {

@@ -5,12 +5,14 @@ import server/verbs { Verbs }
 import /src/access
 import /src/dispatch
 import /src/loops { BagSize, Minutes, Step }
-import /src/routes { Route, Status }
+import /src/reports { Visit }
+import /src/routes { Report, Route, Status }
 import /src/state { database }
 import /src/streets { Hand, MailboxNumber, MapId }
 
 pub fn add_routes(edit router: http.Router<Text>) {
   router.read("GET /routes/:id", show)
+  router.write("POST /routes/:id/reports", add_report)
 
   // Planning the longest route on the largest map can take longer than the usual limit.
   router.with(http.Options { cpu: 2s }, group => group.write("POST /routes", ask))
@@ -24,6 +26,7 @@ data StepView is Json {
   metres: Int,
   side: Hand?,
   mailboxes: List<MailboxNumber>?,
+  report: Report?,
 }
 
 data RouteView is Json {
@@ -36,12 +39,13 @@ data RouteView is Json {
   metres: Int,
   empty_metres: Int,
   flyers: Int,
+  delivered: Int,
   cents_per_flyer: Int,
   steps: List<StepView>,
 }
 
 fn view(id: Str, route: Route) -> RouteView {
-  Route { walker, walk, cents_per_flyer, issued_at, status } = route
+  Route { walker, walk, cents_per_flyer, issued_at, status, delivered, .. } = route
   RouteView {
     id,
     walker,
@@ -52,6 +56,7 @@ fn view(id: Str, route: Route) -> RouteView {
     metres: walk.metres(),
     empty_metres: walk.empty_metres(),
     flyers: walk.flyers(),
+    delivered,
     cents_per_flyer,
     steps: List.filled_by(walk.steps.size, index => step_view(route, index)),
   }
@@ -59,7 +64,15 @@ fn view(id: Str, route: Route) -> RouteView {
 
 fn step_view(route: Route, index: Size) -> StepView {
   Step { block, from, to, metres, drop } = route.walk.steps[index]
-  StepView { block, from, to, metres, side: drop?.side, mailboxes: drop?.mailboxes }
+  StepView {
+    block,
+    from,
+    to,
+    metres,
+    side: drop?.side,
+    mailboxes: drop?.mailboxes,
+    report: route.reports.get(index),
+  }
 }
 
 fn show(caller: SignedIn<Text>, request: Request, id: Str) -> RouteView {
@@ -73,5 +86,15 @@ fn ask(caller: SignedIn<Text>, request: Request, asking: Asking) -> Response {
     (id, route) =
       dispatch.issue_route(edit state, edit tx, asking.corner, asking.minutes, asking.bag)
     Created(view(id, route)).respond()
+  })
+}
+
+// The owner may report for a walker, as when their phone has died.
+fn add_report(caller: SignedIn<Text>, request: Request, id: Str, visit: Visit) -> Response {
+  database.write(request, caller, (state, tx) => {
+    writer = access.writer_for(tx)
+    _ = access.route(state, writer, id)
+    access.check_on_team(state, writer)
+    http.json_of(200, view(id, reports.record(edit state, id, visit)))
   })
 }

@@ -1,8 +1,8 @@
 import tasks
 import server/scenarios
 import /src/scenes {
-  ask_for_route, enter_block, flyers_of, hired, log_in_owner, open_board, refusal, sides_of,
-  sign_up, with_server,
+  ask_for_route, enter_block, flyers_of, hired, log_in_owner, open_board, refusal, route_path,
+  sides_of, sign_up, with_server,
 }
 
 with scenarios
@@ -17,7 +17,7 @@ test "a walker gets a loop that fits their bag, and the flyers for it" {
       == (200, 0, 3)
     expect flyers_of(ann) == `{"issued":10,"delivered":0,"returned":0,"lost":0,"carried":10}`
 
-    path = "/routes/{route.text_at("id")}"
+    path = route_path(route)
     expect ann.get(path).body == route.body and owner.get(path).body == route.body
     expect hired(owner, "bo").get(path).status() == 404
   })

@@ -1,0 +1,91 @@
+import tasks
+import server/scenarios
+import ./scenes {
+  account_path, ask_for_route, flyers_of, hired, open_board, refusal, report, sides_of, with_server,
+}
+
+with scenarios
+
+test "reports update the coverage, the pay and the flyers" {
+  with_server(() => {
+    owner = open_board()
+    ann = hired(owner, "ann")
+    route = ask_for_route(ann, bag: 10)
+    expect report(ann, route, "ab left").text_at("status") == "open"
+    expect report(ann, route, "ab right", locked: [2, 4]).text_at("status") == "finished"
+
+    expect ann.get("/blocks/ab").json_at("right")
+      == `{"mailboxes":5,"delivered":3,"waiting":0,"locked":[2,4]}`
+    expect flyers_of(ann) == `{"issued":10,"delivered":8,"returned":0,"lost":0,"carried":2}`
+    expect owner.post("{account_path(ann)}/payments", `{"cents":50}`).json_at("cents")
+      == `{"earned":80,"paid":50,"owed":30}`
+
+    // Her two spare flyers count toward the next route, which leaves the locked gates out.
+    expect sides_of(ask_for_route(ann)) == ["bc left", "bc right"]
+    expect flyers_of(ann) == `{"issued":18,"delivered":8,"returned":0,"lost":0,"carried":10}`
+  })
+}
+
+test "missed mailboxes go to the next walker at once" {
+  with_server(() => {
+    owner = open_board()
+    (ann, bo, cy) = (hired(owner, "ann"), hired(owner, "bo"), hired(owner, "cy"))
+    route = ask_for_route(ann, bag: 10)
+    _ = ask_for_route(bo)
+    _ = report(ann, route, "ab left", missed: [5])
+
+    rest = ask_for_route(cy)
+    expect sides_of(rest) == ["ab left"] and rest.contains(`"mailboxes":[5]`)
+  })
+}
+
+test "a route pays the rate that it was issued at" {
+  with_server(() => {
+    owner = open_board()
+    ann = hired(owner, "ann")
+    route = ask_for_route(ann)
+    _ = owner.put("/terms", `{"cents_per_flyer":1}`)
+    _ = report(owner, route, "ab left")
+    expect ann.get("/me").int_at("cents.earned") == 50
+  })
+}
+
+test "a report has to be about the walker's own route" {
+  with_server(() => {
+    owner = open_board()
+    ann = hired(owner, "ann")
+    route = ask_for_route(ann, bag: 10)
+    expect report(hired(owner, "bo"), route, "ab left").status() == 404
+    expect refusal(report(ann, route, "bc left")) == "400 not_on_route"
+    expect refusal(report(ann, route, "ab left", locked: [6])) == "400 not_on_route"
+    expect refusal(report(ann, route, "ab left", missed: [6])) == "400 not_on_route"
+    expect refusal(report(ann, route, "ab left", locked: [1], missed: [1])) == "400 listed_twice"
+    expect report(ann, route, "ab left", locked: [1, 1]).int_at("delivered") == 4
+  })
+}
+
+test "lost and returned flyers can't be delivered" {
+  with_server(() => {
+    owner = open_board()
+    ann = hired(owner, "ann")
+    route = ask_for_route(ann, bag: 10)
+    _ = ann.post("{account_path(ann)}/losses", `{"flyers":4}`)
+    _ = owner.post("{account_path(ann)}/returns", `{"flyers":3}`)
+    expect refusal(report(ann, route, "ab left")) == "409 not_carried"
+    expect ann.get("/blocks/ab").int_at("left.delivered") == 0
+
+    _ = report(ann, route, "ab left", missed: [4, 5])
+    expect flyers_of(ann) == `{"issued":10,"delivered":3,"returned":3,"lost":4,"carried":0}`
+  })
+}
+
+test "a side that's reported twice at once is paid once" {
+  with_server(() => {
+    ann = hired(open_board(), "ann")
+    route = ask_for_route(ann)
+    statuses =
+      simulate(only: [], () => tasks.map_index(2, _ => report(ann, route, "ab left").status()))
+    expect statuses.sorted() == [200, 409]
+    expect ann.get("/me").int_at("cents.earned") == 50
+  })
+}
