@@ -1,4 +1,4 @@
-// Giving out routes.
+// Giving out routes, and taking them back.
 import error
 import server/saved_state { Tx }
 import ./access
@@ -66,4 +66,23 @@ fn held_sides(state: State) -> Set<(Text, Hand)> {
   var held = Set<(Text, Hand)>()
   for row in state.routes.all_by(it => it.open_for) { held.extend(row.value().held_sides()) }
   held
+}
+
+// The sides that weren't reported are free for the next walker. The flyers stay in the bag.
+pub fn end_route(edit state: State, id: Str) -> Route {
+  var route = error.found(state.routes.get(id))
+  if route.status is not :open {
+    fail error.conflict("the route isn't open", code: "route_closed")
+  }
+
+  route.status = :ended
+  state.routes.put(id, route)
+  route
+}
+
+// Runs when an open route's time is up.
+pub fn expire_route(edit state: State, edit _tx: Tx, id: Str) {
+  var route = state.routes.get(id) else panic("a route that's due is there")
+  route.status = :expired
+  state.routes.put(id, route)
 }

@@ -22,10 +22,11 @@ pub fn record(edit state: State, route_id: Str, visit: Visit) -> Route {
     fail error.conflict("that side has been reported", code: "already_reported")
   }
 
+  check_takes_report(state, route, visit)
   report = sort_mailboxes(drop.mailboxes, visit)
   flyers = report.delivered.size
 
-  var block = state.blocks.get(visit.block) else panic("a block stays while a route is on it")
+  var block = state.blocks.get(visit.block) else fail rerouted()
   block.side(visit.side).mark(report.delivered, :delivered)
   block.side(visit.side).mark(report.locked, :locked)
   state.blocks.put(visit.block, block)
@@ -38,6 +39,20 @@ pub fn record(edit state: State, route_id: Str, visit: Visit) -> Route {
   route.add_report(index, report)
   state.routes.put(route_id, route)
   route
+}
+
+// Someone who did the work and reports it late is still paid, unless the side has been given to
+// someone else.
+fn check_takes_report(state: State, route: Route, visit: Visit) {
+  match route.status {
+    :open => {}
+    :expired => if state.is_held(visit.block, visit.side) { fail rerouted() }
+    :finished | :ended => fail error.conflict("the route isn't open", code: "route_closed")
+  }
+}
+
+fn rerouted() -> error.Error {
+  error.conflict("the route expired, and that side has moved on", code: "rerouted")
 }
 
 fn sort_mailboxes(mailboxes: [MailboxNumber], visit: Visit) -> Report {

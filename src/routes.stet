@@ -4,8 +4,12 @@ import ./loops { Drop, Loop }
 import ./pay { CentsPerFlyer }
 import ./streets { Hand, MailboxNumber }
 
-// A route is finished once every side has been reported.
-pub type Status = open | finished
+// A route is finished once every side has been reported. It's ended if its walker or the owner
+// stops it sooner, and expired if nobody does.
+pub type Status = open | finished | ended | expired
+
+// How long a walker keeps their sides after their stated time is up.
+const grace = 1h
 
 // What happened at each of a drop's mailboxes. Those that were missed are still waiting.
 pub data Report is Json {
@@ -23,6 +27,8 @@ pub data Route {
   reports: Map<Size, Report> = Map(),  // by the step's index
   delivered: Size = 0,
 }
+
+pub fn Route.expires_at(self) -> Moment { @issued_at + 1m * @walk.outing.minutes + grace }
 
 // The sides that nobody else may be given, each as its block and hand.
 pub fn Route.held_sides(self) -> List<(Text, Hand)> {

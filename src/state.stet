@@ -6,7 +6,7 @@ import ./flyers { Ledger }
 import ./loops { Step }
 import ./pay { Terms, Wages }
 import ./routes { Route }
-import ./streets { Block, Corner }
+import ./streets { Block, Corner, Hand }
 
 // The account role of the board's owner. Everyone who signs up has role 0.
 pub const owner_role = 1
@@ -27,6 +27,7 @@ pub data RouteIndexes {
   open_for: store.Index<Text>,       // by walker
   holds: store.Index<(Text, Text)>,  // by block and hand
   crosses: store.Index<Text>,        // by block
+  expires: store.Due,
 }
 
 pub RouteIndexes is store.Indexes<Text, Route> {
@@ -38,6 +39,7 @@ pub RouteIndexes is store.Indexes<Text, Route> {
     // from being held twice, so a hold is recorded nowhere else.
     for (block, hand) in route.held_sides() { @holds.add_unique((block, hand.name)) }
     @open_for.add_unique(route.walker)
+    @expires.add(route.expires_at())
     for step in route.walk.steps { @crosses.add(step.block) }
   }
 }
@@ -62,6 +64,10 @@ pub type State {
 }
 
 pub State is store.Tables
+
+pub fn State.is_held(self, block: Str, hand: Hand) -> Bool {
+  @routes.count_by(it => it.holds, (block, hand.name)) > 0
+}
 
 pub const database = saved_state.Database<State>.new()
 
@@ -98,8 +104,10 @@ pub State is saved_state.Stored {
       == i128(stock.on_hand) - i128(before.stock.on_hand) + handed_out
     tx.guard_rule("every flyer is in stock or in a walker's ledger", stock_adds_up)
 
-    own_routes = routes.all_old_rows(before.routes, route => route.walker == tx.user_id)
-      and routes.all_new_values(before.routes, route => route.walker, id => id == tx.user_id)
+    own_routes = routes.all_changes(before.routes, (_, was, now) => {
+      (was else now)?.walker == tx.user_id or is_expiry(was, now, tx.now)
+    })
+
     tx.guard_rule("a walker changes only their own routes", is_owner or own_routes)
 
     follows_map = routes.all_new_values(
@@ -154,6 +162,11 @@ pub State is saved_state.Stored {
     is_small = corners.size() <= 5_000 and blocks.size() <= 5_000
     tx.guard_rule("the map is within its quota", is_small, message: "The map is full.")
   }
+}
+
+// The server does this by itself, for no user.
+fn is_expiry(was: Route?, now: Route?, time: Moment) -> Bool {
+  was is some(route) and time >= route.expires_at() and now == Route { ..route, status: :expired }
 }
 
 fn is_true_to(step: Step, block: Block) -> Bool {

@@ -177,3 +177,15 @@ test "coverage, deliveries and pay move together" {
     _ = state.walkers.update("ann", ann => ann.wages.earn(1))
   }) == "a walker earns each route's rate for each flyer delivered"
 }
+
+test "a route can't be made to expire early" {
+  expect broken_from(with_open_route(), "", state => {
+    _ = state.routes.update("r", route => route.status = :expired)
+  }) == "a walker changes only their own routes"
+}
+
+fn with_open_route() -> State {
+  var state = small_board()
+  state.routes.put("r", route_for("ann", first_step))
+  state
+}

@@ -1,5 +1,6 @@
 // Changes to the walkers' accounts.
 import error
+import ./dispatch
 import ./state { State, Walker }
 
 // Someone who is hired again keeps their old account.
@@ -12,6 +13,10 @@ pub fn hire(edit state: State, id: Str, name: Str) -> Walker {
 
 pub fn dismiss(edit state: State, id: Str) -> Walker {
   var walker = error.found(state.walkers.get(id))
+  if state.routes.find(it => it.open_for, id) is some((route_id, _)) {
+    _ = dispatch.end_route(edit state, route_id)
+  }
+
   walker.is_hired = false
   state.walkers.put(id, walker)
   walker

@@ -1,6 +1,7 @@
 // The endpoints for walkers' routes.
 import json { Json }
 import server/http { Created, Reply, Request, Response, SignedIn }
+import server/jobs
 import server/verbs { Verbs }
 import /src/access
 import /src/dispatch
@@ -13,6 +14,10 @@ import /src/streets { Hand, MailboxNumber, MapId }
 pub fn add_routes(edit router: http.Router<Text>) {
   router.read("GET /routes/:id", show)
   router.write("POST /routes/:id/reports", add_report)
+  router.write("POST /routes/:id/end", end)
+  router.background(() => {
+    jobs.when_due(database, state => state.routes.times(it => it.expires), dispatch.expire_route)
+  })
 
   // Planning the longest route on the largest map can take longer than the usual limit.
   router.with(http.Options { cpu: 2s }, group => group.write("POST /routes", ask))
@@ -35,6 +40,7 @@ data RouteView is Json {
   status: Status,
   corner: Text,
   issued_at: Moment,
+  expires_at: Moment,
   minutes: Int,
   metres: Int,
   empty_metres: Int,
@@ -52,6 +58,7 @@ fn view(id: Str, route: Route) -> RouteView {
     status,
     corner: walk.outing.start,
     issued_at,
+    expires_at: route.expires_at(),
     minutes: walk.minutes(),
     metres: walk.metres(),
     empty_metres: walk.empty_metres(),
@@ -96,5 +103,12 @@ fn add_report(caller: SignedIn<Text>, request: Request, id: Str, visit: Visit) -
     _ = access.route(state, writer, id)
     access.check_on_team(state, writer)
     http.json_of(200, view(id, reports.record(edit state, id, visit)))
+  })
+}
+
+fn end(caller: SignedIn<Text>, request: Request, id: Str) -> Response {
+  database.write(request, caller, (state, tx) => {
+    _ = access.route(state, access.writer_for(tx), id)
+    http.json_of(200, view(id, dispatch.end_route(edit state, id)))
   })
 }

@@ -1,0 +1,79 @@
+import server/scenarios { kill, start, wait }
+import ./scenes {
+  account_path, ask_for_route, hired, open_board, refusal, report, route_path, sides_of,
+  with_server,
+}
+
+with scenarios
+
+test "what's left of an ended route goes to the next walker" {
+  with_server(() => {
+    owner = open_board()
+    (ann, bo) = (hired(owner, "ann"), hired(owner, "bo"))
+    route = ask_for_route(ann)
+    _ = report(ann, route, "ab left")
+    expect refusal(ask_for_route(bo)) == "409 no_work"
+    expect bo.post("{route_path(route)}/end", "").status() == 404
+
+    ender = if each(true, false) { ann } else { owner }
+    expect ender.post("{route_path(route)}/end", "").text_at("status") == "ended"
+    expect refusal(ann.post("{route_path(route)}/end", "")) == "409 route_closed"
+    expect refusal(report(ann, route, "ab right")) == "409 route_closed"
+    expect sides_of(ask_for_route(bo)) == ["ab right", "bc left", "bc right"]
+  })
+}
+
+test "dismissing a walker frees their sides, and keeps what they're owed" {
+  with_server(() => {
+    owner = open_board()
+    ann = hired(owner, "ann")
+    route = ask_for_route(ann)
+    _ = report(ann, route, "ab left")
+    expect owner.post("{account_path(ann)}/dismiss", "").int_at("cents.owed") == 50
+    expect refusal(report(ann, route, "ab right")) == "403 not_hired"
+    expect ask_for_route(hired(owner, "bo")).int_at("flyers") == 15
+    expect owner.post("/walkers", `{"name":"ann"}`).int_at("flyers.carried") == 15
+  })
+}
+
+test "a route expires an hour after the walker's time, even across a crash" {
+  with_server(() => {
+    owner = open_board()
+    (ann, bo) = (hired(owner, "ann"), hired(owner, "bo"))
+    route = ask_for_route(ann, minutes: 30)
+    kill()
+    start([])
+
+    wait(89m)
+    expect refusal(ask_for_route(bo)) == "409 no_work"
+    wait(2m)
+    expect ann.get(route_path(route)).text_at("status") == "expired"
+    expect ask_for_route(bo).int_at("flyers") == 20
+  })
+}
+
+test "a late report counts, unless someone else has had the side" {
+  with_server(() => {
+    owner = open_board()
+    (ann, bo) = (hired(owner, "ann"), hired(owner, "bo"))
+    late = ask_for_route(ann)
+    wait(3h)
+    next = ask_for_route(bo, bag: 10)
+    _ = report(bo, next, "ab left")
+
+    expect refusal(report(ann, late, "ab left")) == "409 rerouted"
+    expect refusal(report(ann, late, "ab right")) == "409 rerouted"
+    expect report(ann, late, "bc left").int_at("delivered") == 5
+    expect ann.get("/me").int_at("cents.earned") == 50
+  })
+}
+
+test "a walker gets at most 50 routes in a day" {
+  with_server(() => {
+    ann = hired(open_board(), "ann")
+    for _ in 0..50 { _ = ann.post("{route_path(ask_for_route(ann))}/end", "") }
+    expect refusal(ask_for_route(ann)) == "429 too_many_routes"
+    wait(24h)
+    expect ask_for_route(ann).status() == 201
+  })
+}
