@@ -43,10 +43,16 @@ pub fn walker(state: State, viewer: Viewer, id: Str) -> Walker {
   error.found(state.walkers.get(id))
 }
 
+pub fn Viewer.may_see(self, found: Route) -> Bool {
+  claim result == (@is_owner or found.walker == @id)
+
+  @is_owner or found.walker == @id
+}
+
 pub fn route(state: State, viewer: Viewer, id: Str) -> Route {
   claim if succeeds { viewer.is_owner or result.walker == viewer.id }
 
   found = error.found(state.routes.get(id))
-  if not viewer.is_owner and found.walker != viewer.id { fail error.not_found() }
+  if not viewer.may_see(found) { fail error.not_found() }
   found
 }

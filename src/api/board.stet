@@ -5,15 +5,21 @@ import server/http { Request, Response, SignedIn, Staff }
 import server/verbs { Verbs }
 import /src/access
 import /src/pay { Terms }
+import /src/progress { Progress }
 import /src/state { database }
 import /src/stock
 
 pub fn add_routes(edit router: http.Router<Text>) {
+  router.read("GET /board", show_progress)
   router.write("POST /stock", add_stock)
   router.read("GET /terms", show_terms)
 
   // allow(mass-assignment): every one of the terms is the owner's to set
   router.write("PUT /terms", set_terms)
+}
+
+fn show_progress(_: Staff<Text>, request: Request) -> Progress {
+  database.read(request, state => progress.summarize(state))
 }
 
 type StockChange = Int where -1_000_000 <= it <= 1_000_000

@@ -1,5 +1,7 @@
 import server/scenarios
-import /src/scenes { hired, log_in_owner, refusal, with_server }
+import /src/scenes {
+  account_path, ask_for_route, hired, log_in_owner, open_board, refusal, report, with_server,
+}
 
 with scenarios
 
@@ -20,5 +22,24 @@ test "walkers can read the owner's terms" {
     expect owner.put("/terms", `{"cents_per_flyer":12}`).status() == 200
     expect ann.get("/terms").body
       == `{"cents_per_flyer":12,"seconds_per_km":800,"seconds_per_mailbox":20}`
+  })
+}
+
+test "the board adds up the coverage, the flyers and the pay" {
+  with_server(() => {
+    owner = open_board()
+    (ann, bo) = (hired(owner, "ann"), hired(owner, "bo"))
+    _ = report(ann, ask_for_route(ann, bag: 10), "ab left", locked: [1])
+    _ = report(bo, ask_for_route(bo), "bc left", missed: [1, 2])
+    _ = bo.post("{account_path(bo)}/losses", `{"flyers":1}`)
+    _ = owner.post("{account_path(ann)}/returns", `{"flyers":2}`)
+    _ = owner.post("{account_path(ann)}/payments", `{"cents":25}`)
+
+    board = owner.get("/board")
+    expect board.json_at("mailboxes") == `{"total":20,"delivered":7,"locked":1,"waiting":12}`
+    expect board.json_at("sides") == `{"finished":1,"held":2,"free":1}`
+    expect board.json_at("flyers")
+      == `{"received":100,"on_hand":82,"issued":20,"delivered":7,"returned":2,"lost":1,"carried":10}`
+    expect board.json_at("cents") == `{"earned":70,"paid":25,"owed":45}`
   })
 }

@@ -10,8 +10,10 @@ import /src/reports { Visit }
 import /src/routes { Report, Route, Status }
 import /src/state { database }
 import /src/streets { Hand, MailboxNumber, MapId }
+import ./paging { Listing, Paging, listing }
 
 pub fn add_routes(edit router: http.Router<Text>) {
+  router.read("GET /routes", list)
   router.read("GET /routes/:id", show)
   router.write("POST /routes/:id/reports", add_report)
   router.write("POST /routes/:id/end", end)
@@ -47,10 +49,10 @@ data RouteView is Json {
   flyers: Int,
   delivered: Int,
   cents_per_flyer: Int,
-  steps: List<StepView>,
+  steps: List<StepView>? = none,  // Lists leave these out.
 }
 
-fn view(id: Str, route: Route) -> RouteView {
+fn summary(id: Str, route: Route) -> RouteView {
   Route { walker, walk, cents_per_flyer, issued_at, status, delivered, .. } = route
   RouteView {
     id,
@@ -65,8 +67,12 @@ fn view(id: Str, route: Route) -> RouteView {
     flyers: walk.flyers(),
     delivered,
     cents_per_flyer,
-    steps: List.filled_by(walk.steps.size, index => step_view(route, index)),
   }
+}
+
+fn view(id: Str, route: Route) -> RouteView {
+  steps = List.filled_by(route.walk.steps.size, index => step_view(route, index))
+  RouteView { ..summary(id, route), steps }
 }
 
 fn step_view(route: Route, index: Size) -> StepView {
@@ -80,6 +86,24 @@ fn step_view(route: Route, index: Size) -> StepView {
     mailboxes: drop?.mailboxes,
     report: route.reports.get(index),
   }
+}
+
+data Filter is http.Query { status: Status? }
+
+// The newest come first.
+fn list(
+  caller: SignedIn<Text>,
+  request: Request,
+  paging: Paging,
+  filter: Filter,
+) -> Listing<RouteView> {
+  database.read(request, state => {
+    viewer = access.viewer_for(caller)
+    listing(state.routes.all().reversed().page(paging.from, paging.limit, (id, route) => {
+      is_wanted = filter.status is none or filter.status == route.status
+      if is_wanted and viewer.may_see(route) { summary(id, route) } else { none }
+    }))
+  })
 }
 
 fn show(caller: SignedIn<Text>, request: Request, id: Str) -> RouteView {

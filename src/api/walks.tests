@@ -67,3 +67,17 @@ test "a block can't be changed while an open route goes along it" {
     expect enter_block(owner, "bc", 1, 1).status() == 200
   })
 }
+
+test "a walker lists their own routes, and the owner everyone's" {
+  with_server(() => {
+    owner = open_board()
+    (ann, bo) = (hired(owner, "ann"), hired(owner, "bo"))
+    _ = ann.post("{route_path(ask_for_route(ann))}/end", "")
+    _ = ask_for_route(ann, bag: 10)
+    newest = ask_for_route(bo).text_at("id")
+
+    expect ann.get("/routes").int_at("items.size") == 2
+    expect owner.get("/routes").text_at("items.0.id") == newest
+    expect owner.get("/routes?status=open").int_at("items.size") == 2
+  })
+}
