@@ -18,6 +18,7 @@ fn set_up_walker(name: Str) -> Customer {
     staff_only: [
       "PUT DELETE /corners/:id",
       "PUT DELETE /blocks/:id",
+      "/blocks/:id/retry",
       "/board",
       "/stock",
       "PUT /terms",

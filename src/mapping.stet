@@ -28,6 +28,15 @@ pub fn remove_block(edit state: State, id: Str) {
   state.blocks.remove(id)
 }
 
+// Puts the mailboxes that were behind locked gates back on the board.
+pub fn retry_gates(edit state: State, id: Str) -> Block {
+  var block = error.found(state.blocks.get(id))
+  block.left.unlock()
+  block.right.unlock()
+  state.blocks.put(id, block)
+  block
+}
+
 pub fn remove_corner(edit state: State, id: Str) {
   if not state.corners.has(id) { fail error.not_found() }
   if state.blocks.count_by(it => it.corner, id) > 0 {

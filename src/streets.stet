@@ -53,6 +53,12 @@ pub fn Side.mark(edit self, numbers: [MailboxNumber], outcome: Mailbox) {
   }
 }
 
+pub fn Side.unlock(edit self) {
+  for edit mailbox in @mailboxes {
+    if mailbox is :locked { mailbox = :waiting }
+  }
+}
+
 // Adds or removes mailboxes at the far end. Returns none if that would erase a delivery.
 fn Side.resized(self, count: MailboxCount) -> Side? {
   if count >= @mailboxes.size {

@@ -6,7 +6,7 @@ import server/verbs { Verbs }
 import /src/access
 import /src/mapping
 import /src/state { database }
-import /src/streets { Block, Corner, MailboxNumber, MapId, Name, Side, Survey }
+import /src/streets { Block, Corner, Mailbox, MailboxNumber, MapId, Name, Side, Survey }
 import ./paging { Listing, Paging, listing }
 
 pub fn add_routes(edit router: http.Router<Text>) {
@@ -17,6 +17,7 @@ pub fn add_routes(edit router: http.Router<Text>) {
   router.read("GET /blocks/:id", show_block)
   router.write("PUT /blocks/:id", put_block)
   router.write("DELETE /blocks/:id", remove_block)
+  router.write("POST /blocks/:id/retry", retry_gates)
 }
 
 data CornerForm is Json { name: Name }
@@ -71,12 +72,20 @@ fn block_view(id: Str, block: Block) -> BlockView {
   BlockView { id, street, from, to, metres, left: side_view(left), right: side_view(right) }
 }
 
-fn list_blocks(caller: SignedIn<Text>, request: Request, paging: Paging) -> Listing<BlockView> {
+data BlockFilter is http.Query { has: Mailbox? }
+
+fn list_blocks(
+  caller: SignedIn<Text>,
+  request: Request,
+  paging: Paging,
+  filter: BlockFilter,
+) -> Listing<BlockView> {
   database.read(request, state => {
     access.check_on_team(state, access.viewer_for(caller))
-    listing(
-      state.blocks.all().page(paging.from, paging.limit, (id, block) => block_view(id, block))
-    )
+    listing(state.blocks.all().page(paging.from, paging.limit, (id, block) => {
+      if filter.has is some(wanted) and block.count(wanted) == 0 { return none }
+      block_view(id, block)
+    }))
   })
 }
 
@@ -98,6 +107,12 @@ fn remove_block(owner: Staff<Text>, request: Request, id: Str) -> Response {
   database.write(request, owner, (state, _) => {
     mapping.remove_block(edit state, id)
     http.empty(204)
+  })
+}
+
+fn retry_gates(owner: Staff<Text>, request: Request, id: Str) -> Response {
+  database.write(request, owner, (state, _) => {
+    http.json_of(200, block_view(id, mapping.retry_gates(edit state, id)))
   })
 }
 

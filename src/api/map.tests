@@ -1,5 +1,8 @@
 import server/scenarios { anonymous }
-import /src/scenes { log_in_owner, enter_block, refusal, sign_up, with_server }
+import /src/scenes {
+  ask_for_route, hired, open_board, report, sides_of, log_in_owner, enter_block, refusal, sign_up,
+  with_server,
+}
 
 with scenarios
 
@@ -51,5 +54,34 @@ test "lists come in pages" {
     expect owner.get("/corners").int_at("items.size") == 3
     next = owner.get("/blocks?limit=1").text_at("next")
     expect owner.get("/blocks?limit=1&from={next}").text_at("items.0.id") == "bc"
+  })
+}
+
+test "the owner finds the locked gates, and has just those tried again" {
+  with_server(() => {
+    owner = open_board()
+    ann = hired(owner, "ann")
+    route = ask_for_route(ann)
+    for side in ["ab left", "ab right", "bc left"] { _ = report(ann, route, side) }
+    _ = report(ann, route, "bc right", locked: [3])
+    expect refusal(ask_for_route(ann)) == "409 no_work"
+
+    locked = owner.get("/blocks?has=locked")
+    expect locked.int_at("items.size") == 1 and locked.text_at("items.0.id") == "bc"
+    expect owner.post("/blocks/bc/retry", "").int_at("right.waiting") == 1
+    again = ask_for_route(ann)
+    expect sides_of(again) == ["bc right"] and again.contains(`"mailboxes":[3]`)
+  })
+}
+
+test "a block that has had flyers can grow, but can't lose them" {
+  with_server(() => {
+    owner = open_board()
+    ann = hired(owner, "ann")
+    _ = report(ann, ask_for_route(ann, bag: 5), "ab left")
+    expect refusal(owner.delete("/blocks/ab")) == "409 already_visited"
+    expect refusal(enter_block(owner, "ab", 4, 5)) == "409 already_visited"
+    expect enter_block(owner, "ab", 7, 5).json_at("left")
+      == `{"mailboxes":7,"delivered":5,"waiting":2,"locked":[]}`
   })
 }
