@@ -1,38 +1,59 @@
-// Tests of the whole server, which find each endpoint by themselves.
+// Tests of the whole server. The first two find each endpoint by themselves.
+import tasks
 import server/access_test { Customer }
 import server/request_search
-import server/scenarios
-import ./scenes { hired, log_in, log_in_owner, enter_block, with_server }
+import server/scenarios { TestClient }
+import ./scenes {
+  account_path, ask_for_route, enter_block, hired, log_in, log_in_owner, open_board, report,
+  route_path, sides_of, with_server,
+}
 
 with scenarios
 
-// Each walker is a customer, to be kept apart from the others.
+fn with_open_board(scene: fn()) {
+  with_server(() => {
+    _ = enter_block(open_board(), "cd", 30, 30)
+    scene()
+  })
+}
+
+// Each walker is a customer, to be kept apart from the others. This uses each endpoint that a
+// made-up request wouldn't get to work, and leaves the walker partway along a route.
 fn set_up_walker(name: Str) -> Customer {
   owner = log_in_owner()
-  _ = enter_block(owner, "ab", 2, 2)
+  walker = hired(owner, name)
   _ = owner.put("/corners/spare", `{"name":"Spare"}`)
   _ = owner.delete("/corners/spare")
+  _ = walker.post("{route_path(ask_for_route(walker, bag: 10))}/end", "")
+
+  route = ask_for_route(walker, bag: 10)
+  sides = sides_of(route) catch _ { panic("a route has steps") }
+  _ = report(walker, route, sides[0], locked: [1, 2, 3])
+  _ = walker.post("{account_path(walker)}/losses", `{"flyers":1}`)
+  _ = owner.post("{account_path(walker)}/returns", `{"flyers":1}`)
+  _ = owner.post("{account_path(walker)}/payments", `{"cents":1}`)
+
   Customer {
-    people: [hired(owner, name), log_in(name)],
+    people: [walker, log_in(name)],
     staff: [owner],
     staff_only: [
       "PUT DELETE /corners/:id",
-      "PUT DELETE /blocks/:id",
-      "/blocks/:id/retry",
+      "PUT DELETE POST /blocks/*",
       "/board",
       "/stock",
       "PUT /terms",
-      "/walkers/:id/payments",
       "/walkers",
-      "/walkers/:id/returns",
       "/walkers/:id/dismiss",
+      "/walkers/:id/payments",
+      "/walkers/:id/returns",
     ],
   }
 }
 
 test "each endpoint keeps walkers apart" {
   set_time_limit(5m)
-  access_test.run(with_server, set_up_walker, [
+
+  access_test.run(with_open_board, set_up_walker, [
     :shared("GET /terms"),
     :shared("GET /corners"),
     :shared("GET /blocks/*"),
@@ -40,5 +61,32 @@ test "each endpoint keeps walkers apart" {
 }
 
 test "no sequence of requests breaks a rule" (seed: request_search.Seed) {
-  request_search.run(with_server, seed, set_up_walker)
+  set_time_limit(5m)
+  request_search.run(with_open_board, seed, set_up_walker)
+}
+
+fn keyed(client: TestClient, key: Str) -> TestClient { client.with_header("idempotency-key", key) }
+
+// This runs many times, each with a different fault inside `simulate`.
+test "whatever fails, an acknowledged write is kept and a retry doesn't count twice" {
+  with_server(() => {
+    owner = open_board()
+    (ann, bo) = (hired(owner, "ann"), hired(owner, "bo"))
+    route = ask_for_route(ann, bag: 10)
+    (reported, asked) = simulate(
+      () => tasks.all(
+        () => report(keyed(ann, "report"), route, "ab left"),
+        () => ask_for_route(keyed(bo, "ask")),
+      )
+    )
+
+    // A call that was cut off has no status, so this matches on how it ended.
+    if reported.end is :status(200) { expect ann.get("/me").int_at("cents.earned") == 50 }
+    if asked.end is :status(201) { expect bo.get(route_path(asked)).status() == 200 }
+
+    expect report(keyed(ann, "report"), route, "ab left").status() == 200
+    expect sides_of(ask_for_route(keyed(bo, "ask"))) == ["bc left", "bc right"]
+    expect owner.get("/board").json_at("flyers")
+      == `{"received":100,"on_hand":80,"issued":20,"delivered":5,"returned":0,"lost":0,"carried":15}`
+  })
 }
