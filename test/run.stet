@@ -1,11 +1,26 @@
-// Runs the built server, for what a simulation can't show: real sockets and files, and speed.
+// Runs the built server, for what a simulation can't show: real sockets and files, and speed. It
+// enters the largest map, has a crowd of walkers work at once, and checks the board against what
+// they did, before and after a kill.
+import error
 import exec
 import json { Json }
 import settings
+import tasks
 import web
 
 data Login is Json { name: Text, password: Text }
 data Session is Json { token: Text }
+data Survey is Json { street: Text, from: Text, to: Text, metres: Int, left: Int, right: Int }
+data Step { block: Text, from: Text, to: Text, side: Text?, mailboxes: List<Int> = [] }
+data Route is Json { id: Text, minutes: Int, flyers: Int, steps: List<Step> }
+data Visit is Json { block: Text, side: Text }
+data Flyers { issued: Int, delivered: Int, carried: Int }
+data Cents { earned: Int }
+data Board is Json { flyers: Flyers, cents: Cents }
+
+const quota = 5_000
+const width = 50
+const center = width * width / 2 + width / 2
 
 // Starts the server, and waits until it says that it's ready.
 fn start() -> exec.Child {
@@ -35,9 +50,114 @@ fn enter(path: Url, name: Str) -> web.Client {
   client
 }
 
+fn put(client: web.Client, path: Url, body: Str) {
+  _ = client.request(path, web.Request { method: "PUT", body: :json(body) })
+}
+
+// Calls `work` with each number below the quota, 20 at a time.
+fn up_to_quota(work: concurrent fn(Int) fails error.Error) {
+  _ = tasks.map_index(20, first => for number in first..quota by 20 { work(number) })
+}
+
+// A grid whose rows wrap around. Half of the corners have no blocks.
+fn enter_map(owner: web.Client, mailboxes: concurrent fn(Int) -> (Int, Int)) {
+  up_to_quota(number => {
+    from = number / 2
+    to = if number % 2 == 0 { from + 1 } else { from + width }
+    (left, right) = mailboxes(number)
+    metres = 60 + number * 37 % 80
+    survey = Survey { street: "Mill Lane", from: "{from}", to: "{to}", metres, left, right }
+    put(owner, "/blocks/{number}", json.encode(survey))
+  })
+}
+
+fn ask(walker: web.Client, minutes: Int, bag: Int) -> Route {
+  corner = "{center}"
+  asking = json.object().put("corner", corner).put("minutes", minutes).put("bag", bag).finish()
+  route = walker.post_json<Route>("/routes", asking)
+  if route.minutes > minutes or route.flyers > bag { panic("the route is too big") }
+
+  var at = corner
+  for step in route.steps {
+    if step.from != at { panic("the route has a gap") }
+    at = step.to
+  }
+
+  if at != corner { panic("the route doesn't come back") }
+  route
+}
+
+fn end(walker: web.Client, route: Route) { _ = walker.post("/routes/{route.id}/end", :json("\{}")) }
+
+fn time_longest_route(walker: web.Client, map_name: Literal) {
+  began = Clock.monotonic()
+  route = ask(walker, 720, 5_000)
+  Console.print(
+    "{map_name}: {route.steps.size} steps, {route.flyers} flyers, {Clock.monotonic() - began}"
+  )
+  end(walker, route)
+}
+
+// Takes three routes, and gives each one up before its last side. Returns the mailboxes served.
+fn work(walker: web.Client) -> List<Text> {
+  var served = List<Text>()
+  for _ in 0..3 {
+    route = ask(walker, 120, 150)
+    drops = route.steps.filter(step => step.side is not none)
+    for step in drops[..drops.size - 1] {
+      side = step.side else panic("it was filtered")
+      _ = walker.post("/routes/{route.id}/reports", :json(json.encode(Visit {
+        block: step.block,
+        side,
+      })))
+
+      served.append(step.mailboxes.map(number => "{step.block} {side} {number}"))
+    }
+
+    end(walker, route)
+  }
+
+  served
+}
+
+fn check_board(owner: web.Client, served: [Text]) {
+  Board { flyers, cents } = owner.get_json<Board>("/board")
+  if Set.of(served).size != served.size { panic("a mailbox got two flyers") }
+  if flyers.delivered != served.size or cents.earned != 10 * served.size {
+    panic("work was miscounted")
+  }
+
+  if flyers.issued != flyers.delivered + flyers.carried { panic("flyers are missing") }
+}
+
 fn main() {
-  server = start()
+  var server = start()
   owner = enter("/login", "olga")
-  _ = owner.request("/corners/a", web.Request { method: "PUT", body: :json(`{"name":"A"}`) })
+  walkers = List.filled_by(8, number => {
+    walker = enter("/join", "walker{number}")
+    _ = owner.post("/walkers", :json(json.object().put("name", "walker{number}").finish()))
+    walker
+  })
+
+  _ = owner.post("/stock", :json(`{"flyers":1000000}`))
+  up_to_quota(number => put(owner, "/corners/{number}", `{"name":"A corner"}`))
+
+  // At this pace, the time doesn't limit a route. Scattered mailboxes are the most work to plan.
+  put(owner, "/terms", `{"cents_per_flyer":10,"seconds_per_km":1,"seconds_per_mailbox":0}`)
+  enter_map(owner, number => (if number % 13 == 0 { 1 } else { 0 }, 0))
+  time_longest_route(walkers[0], "scattered")
+  enter_map(owner, _ => (1_000, 1_000))
+  time_longest_route(walkers[0], "towers")
+  enter_map(owner, number => (5 + number % 17, number % 23))
+  time_longest_route(walkers[0], "houses")
+
+  put(owner, "/terms", `{"cents_per_flyer":10}`)
+  served = tasks.map(walkers, walker => work(walker)).flat_map(mailboxes => mailboxes)
+  if served.is_empty() { panic("nothing was delivered") }
+  check_board(owner, served)
+
+  _ = exec.stop(server, :kill, 0s)
+  server = start()
+  check_board(owner, served)
   if exec.stop(server, :term, 10s) is not :exited(0) { panic("the server didn't stop cleanly") }
 }
