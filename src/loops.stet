@@ -2,8 +2,10 @@
 import server/store
 import ./streets { Hand, MailboxNumber, MapId, Metres, max_mailboxes }
 
+pub const max_bag = 5_000
+
 pub type Minutes = Int where 1 <= it <= 720
-pub type BagSize = Int where 1 <= it <= 5_000
+pub type BagSize = Int where 1 <= it <= max_bag
 pub type SecondsPerKm = Int where 1 <= it <= 3_600
 pub type SecondsPerMailbox = Int where 0 <= it <= 600
 

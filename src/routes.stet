@@ -1,6 +1,6 @@
 // A loop that has been given to a walker, and what they've reported of it.
 import json { Json }
-import ./loops { Drop, Loop }
+import ./loops { Drop, Loop, max_bag }
 import ./pay { CentsPerFlyer }
 import ./streets { Hand, MailboxNumber }
 
@@ -18,6 +18,8 @@ pub data Report is Json {
   missed: List<MailboxNumber>,
 }
 
+pub type Delivered = Int where 0 <= it <= max_bag
+
 pub data Route {
   walker: Text,
   walk: Loop,
@@ -25,7 +27,7 @@ pub data Route {
   issued_at: Moment,
   status: Status = :open,
   reports: Map<Size, Report> = Map(),  // by the step's index
-  delivered: Size = 0,
+  delivered: Delivered = 0,
 }
 
 pub fn Route.expires_at(self) -> Moment { @issued_at + 1m * @walk.outing.minutes + grace }

@@ -6,7 +6,7 @@ import ./flyers { Ledger }
 import ./loops { Step }
 import ./pay { Terms, Wages }
 import ./routes { Route }
-import ./streets { Block, Corner, Hand }
+import ./streets { Block, Corner, Hand, Side }
 
 // The account role of the board's owner. Everyone who signs up has role 0.
 pub const owner_role = 1
@@ -82,33 +82,43 @@ pub State is saved_state.Stored {
 
     same_map = corners.all_changes(before.corners, (_, _, _) => false)
       and blocks.all_changes(before.blocks, (_, was, now) => was?.survey() == now?.survey())
-    tx.guard_rule("only the owner changes the map", is_owner or same_map)
+    kept_map = tx.keeps_rule("only the owner changes the map", is_owner or same_map)
+    proved require kept_map
 
     same_team = walkers.all_changes(before.walkers, (_, was, now) => was?.is_hired == now?.is_hired)
-    tx.guard_rule("only the owner hires and dismisses", is_owner or same_team)
+    kept_team = tx.keeps_rule("only the owner hires and dismisses", is_owner or same_team)
+    proved require kept_team
 
     same_stock = stock.received == before.stock.received
       and walkers.total_change(before.walkers, walker => walker.flyers.returned) == 0
-    tx.guard_rule("only the owner adds to the stock", is_owner or same_stock)
+    kept_stock = tx.keeps_rule("only the owner adds to the stock", is_owner or same_stock)
+    proved require kept_stock
 
     same_pay = terms == before.terms
       and walkers.total_change(before.walkers, walker => walker.wages.paid) == 0
-    tx.guard_rule("only the owner sets terms and records payments", is_owner or same_pay)
+    kept_pay = tx.keeps_rule("only the owner sets terms and records payments", is_owner or same_pay)
+    proved require kept_pay
 
     own_account = walkers.all_changes(before.walkers, (id, _, _) => id == tx.user_id)
-    tx.guard_rule("a walker changes only their own account", is_owner or own_account)
+    kept_own_account =
+      tx.keeps_rule("a walker changes only their own account", is_owner or own_account)
+    proved require kept_own_account
 
     handed_out =
       walkers.total_change(before.walkers, walker => walker.flyers.issued - walker.flyers.returned)
     stock_adds_up = i128(stock.received) - i128(before.stock.received)
       == i128(stock.on_hand) - i128(before.stock.on_hand) + handed_out
-    tx.guard_rule("every flyer is in stock or in a walker's ledger", stock_adds_up)
+    kept_stock_adds_up =
+      tx.keeps_rule("every flyer is in stock or in a walker's ledger", stock_adds_up)
+    proved require kept_stock_adds_up
 
     own_routes = routes.all_changes(before.routes, (_, was, now) => {
       (was else now)?.walker == tx.user_id or is_expiry(was, now, tx.now)
     })
 
-    tx.guard_rule("a walker changes only their own routes", is_owner or own_routes)
+    kept_own_routes =
+      tx.keeps_rule("a walker changes only their own routes", is_owner or own_routes)
+    proved require kept_own_routes
 
     follows_map = routes.all_new_values(
       before.routes,
@@ -121,14 +131,27 @@ pub State is saved_state.Stored {
 
     keeps_deal = routes.all_changes(before.routes, (_, was, now) => match (was, now) {
       (some(a), some(b)) => a.walker == b.walker and a.cents_per_flyer == b.cents_per_flyer
-      else => now is not none
+      (none, some(added)) => added.cents_per_flyer == before.terms?.cents_per_flyer
+      (_, none) => false
     })
 
-    tx.guard_rule("a route keeps its walker and its rate", keeps_deal)
+    kept_deal = tx.keeps_rule("a route keeps its walker and the rate that was on offer", keeps_deal)
+    proved require kept_deal
+
+    stays_delivered = blocks.all_changes(before.blocks, (_, was, now) => {
+      block = was else return true
+      block.left.is_kept_by(now?.left else Side {})
+        and block.right.is_kept_by(now?.right else Side {})
+    })
+
+    kept_delivered =
+      tx.keeps_rule("a mailbox that has had its flyer stays that way", stays_delivered)
+    proved require kept_delivered
 
     flyers_land = blocks.total_change(before.blocks, block => block.count(:delivered))
       == walkers.total_change(before.walkers, walker => walker.flyers.delivered)
-    tx.guard_rule("each delivered flyer is in one mailbox", flyers_land)
+    kept_flyers_land = tx.keeps_rule("each delivered flyer is in one mailbox", flyers_land)
+    proved require kept_flyers_land
 
     deliveries_add_up = routes.totals_match(
       before.routes,
@@ -138,7 +161,9 @@ pub State is saved_state.Stored {
       totals_before: before.walkers,
       total: walker => walker.flyers.delivered,
     )
-    tx.guard_rule("a walker's deliveries are those of their routes", deliveries_add_up)
+    kept_deliveries_add_up =
+      tx.keeps_rule("a walker's deliveries are those of their routes", deliveries_add_up)
+    proved require kept_deliveries_add_up
 
     pay_adds_up = routes.totals_match(
       before.routes,
@@ -148,7 +173,9 @@ pub State is saved_state.Stored {
       totals_before: before.walkers,
       total: walker => walker.wages.earned,
     )
-    tx.guard_rule("a walker earns each route's rate for each flyer delivered", pay_adds_up)
+    kept_pay_adds_up =
+      tx.keeps_rule("a walker earns each route's rate for each flyer delivered", pay_adds_up)
+    proved require kept_pay_adds_up
 
     has_corners = blocks.all_new_values(before.blocks, block => block.from, id => corners.has(id))
       and blocks.all_new_values(before.blocks, block => block.to, id => corners.has(id))

@@ -17,6 +17,7 @@ fn small_board() -> State {
   var state = State {}
   for id in ["a", "b"] { state.corners.put(id, Corner { name: "Corner" }) }
   state.blocks.put("ab", block("a", "b"))
+  state.terms = Terms { cents_per_flyer: 10 }
   state.stock = Stock { received: 100, on_hand: 90 }
   var ann = Walker { name: "ann" }
   ann.flyers.issue(10)
@@ -154,8 +155,10 @@ fn broken_after_delivery(make_edit: fn(edit State) fails error.Error) -> Text? {
   broken_from(before, "owner", make_edit)
 }
 
-test "a route keeps its walker and its rate" {
-  rule = "a route keeps its walker and its rate"
+test "a route keeps its walker and the rate that was on offer" {
+  rule = "a route keeps its walker and the rate that was on offer"
+  cheap = Route { ..route_for("ann", first_step), cents_per_flyer: 1 }
+  expect broken_rule("ann", state => state.routes.put("r", cheap)) == rule
   expect broken_after_delivery(state => state.routes.remove("r")) == rule
   expect broken_after_delivery(state => {
     _ = state.routes.update("r", route => route.walker = "bo")
@@ -166,9 +169,17 @@ test "a route keeps its walker and its rate" {
   }) == rule
 }
 
+test "a mailbox that has had its flyer stays that way" {
+  rule = "a mailbox that has had its flyer stays that way"
+  expect broken_after_delivery(state => state.blocks.put("ab", block("a", "b"))) == rule
+  expect broken_after_delivery(state => state.blocks.remove("ab")) == rule
+}
+
 test "coverage, deliveries and pay move together" {
-  expect broken_after_delivery(state => state.blocks.put("ab", block("a", "b")))
-    == "each delivered flyer is in one mailbox"
+  expect broken_after_delivery(state => {
+    _ = state.blocks.update("ab", ab => ab.right.mark([1], :delivered))
+  }) == "each delivered flyer is in one mailbox"
+
   expect broken_after_delivery(state => {
     _ = state.routes.update("r", route => route.delivered += 1)
   }) == "a walker's deliveries are those of their routes"

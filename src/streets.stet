@@ -42,9 +42,26 @@ pub fn Side.numbers(self, wanted: Mailbox) -> List<MailboxNumber> {
   numbers
 }
 
+// Whether each mailbox that's delivered here is still delivered in `later`.
+pub fn Side.is_kept_by(self, later: Side) -> Bool {
+  every i in 0..@mailboxes.size {
+    @mailboxes[i] is not :delivered or later.mailboxes.get(i) == :delivered
+  }
+}
+
 // Records a walker's visit to these mailboxes, which all have to be waiting for one.
 pub fn Side.mark(edit self, numbers: [MailboxNumber], outcome: Mailbox) {
-  for number in numbers {
+  claim @mailboxes.size == old @mailboxes.size, (old self).is_kept_by(self)
+  claim if succeeds {
+    @count(:delivered)
+      == (old self).count(:delivered) + (if outcome is :delivered { numbers.size } else { 0 })
+  }
+
+  for done, number in numbers {
+    invariant @mailboxes.size == old @mailboxes.size and (old self).is_kept_by(self)
+    invariant @count(:delivered)
+      == (old self).count(:delivered) + (if outcome is :delivered { done } else { 0 })
+
     if not @is_waiting(number) {
       fail error.conflict("mailbox {number} isn't waiting any more", code: "rerouted")
     }
