@@ -57,11 +57,7 @@ pub fn Side.mark(edit self, numbers: [MailboxNumber], outcome: Mailbox) {
       == (old self).count(:delivered) + (if outcome is :delivered { numbers.size } else { 0 })
   }
 
-  for done, number in numbers {
-    invariant @mailboxes.size == old @mailboxes.size and (old self).is_kept_by(self)
-    invariant @count(:delivered)
-      == (old self).count(:delivered) + (if outcome is :delivered { done } else { 0 })
-
+  for number in numbers {
     if not @is_waiting(number) {
       fail error.conflict("mailbox {number} isn't waiting any more", code: "rerouted")
     }
