@@ -19,12 +19,20 @@ pub fn Pace.time_for(self, metres: Int, flyers: Int) -> Int {
 // What a loop has to fit.
 pub data Outing { start: MapId, minutes: Minutes, bag: BagSize, pace: Pace }
 
-// The mailboxes to serve on one side of a block.
-pub data Drop { side: Hand, mailboxes: List<MailboxNumber> }
+// The mailboxes to serve on one side of a block. `side` is as the map has it, and `on_your` is as
+// the walker sees it, which is the opposite if they walk the block backward.
+pub data Drop { side: Hand, on_your: Hand, mailboxes: List<MailboxNumber> }
   where 1 <= mailboxes.size <= max_mailboxes
 
 // One walk along a block, in either direction. With no drop, it's empty walking.
-pub data Step { block: Text, from: Text, to: Text, metres: Metres, drop: Drop? = none }
+pub data Step {
+  block: Text,
+  street: Text,
+  from: Text,
+  to: Text,
+  metres: Metres,
+  drop: Drop? = none,
+}
 
 pub fn Step.flyers(self) -> Size {
   if @drop is some(drop) { drop.mailboxes.size } else { 0 }

@@ -3,11 +3,14 @@ const pace = Pace { seconds_per_km: 600, seconds_per_mailbox: 30 }
 const outing = Outing { start: "a", minutes: 3, bag: 2, pace }
 
 fn along(block: Str) -> Step {
-  Step { block, from: block[..1], to: block[1..], metres: 100 }
+  Step { block, street: "Mill Lane", from: block[..1], to: block[1..], metres: 100 }
 }
 
 fn there_and_back() -> List<Step> {
-  [Step { ..along("ab"), drop: Drop { side: :left, mailboxes: [1, 2] } }, along("ba")]
+  [
+    Step { ..along("ab"), drop: Drop { side: :left, on_your: :left, mailboxes: [1, 2] } },
+    along("ba"),
+  ]
 }
 
 test "a loop may use all of the bag and the time" {

@@ -105,8 +105,16 @@ test "only the owner sets terms and records payments" {
   expect broken_rule("ann", state => { _ = team.record_payment(edit state, "ann", 5) }) == rule
 }
 
-const first_drop = Drop { side: :left, mailboxes: [1, 2] }
-const first_step = Step { block: "ab", from: "a", to: "b", metres: 100, drop: first_drop }
+const first_drop = Drop { side: :left, on_your: :left, mailboxes: [1, 2] }
+
+const first_step = Step {
+  block: "ab",
+  street: "Mill Lane",
+  from: "a",
+  to: "b",
+  metres: 100,
+  drop: first_drop,
+}
 
 // A route that takes this step, and comes straight back.
 fn route_for(walker: Str, step: Step) -> Route {
@@ -127,7 +135,7 @@ test "a new route follows real blocks to waiting mailboxes" {
     Step { ..first_step, block: "zz" },
     Step { ..first_step, to: "z" },
     Step { ..first_step, metres: 99 },
-    Step { ..first_step, drop: Drop { side: :left, mailboxes: [3] } },
+    Step { ..first_step, drop: Drop { side: :left, on_your: :left, mailboxes: [3] } },
   )
 
   expect broken_rule("ann", state => state.routes.put("r", route_for("ann", step)))

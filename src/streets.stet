@@ -85,6 +85,10 @@ fn Side.resized(self, count: MailboxCount) -> Side? {
 // Which side of a block, as seen from its `from` corner.
 pub type Hand = left | right
 
+pub fn Hand.opposite(self) -> Hand {
+  if self is :left { :right } else { :left }
+}
+
 // The stretch of a street between two corners. They're the same corner for a crescent.
 pub data Block { street: Name, from: MapId, to: MapId, metres: Metres, left: Side, right: Side }
 

@@ -25,13 +25,15 @@ pub fn add_routes(edit router: http.Router<Text>) {
   router.with(http.Options { cpu: 2s }, group => group.write("POST /routes", ask))
 }
 
-// A step of empty walking has no `side` and no `mailboxes`.
+// A step of empty walking has only the first five fields.
 data StepView is Json {
   block: Text,
+  street: Text,
   from: Text,
   to: Text,
   metres: Int,
   side: Hand?,
+  on_your: Hand?,
   mailboxes: List<MailboxNumber>?,
   report: Report?,
 }
@@ -76,13 +78,15 @@ fn view(id: Str, route: Route) -> RouteView {
 }
 
 fn step_view(route: Route, index: Size) -> StepView {
-  Step { block, from, to, metres, drop } = route.walk.steps[index]
+  Step { block, street, from, to, metres, drop } = route.walk.steps[index]
   StepView {
     block,
+    street,
     from,
     to,
     metres,
     side: drop?.side,
+    on_your: drop?.on_your,
     mailboxes: drop?.mailboxes,
     report: route.reports.get(index),
   }

@@ -94,7 +94,8 @@ fn jobs_for(town: Town, candidates: [Candidate]) -> (List<Job>, List<Size>) {
 // The first waiting mailboxes that the walker comes to, in that order.
 fn drop_for(block: Block, hand: Hand, step: Step, flyers: Size) -> Drop {
   var mailboxes = block.side(hand).numbers(:waiting)
-  if step.from != block.from { mailboxes.reverse() }
+  is_backward = step.from != block.from
+  if is_backward { mailboxes.reverse() }
   mailboxes.truncate(flyers)
-  Drop { side: hand, mailboxes }
+  Drop { side: hand, on_your: if is_backward { hand.opposite() } else { hand }, mailboxes }
 }

@@ -41,7 +41,8 @@ test "a held side is walked past but not served" {
 
 test "a side that's too big for the bag or the time is split" {
   tower = [block("ab", 100, 400, 0)]
-  expect drops(loop_over(tower, 60, 3)) == [Drop { side: :left, mailboxes: [1, 2, 3] }]
+  expect drops(loop_over(tower, 60, 3))
+    == [Drop { side: :left, on_your: :left, mailboxes: [1, 2, 3] }]
   expect loop_over(tower, 3, 100).flyers() == 10
 }
 
@@ -56,4 +57,16 @@ test "there's no loop if no mailbox is in reach" {
   expect plan([], Set(), outing_of(60, 100)) is none
   expect plan([block("bc", 100, 5, 5)], Set(), outing_of(60, 100)) is none
   expect plan([block("ab", 100, 5, 5)], Set(), outing_of(2, 100)) is none
+}
+
+test "a block that's walked backward has its side and its mailboxes the other way around" {
+  walk =
+    loop_over([block("ba", 100, 3, 0), block("bc", 100, 1, 0), block("ca", 100, 1, 0)], 60, 100)
+  for step in walk.steps {
+    is_backward = step.from != step.block[..1]
+    expect step.drop?.on_your == if is_backward { Hand.right } else { Hand.left }
+    if step.block == "ba" {
+      expect step.drop?.mailboxes.first() == if is_backward { 3 } else { 1 }
+    }
+  }
 }

@@ -4,7 +4,7 @@ import graph
 import /src/loops { Step }
 import /src/streets { Block, Metres }
 
-pub data Link { id: Text, from: Size, to: Size, metres: Metres }
+pub data Link { id: Text, street: Text, from: Size, to: Size, metres: Metres }
 
 pub type Town {
   corner_ids: List<Text>,
@@ -22,7 +22,7 @@ pub fn Town.new(blocks: [(Text, Block)], start: Str) -> Town {
   for (id, block) in blocks {
     from: Size = numbers.get_or_insert(block.from, numbers.size)
     to: Size = numbers.get_or_insert(block.to, numbers.size)
-    links.push(Link { id, from, to, metres: block.metres })
+    links.push(Link { id, street: block.street, from, to, metres: block.metres })
   }
 
   network = graph.Network.undirected(
@@ -67,7 +67,13 @@ pub fn Town.distances(self, corners: [Size]) -> List<List<Int>> {
 // A step along a block, from the given one of its corners.
 pub fn Town.step(self, link: Link, from: Size) -> Step {
   to = if from == link.from { link.to } else { link.from }
-  Step { block: link.id, from: @corner_ids[from], to: @corner_ids[to], metres: link.metres }
+  Step {
+    block: link.id,
+    street: link.street,
+    from: @corner_ids[from],
+    to: @corner_ids[to],
+    metres: link.metres,
+  }
 }
 
 // The shortest way between two connected corners.

@@ -11,8 +11,8 @@ test "distances go by the shortest way" {
 
 test "a block can be walked in either direction" {
   expect triangle().way(home, 2) == [
-    Step { block: "ab", from: "a", to: "b", metres: 100 },
-    Step { block: "cb", from: "b", to: "c", metres: 50 },
+    Step { block: "ab", street: "Mill Lane", from: "a", to: "b", metres: 100 },
+    Step { block: "cb", street: "Mill Lane", from: "b", to: "c", metres: 50 },
   ]
 }
 
