@@ -80,6 +80,7 @@ pub State is saved_state.Stored {
     State { corners, blocks, walkers, routes, stock, terms } = after
     is_owner = tx.role >= owner_role
 
+    // Who may change what.
     same_map = corners.all_changes(before.corners, (_, _, _) => false)
       and blocks.all_changes(before.blocks, (_, was, now) => was?.survey() == now?.survey())
     kept_map = tx.keeps_rule("only the owner changes the map", is_owner or same_map)
@@ -104,14 +105,6 @@ pub State is saved_state.Stored {
       tx.keeps_rule("a walker changes only their own account", is_owner or own_account)
     proved require kept_own_account
 
-    handed_out =
-      walkers.total_change(before.walkers, walker => walker.flyers.issued - walker.flyers.returned)
-    stock_adds_up = i128(stock.received) - i128(before.stock.received)
-      == i128(stock.on_hand) - i128(before.stock.on_hand) + handed_out
-    kept_stock_adds_up =
-      tx.keeps_rule("every flyer is in stock or in a walker's ledger", stock_adds_up)
-    proved require kept_stock_adds_up
-
     own_routes = routes.all_changes(before.routes, (_, was, now) => {
       (was else now)?.walker == tx.user_id or is_expiry(was, now, tx.now)
     })
@@ -120,14 +113,14 @@ pub State is saved_state.Stored {
       tx.keeps_rule("a walker changes only their own routes", is_owner or own_routes)
     proved require kept_own_routes
 
-    follows_map = routes.all_new_values(
-      before.routes,
-      route => route.walk,
-      walk => {
-        walk.steps.all(step => blocks.get(step.block) is some(block) and is_true_to(step, block))
-      },
-    )
-    tx.guard_rule("a new route follows real blocks to waiting mailboxes", follows_map)
+    // The flyers, the coverage and the pay agree with each other.
+    handed_out =
+      walkers.total_change(before.walkers, walker => walker.flyers.issued - walker.flyers.returned)
+    stock_adds_up = i128(stock.received) - i128(before.stock.received)
+      == i128(stock.on_hand) - i128(before.stock.on_hand) + handed_out
+    kept_stock_adds_up =
+      tx.keeps_rule("every flyer is in stock or in a walker's ledger", stock_adds_up)
+    proved require kept_stock_adds_up
 
     keeps_deal = routes.all_changes(before.routes, (_, was, now) => match (was, now) {
       (some(a), some(b)) => a.walker == b.walker and a.cents_per_flyer == b.cents_per_flyer
@@ -176,6 +169,17 @@ pub State is saved_state.Stored {
     kept_pay_adds_up =
       tx.keeps_rule("a walker earns each route's rate for each flyer delivered", pay_adds_up)
     proved require kept_pay_adds_up
+
+    // Routes and blocks fit the map. These rest on the planner or on a quota, so they are only
+    // guarded.
+    follows_map = routes.all_new_values(
+      before.routes,
+      route => route.walk,
+      walk => {
+        walk.steps.all(step => blocks.get(step.block) is some(block) and is_true_to(step, block))
+      },
+    )
+    tx.guard_rule("a new route follows real blocks to waiting mailboxes", follows_map)
 
     has_corners = blocks.all_new_values(before.blocks, block => block.from, id => corners.has(id))
       and blocks.all_new_values(before.blocks, block => block.to, id => corners.has(id))
