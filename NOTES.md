@@ -21,3 +21,25 @@
    earned.
 7. Only the owner changes the map, the stock or the pay, and no other walker can see or report on my
    work.
+
+## Other rules
+- A route's time is its metres and mailboxes at the owner's pace. Crossing a street takes no time,
+  and a block can be walked either way. Each pass along a block serves at most one side.
+- A route is chosen from the free sides nearest its corner, 400 at most.
+- A route may serve only part of a side, if the whole doesn't fit. It still holds the whole side.
+- Once four fifths of the bag or the time are used, a route takes only whole sides that are on or
+  beside its way, so it may leave some room unused.
+- A walker's leftover flyers count toward their next route, and the stock supplies the rest. If
+  stock is short, the route is smaller.
+- A side is reported once for each route, and a report can't be undone. It frees the side at once,
+  so its missed mailboxes can go to anyone. It can't deliver more flyers than the walker carries.
+- An open route expires an hour after the walker's stated time is up. A side of it can still be
+  reported and paid, unless another route holds that side or has visited those mailboxes.
+- Dismissing a walker ends their open route. They can still see their account and routes, report a
+  loss and be paid, but only the owner can report a side for them.
+- A block can't be corrected or removed while an open route goes along it. Mailboxes are added or
+  removed at its `to` end, and never so as to erase a delivery. Its corners are fixed while it has
+  a delivered or locked mailbox. A corner can be removed only if no block ends there.
+- Accounts and routes are never deleted.
+- The quotas are 5,000 corners, 5,000 blocks, 10,000 metres a block, 1,000 mailboxes a side, 720
+  minutes and 5,000 flyers a route, 10,000 cents a flyer, and 50 routes for a walker in 24 hours.

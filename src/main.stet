@@ -1,6 +1,8 @@
 // Flyer Walks: a board that gives each walker a loop of street sides to deliver flyers to.
 //
-// api/ has the endpoints, and state.stet has the data. NOTES.md lists what must always hold.
+// api/ has the endpoints, which ask access.stet who may do what, and then call mapping, team,
+// stock, dispatch or reports to make the change. planner/ builds the loops, and state.stet has the
+// data and its rules. NOTES.md lists what must always hold.
 
 import cores
 import settings
