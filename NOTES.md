@@ -34,7 +34,8 @@
 - A side is reported once for each route, and a report can't be undone. It frees the side at once,
   so its missed mailboxes can go to anyone. It can't deliver more flyers than the walker carries.
 - An open route expires an hour after the walker's stated time is up. A side of it can still be
-  reported and paid, unless another route holds that side or has visited those mailboxes.
+  reported and paid, unless another route holds that side, a mailbox that it would mark is no longer
+  waiting, or the block has since been removed, turned around or given other corners.
 - Dismissing a walker ends their open route. They can still see their account and routes, report a
   loss and be paid, but only the owner can report a side for them.
 - A block can't be corrected or removed while an open route goes along it. Mailboxes are added or

@@ -1,8 +1,10 @@
+import json
 import server/scenarios { kill, start, wait }
 import ./scenes {
   account_path, ask_for_route, hired, open_board, refusal, report, route_path, sides_of,
   with_server,
 }
+import ./streets { Survey }
 
 with scenarios
 
@@ -66,6 +68,30 @@ test "a late report counts, unless someone else has had the side" {
     expect report(ann, late, "bc left").int_at("delivered") == 5
     expect ann.get("/me").int_at("cents.earned") == 50
   })
+}
+
+// Mailboxes are numbered from a block's `from` corner, so the route's numbers now mean other ones.
+test "a late report is refused once its block has been turned around or moved" {
+  with_server(() => {
+    owner = open_board()
+    ann = hired(owner, "ann")
+    late = ask_for_route(ann, bag: 3)
+    wait(3h)
+    if each(true, false) { expect owner.delete("/blocks/ab").status() == 204 }
+    (from, to) = each(("b", "a"), ("a", "c"), ("c", "b"))
+    expect owner.put("/blocks/ab", survey_between(from, to)).status() == 200
+
+    expect refusal(report(ann, late, "ab left")) == "409 rerouted"
+    expect owner.get("/board").int_at("mailboxes.delivered") == 0
+
+    // A new name or length leaves the mailboxes where they were.
+    expect owner.put("/blocks/ab", survey_between("a", "b")).status() == 200
+    expect report(ann, late, "ab left").int_at("delivered") == 3
+  })
+}
+
+fn survey_between(from: Str, to: Str) -> Text {
+  json.encode(Survey { street: "New Lane", from, to, metres: 150, left: 5, right: 5 })
 }
 
 test "a walker gets at most 50 routes in a day" {

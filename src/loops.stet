@@ -1,6 +1,6 @@
 // A walk that has been checked against what its walker asked for.
 import server/store
-import ./streets { Hand, MailboxNumber, MapId, Metres, max_mailboxes }
+import ./streets { Block, Hand, MailboxNumber, MapId, Metres, max_mailboxes }
 
 pub const max_bag = 5_000
 
@@ -36,6 +36,17 @@ pub data Step {
 
 pub fn Step.flyers(self) -> Size {
   if @drop is some(drop) { drop.mailboxes.size } else { 0 }
+}
+
+// Whether this step has a drop whose side and numbers still mean the same mailboxes of `block`.
+// Both go by the block's `from` corner, so they don't once it has been turned around or moved.
+pub fn Step.is_numbered_as(self, block: Block) -> Bool {
+  drop = @drop else return false
+  if drop.on_your == drop.side {
+    @from == block.from and @to == block.to
+  } else {
+    @from == block.to and @to == block.from
+  }
 }
 
 pub type Loop { pub readonly outing: Outing, pub readonly steps: List<Step> }

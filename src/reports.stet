@@ -27,6 +27,7 @@ pub fn record(edit state: State, route_id: Str, visit: Visit) -> Route {
   flyers = report.delivered.size
 
   var block = state.blocks.get(visit.block) else fail rerouted()
+  if not route.walk.steps[index].is_numbered_as(block) { fail rerouted() }
   block.side(visit.side).mark(report.delivered, :delivered)
   block.side(visit.side).mark(report.locked, :locked)
   state.blocks.put(visit.block, block)

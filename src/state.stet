@@ -205,5 +205,6 @@ fn is_true_to(step: Step, block: Block) -> Bool {
   if ends != (block.from, block.to) and ends != (block.to, block.from) { return false }
   if step.metres != block.metres { return false }
   drop = step.drop else return true
-  drop.mailboxes.all(number => block.side(drop.side).is_waiting(number))
+  step.is_numbered_as(block)
+    and drop.mailboxes.all(number => block.side(drop.side).is_waiting(number))
 }

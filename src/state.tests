@@ -136,6 +136,7 @@ test "a new route follows real blocks to waiting mailboxes" {
     Step { ..first_step, to: "z" },
     Step { ..first_step, metres: 99 },
     Step { ..first_step, drop: Drop { side: :left, on_your: :left, mailboxes: [3] } },
+    Step { ..first_step, drop: Drop { ..first_drop, on_your: :right } },
   )
 
   expect broken_rule("ann", state => state.routes.put("r", route_for("ann", step)))
