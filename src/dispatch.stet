@@ -2,11 +2,12 @@
 import error
 import server/saved_state { Tx }
 import ./access
-import ./loops { BagSize, Minutes, Outing }
+import ./loops { BagSize, Loop, Minutes, Outing }
 import ./planner/planner
 import ./routes { Route }
 import ./state { State }
 import ./streets { Hand, MapId }
+import ./pay { Terms }
 
 // Routes are kept for good, so this bounds what one walker can store.
 const max_routes_a_day = 50
@@ -20,6 +21,19 @@ pub fn issue_route(
   minutes: Minutes,
   bag: BagSize,
 ) -> (Text, Route) {
+  claim if succeeds {
+    state.routes.row(result.0) is some(saved) and identical(saved, result.1)
+  }
+
+  claim if succeeds {
+    result.1.walker == tx.user_id and result.1.walk.outing.minutes == minutes
+  }
+
+  claim if succeeds { result.1.walk.is_round_trip_from(start) }
+  claim if succeeds {
+    state.terms is some(offer) and fits(result.1.walk, minutes, bag, offer)
+  }
+
   var walker = access.hired_walker(state, tx.user_id)
   if not state.corners.has(start) {
     fail error.with_field(error.bad_request("isn't a corner", code: "no_such_corner"), "corner")
@@ -49,6 +63,15 @@ pub fn issue_route(
 
   state.routes.insert(id, route)
   (id, route)
+}
+
+// This goes by the steps and the owner's terms, and not by the outing that the walk carries.
+spec fn fits(walk: Loop, minutes: Int, bag: Int, terms: Terms) -> Bool {
+  metres = walk.steps.sum(step => step.metres)
+  flyers = walk.steps.sum(step => step.flyers())
+  flyers <= bag
+    and metres * terms.seconds_per_km + flyers * terms.seconds_per_mailbox * 1_000
+      <= minutes * 60_000
 }
 
 fn check_is_free(state: State, walker_id: Str, now: Moment) {

@@ -35,6 +35,8 @@ pub data Step {
 }
 
 pub fn Step.flyers(self) -> Size {
+  claim result == (@drop?.mailboxes.size else 0)
+
   if @drop is some(drop) { drop.mailboxes.size } else { 0 }
 }
 
@@ -78,6 +80,13 @@ pub fn Loop.checked(outing: Outing, take steps: List<Step>) -> Loop? {
   if flyers > outing.bag { return none }
   if outing.pace.time_for(metres, flyers) > outing.minutes * 60_000 { return none }
   Loop { outing, steps }
+}
+
+pub spec fn Loop.is_round_trip_from(self, corner: Str) -> Bool {
+  @steps.size > 0
+    and @steps[0].from == corner
+    and @steps[@steps.size - 1].to == corner
+    and every i in 1..@steps.size { @steps[i - 1].to == @steps[i].from }
 }
 
 pub fn Loop.flyers(self) -> Size { @steps.sum(step => step.flyers()) }

@@ -73,8 +73,24 @@ fn summary(id: Str, route: Route) -> RouteView {
 }
 
 fn view(id: Str, route: Route) -> RouteView {
+  // The walker is shown the very steps that were checked.
+  claim result.steps is some(shown)
+    and shown.size == route.walk.steps.size
+    and every i, step in route.walk.steps { shows(shown[i], step) }
+
   steps = List.filled_by(route.walk.steps.size, index => step_view(route, index))
   RouteView { ..summary(id, route), steps }
+}
+
+spec fn shows(shown: StepView, step: Step) -> Bool {
+  shown.block == step.block
+    and shown.street == step.street
+    and shown.from == step.from
+    and shown.to == step.to
+    and shown.metres == step.metres
+    and shown.side == step.drop?.side
+    and shown.on_your == step.drop?.on_your
+    and shown.mailboxes == step.drop?.mailboxes
 }
 
 fn step_view(route: Route, index: Size) -> StepView {
@@ -117,6 +133,10 @@ fn show(caller: SignedIn<Text>, request: Request, id: Str) -> RouteView {
 data Asking is Json { corner: MapId, minutes: Minutes, bag: BagSize }
 
 fn ask(caller: SignedIn<Text>, request: Request, asking: Asking) -> Response {
+  claim before dispatch.issue_route(_, _, start, minutes, bag) {
+    start == asking.corner and minutes == asking.minutes and bag == asking.bag
+  }
+
   database.write(request, caller, (state, tx) => {
     (id, route) =
       dispatch.issue_route(edit state, edit tx, asking.corner, asking.minutes, asking.bag)
