@@ -106,6 +106,7 @@ pub fn end_route(edit state: State, id: Str) -> Route {
 // Runs when an open route's time is up.
 pub fn expire_route(edit state: State, edit tx: Tx, id: Str) {
   var route = state.routes.get(id) else panic("a route that's due is there")
+  if route.status is not :open { panic("only an open route is due") }
   if tx.now < route.expires_at() { panic("a route is due only once its time is up") }
   route.status = :expired
   state.routes.put(id, route)

@@ -32,11 +32,34 @@ pub data Route {
 
 pub fn Route.expires_at(self) -> Moment { @issued_at + 1m * @walk.outing.minutes + grace }
 
+// What it means to hold a side: the route is open, and has yet to report a step that serves it.
+pub spec fn Route.holds(self, block: Str, hand: Hand) -> Bool {
+  @status is :open and any index, step in @walk.steps {
+    step.block == block and step.drop?.side == hand and not @reports.has(index)
+  }
+}
+
+pub fn Route.is_fully_reported(self) -> Bool {
+  every index, step in @walk.steps { step.drop is none or @reports.has(index) }
+}
+
+pub fn Route.keeps_reports_of(self, earlier: Route) -> Bool {
+  claim if identical(@reports, earlier.reports) { result }
+
+  every index, report in earlier.reports { @reports.get(index) == report }
+}
+
 // The sides that nobody else may be given, each as its block and hand.
 pub fn Route.held_sides(self) -> List<(Text, Hand)> {
+  claim every side: (Text, Hand) { result.has(side) == @holds(side.0, side.1) }
+  claim result.is_empty() == (@status is not :open or @is_fully_reported())
+
   if @status is not :open { return [] }
   var sides = List<(Text, Hand)>()
   for index, step in @walk.steps {
+    invariant sides.is_empty()
+      == every done in 0..index { @walk.steps[done].drop is none or @reports.has(done) }
+
     if step.drop is some(drop) and not @reports.has(index) { sides.push((step.block, drop.side)) }
   }
 
@@ -50,6 +73,9 @@ pub fn Route.find_drop(self, block: Str, side: Hand) -> (Size, Drop)? {
 }
 
 pub fn Route.add_report(edit self, index: Size, take report: Report) {
+  claim @status
+    == if old @status is :open and @is_fully_reported() { Status.finished } else { old @status }
+
   @delivered += report.delivered.size
   @reports[index] = report
   if @status is :open and @held_sides().is_empty() { @status = :finished }

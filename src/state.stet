@@ -170,6 +170,38 @@ pub State is saved_state.Stored {
       tx.keeps_rule("a walker earns each route's rate for each flyer delivered", pay_adds_up)
     proved require kept_pay_adds_up
 
+    // A route is a record of what happened, so it's only ever added to.
+    starts_open = routes.all_changes(before.routes, (_, was, now) => {
+      was is not none or now is some(route) and is_fresh(route, before.terms, tx.now)
+    })
+
+    kept_starts_open =
+      tx.keeps_rule("a route starts now, open and unreported, at the owner's pace", starts_open)
+    proved require kept_starts_open
+
+    same_walk = after.all_route_edits(before, (was, now) => {
+      now.walk == was.walk and now.issued_at == was.issued_at
+    })
+
+    kept_walk = tx.keeps_rule("a route keeps its walk and its time of issue", same_walk)
+    proved require kept_walk
+
+    stays_closed =
+      after.all_route_edits(before, (was, now) => was.status is :open or now.status == was.status)
+    kept_closed = tx.keeps_rule("a closed route stays as it was closed", stays_closed)
+    proved require kept_closed
+
+    closes_rightly = after.all_route_edits(before, (was, now) => {
+      was.status is not :open or has_earned_status(now, tx.now)
+    })
+
+    kept_closing = tx.keeps_rule("a route doesn't finish or expire early", closes_rightly)
+    proved require kept_closing
+
+    same_reports = after.all_route_edits(before, (was, now) => now.keeps_reports_of(was))
+    kept_reports = tx.keeps_rule("a report stays as it was made", same_reports)
+    proved require kept_reports
+
     // Routes and blocks fit the map. These rest on the planner or on a quota, so they are only
     // guarded.
     follows_map = routes.all_new_values(
@@ -192,6 +224,30 @@ pub State is saved_state.Stored {
     // A route is planned while other writers wait, so this bounds that wait too.
     is_small = corners.size() <= 5_000 and blocks.size() <= 5_000
     tx.guard_rule("the map is within its quota", is_small, message: "The map is full.")
+  }
+}
+
+// Whether `rule` holds of each route that was edited. Other rules cover new and removed ones.
+inline fn State.all_route_edits(self, before: State, rule: fn(Route, Route) -> Bool) -> Bool {
+  @routes.all_changes(
+    before.routes,
+    (_, was, now) => rule(was else return true, now else return true),
+  )
+}
+
+fn is_fresh(route: Route, terms: Terms?, time: Moment) -> Bool {
+  route.status is :open
+    and route.reports.is_empty()
+    and route.delivered == 0
+    and route.issued_at == time
+    and route.walk.outing.pace == terms?.pace()
+}
+
+fn has_earned_status(route: Route, time: Moment) -> Bool {
+  match route.status {
+    :open | :ended => true
+    :expired => time >= route.expires_at()
+    :finished => route.is_fully_reported()
   }
 }
 

@@ -1,8 +1,9 @@
 // These tests break each rule in `State.rules` on purpose. The handlers never do, so nothing else
 // would notice if a rule were weakened or removed.
 import error
-import ./loops { Drop, Loop, Outing }
+import ./loops { Drop, Loop, Outing, Pace }
 import ./reports { Visit }
+import ./routes { Report, Status }
 import ./stock
 import ./streets { Survey }
 import ./team
@@ -199,13 +200,73 @@ test "coverage, deliveries and pay move together" {
 }
 
 test "a route can't be made to expire early" {
-  expect broken_from(with_open_route(), "", state => {
+  expect broken_from(with_route(:open), "", state => {
     _ = state.routes.update("r", route => route.status = :expired)
   }) == "a walker changes only their own routes"
 }
 
-fn with_open_route() -> State {
+test "a route starts now, open and unreported, at the owner's pace" {
+  fresh = route_for("ann", first_step)
+  hurried = Outing {
+    ..fresh.walk.outing,
+    pace: Pace { seconds_per_km: 1, seconds_per_mailbox: 20 },
+  }
+
+  missed = Report { delivered: [], locked: [], missed: [1, 2] }
+  route = each(
+    Route { ..fresh, status: :expired },
+    Route { ..fresh, issued_at: Moment.epoch() + 1s },
+    Route { ..fresh, reports: Map.of_pairs<Size, Report>([(0, missed)]) },
+    Route { ..fresh, walk: Loop.checked(hurried, fresh.walk.steps) else panic("it fits") },
+  )
+
+  expect broken_rule("ann", state => state.routes.put("r", route))
+    == "a route starts now, open and unreported, at the owner's pace"
+}
+
+// Returns the rule that the owner would break by editing Ann's route.
+fn broken_by_edit(before: State, edit_route: fn(edit Route)) -> Text? {
+  broken_from(before, "owner", state => { _ = state.routes.update("r", edit_route) })
+}
+
+fn with_route(status: Status) -> State {
   var state = small_board()
-  state.routes.put("r", route_for("ann", first_step))
+  state.routes.put("r", Route { ..route_for("ann", first_step), status })
   state
+}
+
+test "a route keeps its walk and its time of issue" {
+  rule = "a route keeps its walk and its time of issue"
+  other = route_for("ann", Step { ..first_step, drop: Drop { ..first_drop, mailboxes: [1] } })
+  expect broken_by_edit(with_route(:open), route => route.walk = other.walk) == rule
+  expect broken_by_edit(with_route(:open), route => route.issued_at += 1h) == rule
+}
+
+test "a closed route stays as it was closed" {
+  (was, now) = (each(Status.finished, Status.ended, Status.expired), each(Status.all))
+  broken = broken_by_edit(with_route(was), route => route.status = now)
+  if now == was {
+    expect broken is none
+  } else {
+    expect broken == "a closed route stays as it was closed"
+  }
+}
+
+test "a route doesn't finish or expire early, even for the owner" {
+  rule = "a route doesn't finish or expire early"
+  expect broken_by_edit(with_route(:open), route => route.status = :ended) is none
+  expect broken_by_edit(with_route(:open), route => route.status = :finished) == rule
+  expect broken_by_edit(with_route(:open), route => route.status = :expired) == rule
+}
+
+test "a report stays as it was made" {
+  rule = "a report stays as it was made"
+  var before = small_board()
+  deliver(edit before)
+  expect broken_by_edit(before, route => route.reports.clear()) == rule
+  expect broken_by_edit(before, route => route.reports[0] = Report {
+    delivered: [1],
+    locked: [2],
+    missed: [],
+  }) == rule
 }
