@@ -4,7 +4,7 @@ import server/saved_state { Tx }
 import ./access
 import ./loops { BagSize, Loop, Minutes, Outing }
 import ./planner/planner
-import ./routes { Route }
+import ./routes { Route, Status }
 import ./state { State }
 import ./streets { Hand, MapId }
 import ./pay { Terms }
@@ -86,8 +86,31 @@ fn check_is_free(state: State, walker_id: Str, now: Moment) {
 }
 
 fn held_sides(state: State) -> Set<(Text, Hand)> {
+  // A side is free again once it's reported, or its route is ended or expires.
+  claim every side: (Text, Hand) {
+    result.has(side) == any id: Text { state.is_held_by(id, side.0, side.1) }
+  }
+
+  open_routes = state.routes.all_with_key(it => it.status, Status.open.name).to_list()
+  prove every entry in open_routes {
+    state.routes.row(entry.0) is some(route) and identical(route, entry.1)
+  }
+
+  prove every id: Text {
+    if state.routes.row(id) is some(route) and route.status is :open {
+      any entry in open_routes { identical(entry.1, route) }
+    }
+  }
+
   var held = Set<(Text, Hand)>()
-  for row in state.routes.all_by(it => it.open_for) { held.extend(row.value().held_sides()) }
+  for done, entry in open_routes {
+    invariant every side: (Text, Hand) {
+      held.has(side) == any i in 0..done { open_routes[i].1.holds(side.0, side.1) }
+    }
+
+    held.extend(entry.1.held_sides())
+  }
+
   held
 }
 

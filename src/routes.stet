@@ -39,6 +39,10 @@ pub spec fn Route.holds(self, block: Str, hand: Hand) -> Bool {
   }
 }
 
+pub spec fn Route.crosses(self, block: Str) -> Bool {
+  @status is :open and any step in @walk.steps { step.block == block }
+}
+
 pub fn Route.is_fully_reported(self) -> Bool {
   every index, step in @walk.steps { step.drop is none or @reports.has(index) }
 }
@@ -73,6 +77,10 @@ pub fn Route.find_drop(self, block: Str, side: Hand) -> (Size, Drop)? {
 }
 
 pub fn Route.add_report(edit self, index: Size, take report: Report) {
+  claim every block: Text, hand: Hand {
+    if @holds(block, hand) { (old self).holds(block, hand) }
+  }
+
   claim @status
     == if old @status is :open and @is_fully_reported() { Status.finished } else { old @status }
 

@@ -22,6 +22,7 @@ pub BlockIndexes is store.Indexes<Text, Block> {
 
 pub data RouteIndexes {
   walker: store.Index<Text>,
+  status: store.Index<Text>,
 
   // These have only the routes that are open.
   open_for: store.Index<Text>,       // by walker
@@ -32,15 +33,45 @@ pub data RouteIndexes {
 
 pub RouteIndexes is store.Indexes<Text, Route> {
   fn add_keys(edit self, _id: Text, route: Route) {
+    claim every name: Text {
+      @status.has(name) == ((old @status).has(name) or name == route.status.name)
+    }
+
+    claim every block: Text, hand: Hand {
+      @holds.has((block, hand.name))
+        == ((old @holds).has((block, hand.name)) or route.holds(block, hand))
+    }
+
+    claim every block: Text {
+      @crosses.has(block) == ((old @crosses).has(block) or route.crosses(block))
+    }
+
     @walker.add(route.walker)
+    @status.add(route.status.name)
     if route.status is not :open { return }
 
-    // The store refuses any change that gives a unique key to two routes. That's what keeps a side
-    // from being held twice, so a hold is recorded nowhere else.
-    for (block, hand) in route.held_sides() { @holds.add_unique((block, hand.name)) }
+    // The store refuses any change that gives a unique key to two routes, and won't open on rows
+    // that do. So `holds_each_side_once` is also true of rows that are older than its proof.
+    sides = route.held_sides()
+    for done, side in sides {
+      invariant every block: Text, hand: Hand {
+        @holds.has((block, hand.name))
+          == ((old @holds).has((block, hand.name)) or sides[..done].has((block, hand)))
+      }
+
+      @holds.add_unique((side.0, side.1.name))
+    }
+
     @open_for.add_unique(route.walker)
     @expires.add(route.expires_at())
-    for step in route.walk.steps { @crosses.add(step.block) }
+    for done, step in route.walk.steps {
+      invariant every block: Text {
+        @crosses.has(block)
+          == ((old @crosses).has(block) or any i in 0..done { route.walk.steps[i].block == block })
+      }
+
+      @crosses.add(step.block)
+    }
   }
 }
 
@@ -66,8 +97,22 @@ pub type State {
 pub State is store.Tables
 
 pub fn State.is_held(self, block: Str, hand: Hand) -> Bool {
+  claim result == any id: Text { @is_held_by(id, block, hand) }
+
   @routes.count_by(it => it.holds, (block, hand.name)) > 0
 }
+
+pub spec fn State.is_held_by(self, route_id: Text, block: Str, hand: Hand) -> Bool {
+  @routes.row(route_id) is some(route) and route.holds(block, hand)
+}
+
+spec fn State.holds_each_side_once(self) -> Bool {
+  every first: Text, second: Text, block: Text, hand: Hand {
+    if @is_held_by(first, block, hand) and @is_held_by(second, block, hand) { first == second }
+  }
+}
+
+pub proof fn new_board_holds_each_side_once() { claim State {}.holds_each_side_once() }
 
 pub const database = saved_state.Database<State>.new()
 
@@ -201,6 +246,19 @@ pub State is saved_state.Stored {
     same_reports = after.all_route_edits(before, (was, now) => now.keeps_reports_of(was))
     kept_reports = tx.keeps_rule("a report stays as it was made", same_reports)
     proved require kept_reports
+
+    // Nothing gets in an open route's way.
+    leaves_walks_true = blocks.all_changes(before.blocks, (id, was, now) => {
+      was?.survey() == now?.survey() or routes.count_by(it => it.crosses, id) == 0
+    })
+
+    kept_walks_true = tx.keeps_rule("a block stays as it is under an open route", leaves_walks_true)
+    proved require kept_walks_true
+
+    // The unique index `holds` guards this one.
+    if not tx.skips_proof {
+      proved require if before.holds_each_side_once() { after.holds_each_side_once() }
+    }
 
     // Routes and blocks fit the map. These rest on the planner or on a quota, so they are only
     // guarded.

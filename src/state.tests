@@ -270,3 +270,11 @@ test "a report stays as it was made" {
     missed: [],
   }) == rule
 }
+
+test "a block stays as it is under an open route" {
+  rule = "a block stays as it is under an open route"
+  longer = Block { ..block("a", "b"), metres: 900 }
+  expect broken_from(with_route(:open), "owner", state => state.blocks.put("ab", longer)) == rule
+  expect broken_from(with_route(:open), "owner", state => state.blocks.remove("ab")) == rule
+  expect broken_from(with_route(:ended), "owner", state => state.blocks.put("ab", longer)) is none
+}

@@ -16,6 +16,9 @@ data Candidate { link: Size, hand: Hand, waiting: Size, metres_away: Int }
 // single waiting mailbox and back.
 pub fn plan(blocks: [(Text, Block)], held: Set<(Text, Hand)>, outing: Outing) -> Loop? {
   claim if result is some(walk) { walk.outing == outing }
+  claim if result is some(walk) {
+    every step in walk.steps { keeps_off(step, held) }
+  }
 
   town = Town(blocks, outing.start)
   candidates = nearest(free_sides(town, blocks, held, outing), outing)
@@ -36,12 +39,22 @@ pub fn plan(blocks: [(Text, Block)], held: Set<(Text, Hand)>, outing: Outing) ->
   Loop.checked(outing, steps) else panic("a tour stays within its outing")
 }
 
+pub spec fn keeps_off(step: Step, held: Set<(Text, Hand)>) -> Bool {
+  if step.drop is some(drop) { not held.has((step.block, drop.side)) } else { true }
+}
+
+spec fn Candidate.is_free(self, town: Town, held: Set<(Text, Hand)>) -> Bool {
+  @link < town.links.size and not held.has((town.links[@link].id, @hand))
+}
+
 fn free_sides(
   town: Town,
   blocks: [(Text, Block)],
   held: Set<(Text, Hand)>,
   outing: Outing,
 ) -> List<Candidate> {
+  claim every candidate in result { candidate.is_free(town, held) }
+
   paths = town.paths_from_home()
   var found = List<Candidate>()
   for number, link in town.links {
@@ -61,6 +74,8 @@ fn free_sides(
 
 // The sort is stable, so the two sides of a block stay together.
 fn nearest(take candidates: List<Candidate>, outing: Outing) -> List<Candidate> {
+  claim every candidate in result { (old candidates).has(candidate) }
+
   candidates.sort_by(candidate => candidate.metres_away)
   var count = 0, flyers = 0
   for candidate in candidates.first_items(max_candidates) {

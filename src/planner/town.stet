@@ -78,6 +78,8 @@ pub fn Town.step(self, link: Link, from: Size) -> Step {
 
 // The shortest way between two connected corners.
 pub fn Town.way(self, from: Size, to: Size) -> List<Step> {
+  claim every step in result { step.drop is none }
+
   if from == to { return [] }
   path = @network.shortest_path(from, to, @lengths) else panic("the corners are connected")
   List.filled_by(path.edges.size, i => @step(@links[path.edges[i]], path.nodes[i]))
