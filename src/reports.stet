@@ -1,9 +1,10 @@
 // What a walker tells the board about a side, and what follows from it.
 import error
 import json { Json }
+import ./coverage
 import ./routes { Report, Route }
 import ./state { State }
-import ./streets { Hand, MailboxNumber }
+import ./streets { Hand, MailboxNumber, Side }
 
 // Every mailbox that the route has on this side got a flyer, apart from those that are listed.
 pub data Visit is Json {
@@ -13,8 +14,28 @@ pub data Visit is Json {
   missed: List<MailboxNumber> = [],
 }
 
+// Whether the report is what the walker said of these mailboxes.
+spec fn says(report: Report, visit: Visit, given: [MailboxNumber]) -> Bool {
+  every number: MailboxNumber {
+    report.locked.has(number) == visit.locked.has(number)
+      and report.missed.has(number) == visit.missed.has(number)
+      and report.delivered.has(number)
+        == (given.has(number) and not visit.locked.has(number) and not visit.missed.has(number))
+  }
+}
+
 // Updates the coverage, the walker's flyers and their pay together, and lets go of the side.
 pub fn record(edit state: State, route_id: Str, visit: Visit) -> Route {
+  claim if succeeds {
+    state.routes.row(route_id) is some(saved) and identical(saved, result)
+  }
+
+  claim if succeeds {
+    result.find_drop(visit.block, visit.side) is some((index, drop))
+      and result.reports.get(index) is some(report)
+      and says(report, visit, drop.mailboxes)
+  }
+
   var route = error.found(state.routes.get(route_id))
   (index, drop) = route.find_drop(visit.block, visit.side)
     else fail error.bad_request("that side isn't on this route", code: "not_on_route")
@@ -28,8 +49,7 @@ pub fn record(edit state: State, route_id: Str, visit: Visit) -> Route {
 
   var block = state.blocks.get(visit.block) else fail rerouted()
   if not route.walk.steps[index].is_numbered_as(block) { fail rerouted() }
-  block.side(visit.side).mark(report.delivered, :delivered)
-  block.side(visit.side).mark(report.locked, :locked)
+  mark_side(edit block.side(visit.side), report)
   state.blocks.put(visit.block, block)
 
   var walker = state.walkers.get(route.walker) else panic("a walker is never removed")
@@ -40,6 +60,21 @@ pub fn record(edit state: State, route_id: Str, visit: Visit) -> Route {
   route.add_report(index, report)
   state.routes.put(route_id, route)
   route
+}
+
+fn mark_side(edit side: Side, report: Report) {
+  claim side.mailboxes.size == (old side).mailboxes.size
+  claim if succeeds { coverage.is_marked_by(report, old side, side) }
+  claim if succeeds {
+    (old side).is_kept_by(side) and (old side).stays_locked_in(side)
+  }
+
+  claim if succeeds {
+    side.count(:delivered) == (old side).count(:delivered) + report.delivered.size
+  }
+
+  side.mark(report.delivered, :delivered)
+  side.mark(report.locked, :locked)
 }
 
 // Someone who did the work and reports it late is still paid, unless the side has been given to
@@ -57,6 +92,10 @@ fn rerouted() -> error.Error {
 }
 
 fn sort_mailboxes(mailboxes: [MailboxNumber], visit: Visit) -> Report {
+  claim if succeeds {
+    coverage.accounts_for(result, mailboxes) and says(result, visit, mailboxes)
+  }
+
   (given, locked, missed) = (Set.of(mailboxes), Set.of(visit.locked), Set.of(visit.missed))
   if not given.has_all(locked) or not given.has_all(missed) {
     fail error.bad_request("that mailbox isn't on this route", code: "not_on_route")
@@ -67,9 +106,24 @@ fn sort_mailboxes(mailboxes: [MailboxNumber], visit: Visit) -> Report {
     "a mailbox is either locked or missed",
     code: "listed_twice",
   )
-  Report {
-    delivered: mailboxes.filter(number => not locked.has(number) and not missed.has(number)),
-    locked: mailboxes.filter(number => locked.has(number)),
-    missed: mailboxes.filter(number => missed.has(number)),
+  var report = Report { delivered: [], locked: [], missed: [] }
+  for done, number in mailboxes {
+    invariant report.delivered.size + report.locked.size + report.missed.size == done
+    invariant every other: MailboxNumber {
+      report.locked.has(other) == (mailboxes[..done].has(other) and locked.has(other))
+        and report.missed.has(other) == (mailboxes[..done].has(other) and missed.has(other))
+        and report.delivered.has(other)
+          == (mailboxes[..done].has(other) and not locked.has(other) and not missed.has(other))
+    }
+
+    if locked.has(number) {
+      report.locked.push(number)
+    } else if missed.has(number) {
+      report.missed.push(number)
+    } else {
+      report.delivered.push(number)
+    }
   }
+
+  report
 }

@@ -47,10 +47,19 @@ pub fn Route.is_fully_reported(self) -> Bool {
   every index, step in @walk.steps { step.drop is none or @reports.has(index) }
 }
 
+pub fn Route.reported_flyers(self) -> Int { @reports.values().sum(report => report.delivered.size) }
+
 pub fn Route.keeps_reports_of(self, earlier: Route) -> Bool {
   claim if identical(@reports, earlier.reports) { result }
 
   every index, report in earlier.reports { @reports.get(index) == report }
+}
+
+// Whether `rule` holds of each report that `earlier` didn't have, given its step's index.
+pub fn Route.all_reports_since(self, earlier: Route, rule: fn(Size, Report) -> Bool) -> Bool {
+  claim if identical(@reports, earlier.reports) { result }
+
+  every index, report in @reports { earlier.reports.has(index) or rule(index, report) }
 }
 
 // The sides that nobody else may be given, each as its block and hand.
@@ -77,6 +86,8 @@ pub fn Route.find_drop(self, block: Str, side: Hand) -> (Size, Drop)? {
 }
 
 pub fn Route.add_report(edit self, index: Size, take report: Report) {
+  claim @delivered * @cents_per_flyer
+    == old @delivered * @cents_per_flyer + (old report).delivered.size * @cents_per_flyer
   claim every block: Text, hand: Hand {
     if @holds(block, hand) { (old self).holds(block, hand) }
   }

@@ -2,6 +2,7 @@
 import json { Json }
 import server/saved_state { Tx }
 import server/store
+import ./coverage
 import ./flyers { Ledger }
 import ./loops { Step }
 import ./pay { Terms, Wages }
@@ -247,6 +248,48 @@ pub State is saved_state.Stored {
     kept_reports = tx.keeps_rule("a report stays as it was made", same_reports)
     proved require kept_reports
 
+    // The map shows what was reported, mailbox by mailbox.
+    names_given = coverage.all_new_reports(before, after, coverage.accounts_for_step)
+    kept_given =
+      tx.keeps_rule("a report lists just the mailboxes that its step was given", names_given)
+    proved require kept_given
+
+    still_theirs = coverage.all_new_reports(
+      before,
+      after,
+      (route, index, _) => coverage.may_report(before, route, index),
+    )
+    kept_theirs =
+      tx.keeps_rule("a side is reported only while it's still the route's", still_theirs)
+    proved require kept_theirs
+
+    reports_land = coverage.all_new_reports(before, after, (route, index, report) => {
+      coverage.is_on_map(before, after, route, index, report)
+    })
+
+    kept_reports_land = tx.keeps_rule("a reported side is marked as its report says", reports_land)
+    proved require kept_reports_land
+
+    kept_marks =
+      tx.keeps_rule("only a report marks a mailbox", coverage.marks_are_reported(before, after))
+    proved require kept_marks
+
+    counts_reports = after.all_route_edits(before, (was, now) => {
+      now.delivered - was.delivered == now.reported_flyers() - was.reported_flyers()
+    })
+
+    kept_count = tx.keeps_rule("a route's deliveries are those of its reports", counts_reports)
+    proved require kept_count
+
+    stays_locked = blocks.all_changes(before.blocks, (_, was, now) => {
+      block = was else return true
+      block.left.stays_locked_in(now?.left else Side {})
+        and block.right.stays_locked_in(now?.right else Side {})
+    })
+
+    kept_locked = tx.keeps_rule("only the owner retries a locked gate", is_owner or stays_locked)
+    proved require kept_locked
+
     // Nothing gets in an open route's way.
     leaves_walks_true = blocks.all_changes(before.blocks, (id, was, now) => {
       was?.survey() == now?.survey() or routes.count_by(it => it.crosses, id) == 0
@@ -286,7 +329,7 @@ pub State is saved_state.Stored {
 }
 
 // Whether `rule` holds of each route that was edited. Other rules cover new and removed ones.
-inline fn State.all_route_edits(self, before: State, rule: fn(Route, Route) -> Bool) -> Bool {
+pub inline fn State.all_route_edits(self, before: State, rule: fn(Route, Route) -> Bool) -> Bool {
   @routes.all_changes(
     before.routes,
     (_, was, now) => rule(was else return true, now else return true),

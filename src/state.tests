@@ -5,7 +5,7 @@ import ./loops { Drop, Loop, Outing, Pace }
 import ./reports { Visit }
 import ./routes { Report, Status }
 import ./stock
-import ./streets { Survey }
+import ./streets { Mailbox, MailboxNumber, Survey }
 import ./team
 
 fn block(from: Str, to: Str) -> Block {
@@ -277,4 +277,116 @@ test "a block stays as it is under an open route" {
   expect broken_from(with_route(:open), "owner", state => state.blocks.put("ab", longer)) == rule
   expect broken_from(with_route(:open), "owner", state => state.blocks.remove("ab")) == rule
   expect broken_from(with_route(:ended), "owner", state => state.blocks.put("ab", longer)) is none
+}
+
+fn report_of(
+  delivered: [MailboxNumber] = [],
+  locked: [MailboxNumber] = [],
+  missed: [MailboxNumber] = [],
+) -> Report {
+  Report { delivered, locked, missed }
+}
+
+// Returns the rule that's broken by saving this report with these sides. The flyers and the pay
+// follow the sides, so every total adds up.
+fn broken_by_report(
+  before: State,
+  report: Report,
+  left: [Mailbox],
+  right: [Mailbox] = [:waiting, :waiting],
+  index: Size = 0,
+) -> Text? {
+  flyers = (left + right).count(mailbox => mailbox is :delivered)
+  broken_from(before, "ann", state => {
+    _ = state.blocks.update("ab", ab => {
+      ab.left = Side { mailboxes: left }
+      ab.right = Side { mailboxes: right }
+    })
+
+    _ = state.walkers.update("ann", ann => {
+      ann.flyers.take_out(flyers, :delivered)
+      ann.wages.earn(10 * flyers)
+    })
+
+    _ = state.routes.update("r", route => {
+      route.reports[index] = report
+      route.delivered += flyers
+    })
+  })
+}
+
+test "a report lists just the mailboxes that its step was given" {
+  rule = "a report lists just the mailboxes that its step was given"
+  before = with_route(each(Status.open, Status.expired))
+  expect broken_by_report(before, report_of([1], missed: [2]), [:delivered, :waiting]) is none
+  wrong_lists: List<List<MailboxNumber>> = [[], [1], [3], [1, 2], [2, 3]]
+  for missed in wrong_lists {
+    expect broken_by_report(before, report_of([1], missed: missed), [:delivered, :waiting]) == rule
+  }
+
+  // The second step is empty walking, and there's no third.
+  for index in 1..=2 {
+    expect broken_by_report(before, report_of(), [:waiting, :waiting], index: index) == rule
+  }
+}
+
+test "a side is reported only while it's still the route's" {
+  var taken = with_route(:expired), turned = with_route(:expired)
+  taken.routes.put("s", route_for("bo", first_step))
+  turned.blocks.put("ab", block("b", "a"))
+  for before in [with_route(:ended), taken, turned] {
+    expect broken_by_report(before, report_of([1, 2]), [:delivered, :delivered])
+      == "a side is reported only while it's still the route's"
+  }
+}
+
+test "a reported side is marked as its report says" {
+  rule = "a reported side is marked as its report says"
+  before = with_route(each(Status.open, Status.expired))
+  expect broken_by_report(before, report_of([1], locked: [2]), [:delivered, :locked]) is none
+  expect broken_by_report(before, report_of([1], locked: [2]), [:locked, :delivered]) == rule
+  expect broken_by_report(before, report_of([1], locked: [2]), [:delivered, :waiting]) == rule
+  expect broken_by_report(before, report_of([1], missed: [2]), [:delivered, :locked]) == rule
+  expect broken_by_report(before, report_of([1, 2]), [:waiting, :waiting], [:delivered, :delivered])
+    == rule
+
+  var gated = copy before
+  lock_first_gate(edit gated)
+  expect broken_by_report(gated, report_of([1, 2]), [:delivered, :delivered]) == rule
+}
+
+fn lock_first_gate(edit state: State) {
+  _ = state.blocks.update("ab", ab => ab.left.mark([1], :locked))
+}
+
+test "only a report marks a mailbox" {
+  rule = "only a report marks a mailbox"
+  expect broken_rule("owner", lock_first_gate) == rule
+  expect broken_by_report(
+    with_route(:open),
+    report_of([1, 2]),
+    [:delivered, :delivered],
+    [:locked, :waiting],
+  ) == rule
+
+  gated = Block { ..block("b", "a"), left: Side { mailboxes: [:locked] } }
+  expect broken_rule("owner", state => state.blocks.put("ba", gated)) == rule
+}
+
+test "a route's deliveries are those of its reports" {
+  var before = small_board()
+  deliver(edit before)
+  before.routes.put("s", Route { ..route_for("ann", first_step), status: :ended })
+  expect broken_from(before, "ann", state => {
+    _ = state.routes.update("r", route => route.delivered -= 1)
+    _ = state.routes.update("s", route => route.delivered += 1)
+  }) == "a route's deliveries are those of its reports"
+}
+
+test "only the owner retries a locked gate" {
+  var before = small_board()
+  lock_first_gate(edit before)
+  expect broken_from(before, "owner", state => state.blocks.put("ab", block("a", "b"))) is none
+  expect broken_from(before, "ann", state => state.blocks.put("ab", block("a", "b")))
+    == "only the owner retries a locked gate"
 }

@@ -49,6 +49,19 @@ pub fn Side.is_kept_by(self, later: Side) -> Bool {
   }
 }
 
+pub fn Side.stays_locked_in(self, later: Side) -> Bool {
+  every i in 0..@mailboxes.size {
+    @mailboxes[i] is not :locked or later.mailboxes.get(i) == :locked
+  }
+}
+
+// Whether each mailbox that's delivered or locked here was already so in `earlier`.
+pub fn Side.has_only_marks_of(self, earlier: Side) -> Bool {
+  every i in 0..@mailboxes.size {
+    @mailboxes[i] is :waiting or earlier.mailboxes.get(i) == @mailboxes[i]
+  }
+}
+
 // Records a walker's visit to these mailboxes, which all have to be waiting for one.
 pub fn Side.mark(edit self, numbers: [MailboxNumber], outcome: Mailbox) {
   claim @mailboxes.size == old @mailboxes.size, (old self).is_kept_by(self)
@@ -56,6 +69,14 @@ pub fn Side.mark(edit self, numbers: [MailboxNumber], outcome: Mailbox) {
     @count(:delivered)
       == (old self).count(:delivered) + (if outcome is :delivered { numbers.size } else { 0 })
   }
+
+  claim if succeeds {
+    every number in numbers {
+      (old self).is_waiting(number) and @mailboxes.get(number - 1) == outcome
+    }
+  }
+
+  claim every i in 0..@mailboxes.size { @mailboxes[i] == (old @mailboxes)[i] or numbers.has(i + 1) }
 
   for number in numbers {
     if not @is_waiting(number) {
@@ -67,6 +88,9 @@ pub fn Side.mark(edit self, numbers: [MailboxNumber], outcome: Mailbox) {
 }
 
 pub fn Side.unlock(edit self) {
+  claim @mailboxes
+    == (old @mailboxes).map(mailbox => if mailbox is :locked { Mailbox.waiting } else { mailbox })
+
   for edit mailbox in @mailboxes {
     if mailbox is :locked { mailbox = :waiting }
   }

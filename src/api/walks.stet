@@ -146,6 +146,8 @@ fn ask(caller: SignedIn<Text>, request: Request, asking: Asking) -> Response {
 
 // The owner may report for a walker, as when their phone has died.
 fn add_report(caller: SignedIn<Text>, request: Request, id: Str, visit: Visit) -> Response {
+  claim before reports.record(_, route_id, recorded) { route_id == id and recorded == visit }
+
   database.write(request, caller, (state, tx) => {
     writer = access.writer_for(tx)
     _ = access.route(state, writer, id)

@@ -1,0 +1,86 @@
+// How a change's reports have to agree with the mailboxes that it marks. `State.rules` asks these
+// of every change. They check reports.stet, so don't have that do its work by them.
+import ./routes { Report, Route }
+import ./state { State }
+import ./streets { Block, Hand, MailboxNumber, Side }
+
+// Whether `rule` holds of each report that was added, given its route as it was, and its step's
+// index.
+pub inline fn all_new_reports(
+  before: State,
+  after: State,
+  rule: fn(Route, Size, Report) -> Bool,
+) -> Bool {
+  after.all_route_edits(before, (was, now) => {
+    now.all_reports_since(was, (index, report) => rule(was, index, report))
+  })
+}
+
+// Whether the report says one thing of each mailbox that the step was given, and names no other.
+pub fn accounts_for_step(route: Route, index: Size, report: Report) -> Bool {
+  drop = route.walk.steps.get(index)?.drop else return false
+  accounts_for(report, drop.mailboxes)
+}
+
+pub fn accounts_for(report: Report, mailboxes: [MailboxNumber]) -> Bool {
+  report.delivered.size + report.locked.size + report.missed.size == mailboxes.size
+    and mailboxes.all(
+      number => report.delivered.has(number)
+        or report.locked.has(number)
+        or report.missed.has(number)
+    )
+    and report.delivered.all(number => mailboxes.has(number))
+    and report.locked.all(number => mailboxes.has(number))
+    and report.missed.all(number => mailboxes.has(number))
+}
+
+// Whether the step's side is still the route's to report, and still has the same mailboxes.
+pub fn may_report(state: State, route: Route, index: Size) -> Bool {
+  step = route.walk.steps.get(index) else return false
+  drop = step.drop else return false
+  block = state.blocks.get(step.block) else return false
+  step.is_numbered_as(block)
+    and (route.status is :open
+      or route.status is :expired and not state.is_held(step.block, drop.side))
+}
+
+// Whether the step's side has changed just as the report says.
+pub fn is_on_map(before: State, after: State, route: Route, index: Size, report: Report) -> Bool {
+  step = route.walk.steps.get(index) else return false
+  drop = step.drop else return false
+  was = before.blocks.get(step.block) else return false
+  now = after.blocks.get(step.block) else return false
+  is_marked_by(report, was.side(drop.side), now.side(drop.side))
+}
+
+pub fn is_marked_by(report: Report, was: Side, now: Side) -> Bool {
+  now.mailboxes.size == was.mailboxes.size
+    and report.delivered.all(
+      number => was.is_waiting(number) and now.mailboxes.get(number - 1) == :delivered
+    )
+    and report.locked.all(
+      number => was.is_waiting(number) and now.mailboxes.get(number - 1) == :locked
+    )
+    and every i in 0..was.mailboxes.size {
+      now.mailboxes[i] == was.mailboxes[i]
+        or report.delivered.has(i + 1)
+        or report.locked.has(i + 1)
+    }
+}
+
+// Whether each side that has a newly delivered or locked mailbox was reported in this change.
+pub fn marks_are_reported(before: State, after: State) -> Bool {
+  after.blocks.all_changes(before.blocks, (id, was, now) => {
+    block = now else return true
+    (block.left.has_only_marks_of(was?.left else Side {}) or is_reported(before, after, id, :left))
+      and (block.right.has_only_marks_of(was?.right else Side {})
+        or is_reported(before, after, id, :right))
+  })
+}
+
+fn is_reported(before: State, after: State, block: Str, hand: Hand) -> Bool {
+  not all_new_reports(before, after, (route, index, _) => {
+    step = route.walk.steps.get(index) else return true
+    step.block != block or step.drop?.side != hand
+  })
+}
