@@ -1,0 +1,308 @@
+// Draws runs of map changes, routes, reports and passing time, and takes each step both on the
+// server and on the plain board in model.tests.
+import json
+import random
+import server/scenarios { Reply, TestClient, kill, start, wait }
+import ./model { Account, Asking, Board, Hand, Step, Survey, Terms, Visit }
+import ./scenes { account_path, hired, log_in_owner, with_server }
+
+with scenarios
+
+const names: List<Text> = ["ann", "bo", "cy"]
+const corners: List<Text> = ["a", "b", "c", "d", "e"]
+const block_count = 9
+const steps_in_a_run = 150
+
+// `seen` has each kind of request with each answer that it has had, as in "ask no_work".
+type Run {
+  rng: random.Rng,
+  owner: TestClient,
+  walkers: List<TestClient>,
+  board: Board,
+  seen: Set<Text> = Set(),
+}
+
+test "the server agrees with a plain board, and all that's left can still be delivered" (
+  seed: u32,
+) {
+  set_time_limit(5m)
+  with_server(() => { _ = play(seed) })
+}
+
+// Without this, a change to the draws could leave the test above with nothing hard to compare.
+test "drawn runs meet each answer that rerouting can give" {
+  set_time_limit(5m)
+  var seen = Set<Text>()
+  for seed in 0..6 { with_server(() => seen.add_all(play(u32(seed)))) }
+  wanted: List<Text> = [
+    "ask no_work",
+    "ask out_of_flyers",
+    "ask route_open",
+    "end ok",
+    "dismiss ok",
+    "report open ok",
+    "report ended route_closed",
+    "report expired ok",
+    "report expired rerouted",
+    "retry ok",
+    "survey in_use",
+    "survey already_visited",
+    "remove ok",
+  ]
+
+  expect wanted.filter(answer => not seen.has(answer)) == []
+}
+
+fn play(seed: u32) -> Set<Text> {
+  var run = Run(seed)
+  for _ in 0..steps_in_a_run {
+    run.take_step()
+    run.compare()
+  }
+
+  run.finish_the_job()
+  run.compare()
+  run.seen
+}
+
+fn Run.new(seed: u32) -> Run {
+  owner = log_in_owner()
+  for id in corners {
+    expect owner.put("/corners/{id}", `{"name":"A corner"}`).status() == 200
+  }
+
+  terms = Terms { cents_per_flyer: 10, seconds_per_km: 800, seconds_per_mailbox: 20 }
+  expect owner.put("/terms", json.encode(terms)).status() == 200
+
+  board = Board { terms, accounts: names.map(_ => Account {}) }
+  var run = Run {
+    rng: random.new(seed),
+    owner,
+    walkers: names.map(name => hired(owner, name)),
+    board,
+  }
+
+  run.add_stock(40)
+  for number in 0..block_count { run.put_block("k{number}", run.any_survey()) }
+  run
+}
+
+fn Run.take_step(edit self) {
+  walker = @rng.below(names.size)
+  match @rng.below(20) {
+    0..=4 => {
+      corner = @any_corner()
+      _ = @ask(walker, Asking { corner, minutes: 1 + @rng.below(30), bag: 1 + @rng.below(30) })
+    }
+    5..=9 => @report_any()
+    10 => @end_any()
+    11..=12 => wait(1m * @rng.below(100))
+    13..=16 => @change_map()
+    17 => @change_account(walker)
+    18 => @add_stock(@rng.below(50) - 15)
+    else => @change_board(walker)
+  }
+}
+
+fn Run.agree(edit self, kind: Str, reply: Reply, expected: Str) {
+  answer = if reply.status() < 300 { "ok" } else { reply.text_at("error") }
+  expect "{kind} {answer}" == "{kind} {expected}"
+  @seen.add("{kind} {answer}")
+}
+
+fn Run.any_corner(edit self) -> Text { corners[@rng.below(corners.size)] }
+
+fn Run.any_survey(edit self) -> Survey {
+  (from, to) = (@any_corner(), @any_corner())
+  Survey {
+    street: "Mill Lane",
+    from,
+    to,
+    metres: 20 + @rng.below(300),
+    left: @rng.below(12),
+    right: @rng.below(12),
+  }
+}
+
+fn Run.put_block(edit self, id: Str, survey: Survey) {
+  expected = @board.put_block(id, survey)
+  @agree("survey", @owner.put("/blocks/{id}", json.encode(survey)), expected)
+}
+
+fn Run.change_map(edit self) {
+  id = "k{@rng.below(block_count)}"
+  drawn = @any_survey()
+  known = @board.blocks.get(id) else drawn
+  match @rng.below(6) {
+    0 => @put_block(id, drawn)
+    1 => @put_block(id, Survey { ..known, from: known.to, to: known.from })
+    2..=3 => @put_block(id, Survey { ..drawn, from: known.from, to: known.to })
+    4 => @agree("remove", @owner.delete("/blocks/{id}"), @board.remove_block(id))
+    else => @agree("retry", @owner.post("/blocks/{id}/retry", ""), @board.retry(id))
+  }
+}
+
+// Returns whether the walker got a route.
+fn Run.ask(edit self, walker: Int, asking: Asking) -> Bool {
+  reply = @walkers[walker].post("/routes", json.encode(asking))
+  @agree("ask", reply, @board.answer_to(walker, asking))
+  if reply.status() != 201 { return false }
+  steps = json.try_decode<List<Step>>(reply.json_at("steps")) else panic("a route has steps")
+  @board.take_route(reply.text_at("id"), walker, asking, steps, Clock.now())
+  true
+}
+
+// One of the latest routes, which are the likeliest to be open or to have just expired.
+fn Run.any_route(edit self) -> Int? {
+  if @board.routes.is_empty() { return none }
+  @board.routes.size - 1 - @rng.below(min(@board.routes.size, 4))
+}
+
+fn Run.report_any(edit self) {
+  index = @any_route() else return
+  task = @rng.choice(@board.routes[index].tasks) else panic("a route serves a side")
+  var visit = Visit { block: task.block, side: task.side }
+  for number in task.numbers {
+    match @rng.below(6) {
+      0 => visit.locked.push(number)
+      1..=2 => visit.missed.push(number)
+      else => {}
+    }
+  }
+
+  @report(index, visit)
+}
+
+fn Run.report(edit self, index: Int, visit: Visit) {
+  route = @board.routes[index]
+  client = if @board.accounts[route.walker].is_hired { @walkers[route.walker] } else { @owner }
+  reply = client.post("/routes/{route.id}/reports", json.encode(visit))
+  @agree("report {route.status.name}", reply, @board.report(index, visit))
+}
+
+fn Run.end_any(edit self) {
+  index = @any_route() else return
+  route = @board.routes[index]
+  @agree("end", @walkers[route.walker].post("/routes/{route.id}/end", ""), @board.end(index))
+}
+
+fn Run.add_stock(edit self, flyers: Int) {
+  @agree("stock", @owner.post("/stock", amount("flyers", flyers)), @board.add_stock(flyers))
+}
+
+fn amount(unit: Str, count: Int) -> Text { json.object().put(unit, count).finish() }
+
+fn Run.change_account(edit self, walker: Int) {
+  path = account_path(@walkers[walker])
+  count = 1 + @rng.below(12)
+  (flyers, cents) = (amount("flyers", count), amount("cents", count))
+  match @rng.below(3) {
+    0 => @agree("loss", @walkers[walker].post("{path}/losses", flyers), @board.lose(walker, count))
+    1 => @agree("return", @owner.post("{path}/returns", flyers), @board.hand_back(walker, count))
+    else => @agree("payment", @owner.post("{path}/payments", cents), @board.pay(walker, count))
+  }
+}
+
+fn Run.change_board(edit self, walker: Int) {
+  match @rng.below(4) {
+    0 => {
+      @board.terms = Terms {
+        cents_per_flyer: @rng.below(20),
+        seconds_per_km: 400 + @rng.below(800),
+        seconds_per_mailbox: 15 * @rng.below(4),
+      }
+
+      @agree("terms", @owner.put("/terms", json.encode(@board.terms)), "ok")
+    }
+    1 => {
+      @board.dismiss(walker)
+      @agree("dismiss", @owner.post("{account_path(@walkers[walker])}/dismiss", ""), "ok")
+    }
+    2 => @hire_everyone()
+    else => {
+      kill()
+      start([])
+    }
+  }
+}
+
+fn Run.hire_everyone(edit self) {
+  for walker, name in names {
+    @board.accounts[walker].is_hired = true
+    @agree("hire", @owner.post("/walkers", json.object().put("name", name).finish()), "ok")
+  }
+}
+
+// Whatever has happened, no waiting mailbox is stuck: once the open routes have expired, walkers
+// who keep asking from each corner get them all.
+fn Run.finish_the_job(edit self) {
+  wait(2h)
+  @compare()
+  @hire_everyone()
+  @add_stock(1_000)
+  for turn, corner in corners {
+    while @ask(turn % names.size, Asking { corner, minutes: 720, bag: 60 }) {
+      index = @board.routes.size - 1
+      for task in copy @board.routes[index].tasks {
+        @report(index, Visit { block: task.block, side: task.side })
+      }
+    }
+  }
+
+  expect @owner.get("/board").int_at("mailboxes.waiting") == 0
+}
+
+fn Run.compare(edit self) {
+  // Requests take a little time, so this steps over any deadline that could fall in the next few.
+  while @board.routes.any(route => route.deadline - 5s < Clock.now() < route.deadline + 5s) {
+    wait(10s)
+  }
+
+  @board.expire(Clock.now())
+
+  @compare_map()
+  @compare_routes()
+  for walker, account in @board.accounts { compare_account(@walkers[walker].get("/me"), account) }
+}
+
+fn Run.compare_map(self) {
+  blocks = @owner.get("/blocks")
+  expect blocks.int_at("items.size") == @board.blocks.size
+  var held = 0, free = 0
+  for index, id in @board.blocks.keys().sorted() {
+    for side in Hand.all {
+      waiting = @board.numbers(id, side, :waiting).size
+      delivered = @board.numbers(id, side, :delivered).size
+      locked = @board.numbers(id, side, :locked)
+      counts = json.object()
+        .put("mailboxes", waiting + delivered + locked.size)
+        .put("delivered", delivered)
+      expect blocks.json_at("items.{index}.{side.name}")
+        == counts.put("waiting", waiting).put("locked", locked).finish()
+      if waiting == 0 { continue }
+      if @board.is_held(id, side) { held += 1 } else { free += 1 }
+    }
+  }
+
+  totals = @owner.get("/board")
+  expect (totals.int_at("sides.held"), totals.int_at("sides.free")) == (held, free)
+  expect totals.int_at("flyers.on_hand") == @board.on_hand()
+}
+
+fn Run.compare_routes(self) {
+  listed = json.try_decode<List<Listed>>(@owner.get("/routes?limit=200").json_at("items"))
+  expect listed == @board.routes.reversed()
+    .map(route => Listed { id: route.id, status: route.status.name, delivered: route.delivered })
+}
+
+data Listed is json.Json { id: Text, status: Text, delivered: Int }
+
+fn compare_account(shown: Reply, account: Account) {
+  flyers = ["issued", "delivered", "returned", "lost", "carried"].map(
+    name => shown.int_at("flyers.{name}")
+  )
+  expect flyers
+    == [account.issued, account.delivered, account.returned, account.lost, account.carried()]
+  cents = ["earned", "paid", "owed"].map(name => shown.int_at("cents.{name}"))
+  expect cents == [account.earned, account.paid, account.earned - account.paid]
+}
