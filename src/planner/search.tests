@@ -92,6 +92,11 @@ fn connected_sketches(edit rng: random.Rng) -> List<Sketch> {
   })
 }
 
+fn fresh_sketches(edit rng: random.Rng) -> List<Sketch> {
+  connected_sketches(edit rng)
+    .map(sketch => Sketch { ..sketch, left: 1 + rng.below(12), right: 1 + rng.below(12) })
+}
+
 test "with room for everything, a loop is close to the shortest that there is" {
   var rng = random.new(1), walked = 0, least = 0
   for _ in 0..200 {
@@ -113,9 +118,185 @@ test "with room for everything, a loop is close to the shortest that there is" {
 test "a neighborhood with mailboxes on every side takes no empty walking" {
   var rng = random.new(2)
   for _ in 0..200 {
-    sketches = connected_sketches(edit rng)
-      .map(sketch => Sketch { ..sketch, left: 1 + rng.below(12), right: 1 + rng.below(12) })
+    sketches = fresh_sketches(edit rng)
     outing = Outing { start: "a", minutes: 720, bag: 5_000, pace }
     expect plan(blocks_of(sketches), Set(), outing)?.empty_metres() == 0
   }
+}
+
+// A set of sides, with the shortest loop that goes along them all. `fewest` is the flyers that it
+// takes if it serves just one mailbox of its largest side. It may split no other, or one flyer for
+// each side would count as no empty walking.
+data Choice { metres: Int, empty_metres: Int, fewest: Int, most: Int }
+
+// The shortest loop from corner a for each number of passes along each block, up to its number of
+// sides that have mailboxes.
+fn shortest_loops(sketches: [Sketch]) -> Map<List<Int>, Int> {
+  var queue = Heap<(Int, Int, List<Int>)>()
+  var seen = Set<(Int, List<Int>)>()
+  var loops = Map<List<Int>, Int>()
+  queue.push((0, 0, List.filled(sketches.size, 0)), (a, b) => a.0 < b.0)
+  while queue.pop((a, b) => a.0 < b.0) is some((metres, at, served)) {
+    if seen.has((at, served)) { continue }
+    seen.add((at, served))
+    if at == 0 { loops[served] = metres }
+    for i, sketch in sketches {
+      if at != sketch.from and at != sketch.to { continue }
+      next = if at == sketch.from { sketch.to } else { sketch.from }
+      queue.push((metres + sketch.metres, next, served), (a, b) => a.0 < b.0)
+      if served[i] == sizes_of(sketch).size { continue }
+      var more = copy served
+      more[i] += 1
+      queue.push((metres + sketch.metres, next, more), (a, b) => a.0 < b.0)
+    }
+  }
+
+  loops
+}
+
+fn sizes_of(sketch: Sketch) -> List<Int> {
+  [Int(sketch.left), Int(sketch.right)].filter(size => size > 0)
+}
+
+fn all_choices(sketches: [Sketch]) -> List<Choice> {
+  loops = shortest_loops(sketches)
+  var sides = List<(Int, Int)>()
+  for i, sketch in sketches { sides.append(sizes_of(sketch).map(size => (Int(i), size))) }
+
+  List.filled_by(1 << sides.size, bits => {
+    var served = List.filled(sketches.size, 0), useful = 0, most = 0, largest = 1
+    for bit, (i, size) in sides {
+      if ((bits >> bit) & 1) == 0 { continue }
+      served[i] += 1
+      useful += sketches[i].metres
+      most += size
+      largest = max(largest, size)
+    }
+
+    metres = loops.get(served) else panic("the map is connected")
+    Choice { metres, empty_metres: metres - useful, fewest: most - largest + 1, most }
+  })
+}
+
+// The flyers that this choice delivers in the outing, which is 0 if it doesn't fit.
+fn Choice.flyers_in(self, outing: Outing) -> Int {
+  time_allows = (outing.minutes * 60_000 - @metres * 750) / 15_000
+  flyers = min(@most, min(outing.bag, time_allows))
+  if flyers >= @fewest { flyers } else { 0 }
+}
+
+// A loop beside the best that fit its outing. `least_metres` and `least_empty` are among those that
+// deliver as many flyers as it does, and may come from different ones.
+data Score {
+  flyers: Int,
+  most_flyers: Int,
+  metres: Int,
+  least_metres: Int,
+  empty: Int,
+  least_empty: Int,
+}
+
+fn score(walk: Loop, choices: [Choice]) -> Score {
+  rivals = choices.filter(choice => choice.flyers_in(walk.outing) >= walk.flyers())
+  Score {
+    flyers: walk.flyers(),
+    most_flyers: rivals.map(choice => choice.flyers_in(walk.outing)).max()
+      else panic("the search missed a loop"),
+    metres: walk.metres(),
+    least_metres: rivals.map(choice => choice.metres).min() else 0,
+    empty: walk.empty_metres(),
+    least_empty: rivals.map(choice => choice.empty_metres).min() else 0,
+  }
+}
+
+// On a fresh map every side is waiting, and on a patchy one about half are.
+type Streets = fresh | patchy
+type Shortage = bag | time
+
+// Plans 100 maps with room for a quarter, a half and three quarters of the work.
+fn scores_for(streets: Streets, shortage: Shortage) -> List<Score> {
+  var rng = random.new(3), scores = List<Score>()
+  for _ in 0..100 {
+    sketches = if streets is :fresh {
+      fresh_sketches(edit rng)
+    } else {
+      connected_sketches(edit rng)
+    }
+
+    choices = all_choices(sketches)
+    whole = choices[choices.size - 1]
+    whole_minutes = (whole.metres * 750 + whole.most * 15_000) / 60_000
+    for quarters in 1..=3 {
+      minutes = if shortage is :time { max(whole_minutes * quarters / 4, 1) } else { 720 }
+      bag = if shortage is :bag { max(whole.most * quarters / 4, 1) } else { 5_000 }
+      outing = Outing { start: "a", minutes, bag, pace }
+      match plan(blocks_of(sketches), Set(), outing) {
+        some(walk) => scores.push(score(walk, choices))
+        none => expect choices.all(choice => choice.flyers_in(outing) == 0)
+      }
+    }
+  }
+
+  scores
+}
+
+// The planner is a heuristic, and the spec has no number for "little". So these are set just
+// outside what it does today, and fail if it gets worse.
+data Bounds {
+  extra_empty: Int,   // in all, as a percentage of the metres walked
+  extra_metres: Int,  // in all, as a percentage of the least
+  flyers: Int,        // in all, as a percentage of the most
+  worst_empty: Int,   // the extra empty metres of any one loop
+  worst_flyers: Int,  // of any one loop, as a percentage of the most
+}
+
+fn expect_within(scores: [Score], bounds: Bounds) {
+  expect scores.size >= 290
+  for one in scores {
+    expect one.least_empty <= one.empty <= one.least_empty + bounds.worst_empty
+    expect 100 * one.flyers >= bounds.worst_flyers * one.most_flyers
+  }
+
+  metres = scores.sum(one => one.metres)
+  expect 100 * scores.sum(one => one.empty - one.least_empty) <= bounds.extra_empty * metres
+  expect 100 * metres <= (100 + bounds.extra_metres) * scores.sum(one => one.least_metres)
+  expect 100 * scores.sum(one => one.flyers) >= bounds.flyers * scores.sum(one => one.most_flyers)
+}
+
+test "when the bag runs out first, loops stay within bounds of the best that there are" {
+  set_time_limit(120s)
+  expect_within(scores_for(:fresh, :bag), Bounds {
+    extra_empty: 6,
+    extra_metres: 63,
+    flyers: 97,
+    worst_empty: 320,
+    worst_flyers: 80,
+  })
+
+  expect_within(scores_for(:patchy, :bag), Bounds {
+    extra_empty: 14,
+    extra_metres: 27,
+    flyers: 96,
+    worst_empty: 450,
+    worst_flyers: 80,
+  })
+}
+
+test "when the time runs out first, loops stay within bounds of the best that there are" {
+  set_time_limit(120s)
+  expect_within(scores_for(:fresh, :time), Bounds {
+    extra_empty: 3,
+    extra_metres: 47,
+    flyers: 80,
+    worst_empty: 200,
+    worst_flyers: 33,
+  })
+
+  expect_within(scores_for(:patchy, :time), Bounds {
+    extra_empty: 8,
+    extra_metres: 18,
+    flyers: 85,
+    worst_empty: 320,
+    worst_flyers: 33,
+  })
 }
