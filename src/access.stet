@@ -6,7 +6,7 @@ import server/saved_state { Tx }
 import ./routes { Route }
 import ./state { State, Walker, owner_role }
 
-pub check Viewer { id: Text, is_owner: Bool }
+pub check Viewer { pub readonly id: Text, pub readonly is_owner: Bool }
 
 pub fn viewer_for(caller: http.SignedIn<Text>) -> Viewer {
   claim result.id == caller.id, result.is_owner == (caller.role >= owner_role)

@@ -17,6 +17,7 @@ import ./api/board
 import ./api/map
 import ./api/walkers
 import ./api/walks
+import ./privacy
 import ./state { database, owner_role }
 
 fn add_routes(edit router: http.Router<Text>) {

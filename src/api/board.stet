@@ -3,10 +3,10 @@ import error
 import json { Json }
 import server/http { Request, Response, SignedIn, Staff }
 import server/verbs { Verbs }
-import /src/access
+import /src/access { Viewer }
 import /src/pay { Terms }
 import /src/progress { Progress }
-import /src/state { database }
+import /src/state { State, database }
 import /src/stock
 
 pub fn add_routes(edit router: http.Router<Text>) {
@@ -33,10 +33,12 @@ fn add_stock(owner: Staff<Text>, request: Request, form: StockForm) -> Response 
 }
 
 fn show_terms(caller: SignedIn<Text>, request: Request) -> Terms {
-  database.read(request, state => {
-    access.check_on_team(state, access.viewer_for(caller))
-    error.found(state.terms)
-  })
+  database.read(request, state => terms_for(state, access.viewer_for(caller)))
+}
+
+pub fn terms_for(state: State, viewer: Viewer) -> Terms {
+  access.check_on_team(state, viewer)
+  error.found(state.terms)
 }
 
 fn set_terms(owner: Staff<Text>, request: Request, terms: Terms) -> Response {

@@ -3,9 +3,9 @@ import error
 import json { Json }
 import server/http { Request, Response, SignedIn, Staff }
 import server/verbs { Verbs }
-import /src/access
+import /src/access { Viewer }
 import /src/mapping
-import /src/state { database }
+import /src/state { State, database }
 import /src/streets { Block, Corner, Mailbox, MailboxNumber, MapId, Name, Side, Survey }
 import ./paging { Listing, Paging, listing }
 
@@ -21,14 +21,16 @@ pub fn add_routes(edit router: http.Router<Text>) {
 }
 
 data CornerForm is Json { name: Name }
-data CornerView is Json { id: Text, name: Text }
+pub data CornerView is Json { id: Text, name: Text }
 
 fn list_corners(caller: SignedIn<Text>, request: Request, paging: Paging) -> Listing<CornerView> {
-  database.read(request, state => {
-    access.check_on_team(state, access.viewer_for(caller))
-    listing(state.corners.all()
-      .page(paging.from, paging.limit, (id, corner) => CornerView { id, name: corner.name }))
-  })
+  database.read(request, state => corners_for(state, access.viewer_for(caller), paging))
+}
+
+pub fn corners_for(state: State, viewer: Viewer, paging: Paging) -> Listing<CornerView> {
+  access.check_on_team(state, viewer)
+  listing(state.corners.all()
+    .page(paging.from, paging.limit, (id, corner) => CornerView { id, name: corner.name }))
 }
 
 fn put_corner(owner: Staff<Text>, request: Request, id: Str, form: CornerForm) -> Response {
@@ -46,9 +48,14 @@ fn remove_corner(owner: Staff<Text>, request: Request, id: Str) -> Response {
   })
 }
 
-data SideView is Json { mailboxes: Int, delivered: Int, waiting: Int, locked: List<MailboxNumber> }
+pub data SideView is Json {
+  mailboxes: Int,
+  delivered: Int,
+  waiting: Int,
+  locked: List<MailboxNumber>,
+}
 
-data BlockView is Json {
+pub data BlockView is Json {
   id: Text,
   street: Text,
   from: Text,
@@ -72,7 +79,7 @@ fn block_view(id: Str, block: Block) -> BlockView {
   BlockView { id, street, from, to, metres, left: side_view(left), right: side_view(right) }
 }
 
-data BlockFilter is http.Query { has: Mailbox? }
+pub data BlockFilter is http.Query { has: Mailbox? }
 
 fn list_blocks(
   caller: SignedIn<Text>,
@@ -80,20 +87,29 @@ fn list_blocks(
   paging: Paging,
   filter: BlockFilter,
 ) -> Listing<BlockView> {
-  database.read(request, state => {
-    access.check_on_team(state, access.viewer_for(caller))
-    listing(state.blocks.all().page(paging.from, paging.limit, (id, block) => {
-      if filter.has is some(wanted) and block.count(wanted) == 0 { return none }
-      block_view(id, block)
-    }))
-  })
+  database.read(request, state => blocks_for(state, access.viewer_for(caller), paging, filter))
+}
+
+pub fn blocks_for(
+  state: State,
+  viewer: Viewer,
+  paging: Paging,
+  filter: BlockFilter,
+) -> Listing<BlockView> {
+  access.check_on_team(state, viewer)
+  listing(state.blocks.all().page(paging.from, paging.limit, (id, block) => {
+    if filter.has is some(wanted) and block.count(wanted) == 0 { return none }
+    block_view(id, block)
+  }))
 }
 
 fn show_block(caller: SignedIn<Text>, request: Request, id: Str) -> BlockView {
-  database.read(request, state => {
-    access.check_on_team(state, access.viewer_for(caller))
-    block_view(id, error.found(state.blocks.get(id)))
-  })
+  database.read(request, state => block_for(state, access.viewer_for(caller), id))
+}
+
+pub fn block_for(state: State, viewer: Viewer, id: Str) -> BlockView {
+  access.check_on_team(state, viewer)
+  block_view(id, error.found(state.blocks.get(id)))
 }
 
 fn put_block(owner: Staff<Text>, request: Request, id: Str, survey: Survey) -> Response {

@@ -3,9 +3,9 @@ import error
 import json { Json }
 import server/http { Request, Response, SignedIn, Staff }
 import server/verbs { Verbs }
-import /src/access
+import /src/access { Viewer }
 import /src/flyers { Ledger }
-import /src/state { Walker, database }
+import /src/state { State, Walker, database }
 import /src/stock
 import /src/team
 import ./paging { Listing, Paging, listing }
@@ -21,8 +21,8 @@ pub fn add_routes(edit router: http.Router<Text>) {
   router.write("POST /walkers/:id/payments", record_payment)
 }
 
-data PayView is Json { earned: Int, paid: Int, owed: Int }
-data WalkerView is Json { id: Text, name: Text, is_hired: Bool, flyers: Ledger, cents: PayView }
+pub data PayView is Json { earned: Int, paid: Int, owed: Int }
+pub data WalkerView is Json { id: Text, name: Text, is_hired: Bool, flyers: Ledger, cents: PayView }
 
 fn view(id: Str, walker: Walker) -> WalkerView {
   cents = PayView {
@@ -41,7 +41,11 @@ fn list(_: Staff<Text>, request: Request, paging: Paging) -> Listing<WalkerView>
 }
 
 fn show(caller: SignedIn<Text>, request: Request, id: Str) -> WalkerView {
-  database.read(request, state => view(id, access.walker(state, access.viewer_for(caller), id)))
+  database.read(request, state => account_for(state, access.viewer_for(caller), id))
+}
+
+pub fn account_for(state: State, viewer: Viewer, id: Str) -> WalkerView {
+  view(id, access.walker(state, viewer, id))
 }
 
 fn show_own(caller: SignedIn<Text>, request: Request) -> WalkerView {

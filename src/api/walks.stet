@@ -3,12 +3,12 @@ import json { Json }
 import server/http { Created, Reply, Request, Response, SignedIn }
 import server/jobs
 import server/verbs { Verbs }
-import /src/access
+import /src/access { Viewer }
 import /src/dispatch
 import /src/loops { BagSize, Minutes, Step }
 import /src/reports { Visit }
 import /src/routes { Report, Route, Status }
-import /src/state { database }
+import /src/state { State, database }
 import /src/streets { Hand, MailboxNumber, MapId }
 import ./paging { Listing, Paging, listing }
 
@@ -26,7 +26,7 @@ pub fn add_routes(edit router: http.Router<Text>) {
 }
 
 // A step of empty walking has only the first five fields.
-data StepView is Json {
+pub data StepView is Json {
   block: Text,
   street: Text,
   from: Text,
@@ -38,7 +38,7 @@ data StepView is Json {
   report: Report?,
 }
 
-data RouteView is Json {
+pub data RouteView is Json {
   id: Text,
   walker: Text,
   status: Status,
@@ -117,17 +117,24 @@ fn list(
   paging: Paging,
   filter: Filter,
 ) -> Listing<RouteView> {
-  database.read(request, state => {
-    viewer = access.viewer_for(caller)
-    listing(state.routes.all().reversed().page(paging.from, paging.limit, (id, route) => {
-      is_wanted = filter.status is none or filter.status == route.status
-      if is_wanted and viewer.may_see(route) { summary(id, route) } else { none }
-    }))
-  })
+  database.read(request, state => routes_for(state, access.viewer_for(caller), paging, filter))
+}
+
+fn routes_for(state: State, viewer: Viewer, paging: Paging, filter: Filter) -> Listing<RouteView> {
+  claim before summary(_, route) { viewer.is_owner or route.walker == viewer.id }
+
+  listing(state.routes.all().reversed().page(paging.from, paging.limit, (id, route) => {
+    is_wanted = filter.status is none or filter.status == route.status
+    if is_wanted and viewer.may_see(route) { summary(id, route) } else { none }
+  }))
 }
 
 fn show(caller: SignedIn<Text>, request: Request, id: Str) -> RouteView {
-  database.read(request, state => view(id, access.route(state, access.viewer_for(caller), id)))
+  database.read(request, state => route_for(state, access.viewer_for(caller), id))
+}
+
+pub fn route_for(state: State, viewer: Viewer, id: Str) -> RouteView {
+  view(id, access.route(state, viewer, id))
 }
 
 data Asking is Json { corner: MapId, minutes: Minutes, bag: BagSize }

@@ -1,0 +1,77 @@
+// Each of these plays a scene twice, with a difference in Ann's work, and compares all that the
+// others are sent. That covers what the proof leaves out: the handlers, the list of routes and its
+// cursors, and the replies to writes.
+import server/scenarios { TestClient, anonymous }
+import server/two_worlds
+import ./scenes {
+  account_path, ask_for_route, hired, open_board, report, route_path, sign_up, with_server,
+}
+
+with scenarios
+
+// Bo is a walker, and Di has only joined.
+fn outsiders_with(bo: TestClient) -> List<TestClient> { [bo, sign_up("di"), anonymous()] }
+
+fn take_and_end_route(walker: TestClient) -> scenarios.Reply {
+  ended = walker.post("{route_path(ask_for_route(walker, bag: 10))}/end", "")
+  expect ended.status() == 200
+  ended
+}
+
+test "nobody else can tell that Ann had a route" {
+  set_time_limit(5m)
+  two_worlds.run(with_server, worlds => {
+    owner = open_board()
+    (ann, bo) = (hired(owner, "ann"), hired(owner, "bo"))
+    outsiders = outsiders_with(bo)
+
+    // Hers comes between two of Bo's, where a page of his list has to step over it.
+    _ = take_and_end_route(bo)
+    hidden = worlds.secretly(owner: ann, outsiders: outsiders, () => take_and_end_route(ann))
+    _ = take_and_end_route(bo)
+
+    for outsider in outsiders {
+      _ = outsider.post("{route_path(hidden)}/end", "")
+      for side in ["ab left", "bc left"] { _ = report(outsider, hidden, side) }
+    }
+
+    worlds.also_get(["/routes?limit=1", "/routes?limit=2", "/routes?status=ended&limit=1"])
+  })
+}
+
+test "nobody else can tell what Ann has lost, returned or been paid" {
+  set_time_limit(5m)
+  two_worlds.run(with_server, worlds => {
+    owner = open_board()
+    (ann, bo) = (hired(owner, "ann"), hired(owner, "bo"))
+    outsiders = outsiders_with(bo)
+    account = account_path(ann)
+    _ = report(ann, ask_for_route(ann, bag: 10), "ab left")
+
+    _ = worlds.secretly(owner: ann, outsiders: outsiders, () => {
+      expect owner.post("{account}/payments", `{"cents":30}`).status() == 200
+      expect owner.post("{account}/returns", `{"flyers":2}`).status() == 200
+      ann.post("{account}/losses", `{"flyers":2}`)
+    })
+
+    for outsider in outsiders { _ = outsider.post("{account}/losses", `{"flyers":3}`) }
+  })
+}
+
+// The team shares the map, so Bo may see that a side is held or delivered, but not by whom.
+test "nobody else can tell whether Ann or Cy is working a street" {
+  set_time_limit(5m)
+  two_worlds.run(with_server, worlds => {
+    owner = open_board()
+    (ann, bo, cy) = (hired(owner, "ann"), hired(owner, "bo"), hired(owner, "cy"))
+    _ = worlds.secretly_either(
+      owner: ann,
+      outsiders: outsiders_with(bo),
+      () => report(ann, ask_for_route(ann, bag: 10), "ab left", locked: [2]),
+      () => report(cy, ask_for_route(cy, bag: 10), "ab left", locked: [2]),
+    )
+
+    expect ask_for_route(bo, minutes: 3).status() == 409
+    expect ask_for_route(bo).status() == 201
+  })
+}
