@@ -1,3 +1,5 @@
+import ./streets { Survey }
+
 // A block takes a minute, and so do two mailboxes.
 const pace = Pace { seconds_per_km: 600, seconds_per_mailbox: 30 }
 const outing = Outing { start: "a", minutes: 3, bag: 2, pace }
@@ -30,4 +32,13 @@ test "a loop starts and ends at the walker's corner, and has no gap" {
   expect Loop.checked(outing, [along("ba")]) is none
   expect Loop.checked(outing, [along("ab"), along("ca")]) is none
   expect Loop.checked(outing, [along("aa")]) is not none
+}
+
+test "a step's numbers hold for its block only the way around that it was planned" {
+  (side, on_your) = (each(Hand.all), each(Hand.all))
+  step = Step { ..along("ab"), drop: Drop { side, on_your, mailboxes: [1] } }
+  (from, to) = (each("a", "b", "c"), each("a", "b", "c"))
+  block = Block(Survey { street: "New Lane", from, to, metres: 7, left: 1, right: 1 })
+  planned_as = if side == on_your { "ab" } else { "ba" }
+  expect step.is_numbered_as(block) == ("{from}{to}" == planned_as)
 }

@@ -4,7 +4,7 @@ import server/saved_state { Tx }
 import server/store
 import ./coverage
 import ./flyers { Ledger }
-import ./loops { Step }
+import ./loops { Loop, Step }
 import ./pay { Terms, Wages }
 import ./routes { Route }
 import ./streets { Block, Corner, Hand, Side }
@@ -314,6 +314,9 @@ pub State is saved_state.Stored {
     )
     tx.guard_rule("a new route follows real blocks to waiting mailboxes", follows_map)
 
+    no_repeats = routes.all_new_values(before.routes, route => route.walk, has_no_repeats)
+    tx.guard_rule("a new route has each side and mailbox only once", no_repeats)
+
     has_corners = blocks.all_new_values(before.blocks, block => block.from, id => corners.has(id))
       and blocks.all_new_values(before.blocks, block => block.to, id => corners.has(id))
       and corners.all_changes(before.corners, (id, _, _) => {
@@ -364,4 +367,17 @@ fn is_true_to(step: Step, block: Block) -> Bool {
   drop = step.drop else return true
   step.is_numbered_as(block)
     and drop.mailboxes.all(number => block.side(drop.side).is_waiting(number))
+}
+
+// A step that repeated a side or a mailbox could never be reported as delivered.
+fn has_no_repeats(walk: Loop) -> Bool {
+  var sides = Set<(Text, Hand)>()
+  for step in walk.steps {
+    drop = step.drop else continue
+    if sides.has((step.block, drop.side)) { return false }
+    if Set.of(drop.mailboxes).size != drop.mailboxes.size { return false }
+    sides.add((step.block, drop.side))
+  }
+
+  true
 }

@@ -1,7 +1,7 @@
 // These tests break each rule in `State.rules` on purpose. The handlers never do, so nothing else
 // would notice if a rule were weakened or removed.
 import error
-import ./loops { Drop, Loop, Outing, Pace }
+import ./loops { Drop, Outing, Pace }
 import ./reports { Visit }
 import ./routes { Report, Status }
 import ./stock
@@ -142,6 +142,18 @@ test "a new route follows real blocks to waiting mailboxes" {
 
   expect broken_rule("ann", state => state.routes.put("r", route_for("ann", step)))
     == "a new route follows real blocks to waiting mailboxes"
+}
+
+test "a new route has each side and mailbox only once" {
+  once = route_for("ann", first_step)
+  steps = once.walk.steps + once.walk.steps
+  route = each(
+    Route { ..once, walk: Loop.checked(once.walk.outing, steps) else panic("it fits") },
+    route_for("ann", Step { ..first_step, drop: Drop { ..first_drop, mailboxes: [1, 1] } }),
+  )
+
+  expect broken_rule("ann", state => state.routes.put("r", route))
+    == "a new route has each side and mailbox only once"
 }
 
 test "the store refuses a second hold on a side, and a walker's second open route" {

@@ -70,3 +70,10 @@ test "a block that's walked backward has its side and its mailboxes the other wa
     }
   }
 }
+
+test "a route is chosen from the nearest 400 free sides" {
+  far = List.filled_by(50, number => block("bb{number}", 1, 1, 1))
+  near = List.filled_by(200, number => block("aa{number}", 1, 1, 1))
+  walk = loop_over(far + near + [block("ab", 100, 0, 0)], 720, 5_000)
+  expect walk.flyers() == 400 and walk.steps.all(step => step.block.starts_with("aa"))
+}
