@@ -1,4 +1,5 @@
 import json
+import tasks
 import server/scenarios { kill, start, wait }
 import ./scenes {
   account_path, ask_for_route, hired, open_board, refusal, report, route_path, sides_of,
@@ -67,6 +68,25 @@ test "a late report counts, unless someone else has had the side" {
     expect refusal(report(ann, late, "ab right")) == "409 rerouted"
     expect report(ann, late, "bc left").int_at("delivered") == 5
     expect ann.get("/me").int_at("cents.earned") == 50
+  })
+}
+
+test "a late report and a new route that come at once never both get a side" {
+  with_server(() => {
+    owner = open_board()
+    (ann, bo) = (hired(owner, "ann"), hired(owner, "bo"))
+    late = ask_for_route(ann)
+    wait(3h)
+    (reported, next) = simulate(
+      only: [],
+      () => tasks.all(() => report(ann, late, "ab left"), () => ask_for_route(bo)),
+    )
+
+    if sides_of(next).has("ab left") {
+      expect refusal(reported) == "409 rerouted" and ann.get("/me").int_at("cents.earned") == 0
+    } else {
+      expect reported.status() == 200 and ann.get("/me").int_at("cents.earned") == 50
+    }
   })
 }
 

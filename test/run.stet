@@ -22,6 +22,9 @@ const quota = 5_000
 const width = 50
 const center = width * width / 2 + width / 2
 
+// At this pace, the time doesn't limit a route.
+const fastest_terms = `{"cents_per_flyer":10,"seconds_per_km":1,"seconds_per_mailbox":0}`
+
 // Starts the server, and waits until it says that it's ready.
 fn start() -> exec.Child {
   program = settings.program("PROGRAM") else panic("PROGRAM isn't set")
@@ -98,22 +101,35 @@ fn time_longest_route(walker: web.Client, map_name: Literal) {
   end(walker, route)
 }
 
+// Returns the mailboxes that were served.
+fn report(walker: web.Client, route: Route, step: Step) -> List<Text> {
+  side = step.side else return []
+  _ = walker.post("/routes/{route.id}/reports", :json(json.encode(Visit {
+    block: step.block,
+    side,
+  })))
+
+  step.mailboxes.map(number => "{step.block} {side} {number}")
+}
+
+// The store's rules compare a report with its side mailbox by mailbox, so the largest side is the
+// most work for them.
+fn time_largest_reports(walker: web.Client) -> List<Text> {
+  route = ask(walker, 720, 5_000)
+  began = Clock.monotonic()
+  var served = List<Text>()
+  for step in route.steps { served.append(report(walker, route, step)) }
+  Console.print("reporting {served.size} mailboxes of towers: {Clock.monotonic() - began}")
+  served
+}
+
 // Takes three routes, and gives each one up before its last side. Returns the mailboxes served.
 fn work(walker: web.Client) -> List<Text> {
   var served = List<Text>()
   for _ in 0..3 {
     route = ask(walker, 120, 150)
     drops = route.steps.filter(step => step.side is not none)
-    for step in drops[..drops.size - 1] {
-      side = step.side else panic("it was filtered")
-      _ = walker.post("/routes/{route.id}/reports", :json(json.encode(Visit {
-        block: step.block,
-        side,
-      })))
-
-      served.append(step.mailboxes.map(number => "{step.block} {side} {number}"))
-    }
-
+    for step in drops[..drops.size - 1] { served.append(report(walker, route, step)) }
     end(walker, route)
   }
 
@@ -142,8 +158,8 @@ fn main() {
   _ = owner.post("/stock", :json(`{"flyers":1000000}`))
   up_to_quota(number => put(owner, "/corners/{number}", `{"name":"A corner"}`))
 
-  // At this pace, the time doesn't limit a route. Scattered mailboxes are the most work to plan.
-  put(owner, "/terms", `{"cents_per_flyer":10,"seconds_per_km":1,"seconds_per_mailbox":0}`)
+  // Scattered mailboxes are the most work to plan.
+  put(owner, "/terms", fastest_terms)
   enter_map(owner, number => (if number % 13 == 0 { 1 } else { 0 }, 0))
   time_longest_route(walkers[0], "scattered")
   enter_map(owner, _ => (1_000, 1_000))
@@ -152,9 +168,13 @@ fn main() {
   time_longest_route(walkers[0], "houses")
 
   put(owner, "/terms", `{"cents_per_flyer":10}`)
-  served = tasks.map(walkers, walker => work(walker)).flat_map(mailboxes => mailboxes)
+  var served = tasks.map(walkers, walker => work(walker)).flat_map(mailboxes => mailboxes)
   if served.is_empty() { panic("nothing was delivered") }
   check_board(owner, served)
+
+  put(owner, "/terms", fastest_terms)
+  enter_map(owner, _ => (1_000, 1_000))
+  served.append(time_largest_reports(walkers[0]))
 
   _ = exec.stop(server, :kill, 0s)
   server = start()
