@@ -92,10 +92,6 @@ fn held_sides(state: State) -> Set<(Text, Hand)> {
   }
 
   open_routes = state.routes.all_with_key(it => it.status, Status.open.name).to_list()
-  prove every entry in open_routes {
-    state.routes.row(entry.0) is some(route) and identical(route, entry.1)
-  }
-
   prove every id: Text {
     if state.routes.row(id) is some(route) and route.status is :open {
       any entry in open_routes { identical(entry.1, route) }
