@@ -8,6 +8,9 @@
 - **When does a walker get the flyers?** Here the board issues them from stock along with the route,
   and trusts the walker to pick them up.
 - **Should a locked gate be tried again?** Here it isn't until the owner says so.
+- **How little is "little empty walking"?** The spec has no number. The planner avoids empty walking
+  one side at a time, and doesn't seek out the streets with the most mailboxes. Is the table at the
+  end of README.md good enough?
 
 ## Rules that must always hold
 1. My route is one unbroken walk along real blocks, and brings me back to my corner within the time
@@ -19,8 +22,10 @@
    is never handed out again.
 6. I earn the agreed rate once for each flyer that I deliver, and nobody is paid more than they've
    earned.
-7. Only the owner changes the map, the stock or the pay, and no other walker can see or report on my
-   work.
+7. Only the owner changes the map, the stock or the pay, and no other walker can see my routes or my
+   account, or report on my work.
+8. A mailbox is marked only by a report of a route that was given it, and just as that report says.
+9. A closed route stays closed, and a report stays as it was made.
 
 ## Other rules
 - A route's time is its metres and mailboxes at the owner's pace. Crossing a street takes no time,
@@ -41,6 +46,7 @@
 - A block can't be corrected or removed while an open route goes along it. Mailboxes are added or
   removed at its `to` end, and never so as to erase a delivery. Its corners are fixed while it has
   a delivered or locked mailbox. A corner can be removed only if no block ends there.
+- The team shares the map, so a walker can tell that a side is held or was visited, but not by whom.
 - Accounts and routes are never deleted.
 - The quotas are 5,000 corners, 5,000 blocks, 10,000 metres a block, 1,000 mailboxes a side, 720
   minutes and 5,000 flyers a route, 10,000 cents a flyer, and 50 routes for a walker in 24 hours.

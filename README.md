@@ -60,30 +60,64 @@ A list is `{items, next}`, and takes `?limit=` and `?from=NEXT`. A refusal is `{
 write that's repeated with the same `Idempotency-Key` header is done only once.
 
 ## What's proved, checked and tested
+The proofs trust Stet's store and its sign-in. A rule for every endpoint covers each change, including
+a route's expiry, but says nothing of what was saved before the rule was added.
+
 **Proved, for every endpoint:**
+- No side is held by two routes. A route holds a side while it's open and has yet to report it.
 - Each walker's flyers issued equal those delivered, returned, lost and carried, and every flyer
   that the bakery received is in stock or in one of those counts.
-- The flyers counted as delivered equal the mailboxes marked as delivered, and such a mailbox stays
-  that way.
+- The flyers counted as delivered equal those in the reports, and the mailboxes marked as delivered.
+  Such a mailbox stays that way.
+- A report lists just the mailboxes that its route was given on that side. Those that it calls
+  delivered or locked were waiting, and are marked so, and nothing else marks a mailbox.
+- A report is saved only for an open route, or for an expired one whose side nobody holds, and only
+  while the block has the corners that the route was planned with, the same way around.
+- A route keeps its walker, walk and rate, a closed route stays closed, and a report stays as it was
+  made. A route doesn't finish with a side unreported, or expire before its `expires_at`.
+- A block isn't corrected or removed while an open route goes along it.
 - A walker has earned, for each flyer delivered on their routes, the rate that was on offer when the
   route was issued. Recorded payments never exceed that.
-- Only the owner changes the corners and blocks, the team, the terms or the flyers received, or
-  records a return or a payment. No walker changes another's flyers, pay or route, except that a
-  route may expire. When it expires is only tested.
+- Only the owner changes the corners and blocks, the team, the terms or the flyers received, retries
+  a locked gate, or records a return or a payment. No walker changes another's flyers, pay or route,
+  except that a route may expire.
+
+**Proved, for today's endpoints:**
+- A saved report has just the locked and missed mailboxes that its request named.
+- The sides that the planner is told to avoid are exactly those that are held, so ending, expiry and
+  a report each lift the hold.
+- Adding or changing another walker's route or account makes no difference to a walker's reads, or to
+  their refusals. For `GET /routes`, it's proved only that none of another's routes is made into an
+  item. These proofs are of the functions that the handlers call, and say nothing of timing.
 
 **Checked on every call, which saves nothing if the check fails:**
-- A route is unbroken, returns to its start, and fits the bag and the time at the owner's pace. It's
-  proved that no stored route can skip this check. That it's given the walker's own corner, bag and
-  time is only tested.
-- A new route follows real blocks, and has only mailboxes that are waiting.
-- No side is held by two open routes, and no walker has two open routes.
+- A route is unbroken, returns to its start, and fits the bag and the time. It's proved that no route
+  skips this check, that it goes by the corner, minutes and bag in the walker's request and by the
+  owner's pace, and that a route's view has the steps that were checked. That the planner's loops
+  always pass it is only tested.
+- A new route follows real blocks, and has only mailboxes that are waiting, each of them once.
+- No walker has two open routes. A block runs between real corners, and the map is within its quota.
 
 **Only tested:**
-- That a walker gets a route whenever a free mailbox is in reach, with little empty walking. The
-  planner is a heuristic. On 200 small maps with room for every side, its loops total within 1% of
-  the shortest possible, and none is more than 25% longer.
-- That a report marks the right mailboxes, and that unfinished, ended and expired work is rerouted.
-- That walkers can't see each other's accounts or routes, and that the replies show what's stored.
+- That valid requests are accepted, that a walker gets a route whenever a free mailbox is in reach,
+  that a route expires an hour after its time, and that the replies show what's stored. Drawn runs
+  of map changes, routes, reports, waits and restarts are compared with a plain model, and each has
+  to end with no mailbox left waiting.
+- That empty walking is small. The planner is a heuristic, which is compared with an exhaustive
+  search on maps of seven blocks. With room for every side, its loops total within 1% of the
+  shortest, and none is more than 25% longer. With less room it does worse, as the table shows.
+- That the handlers, the pages of `GET /routes` and the replies to writes give away nothing of
+  another walker's account or routes, beyond which sides are free and how the map is covered.
 - Walkers who act at once, crashes, disk faults and retries.
 - The largest map, on the built server. The slowest route that we found took 0.5 s to plan, and other
   writes wait for that.
+
+Each row is about 300 loops, with room for a quarter to three quarters of the work. The least and
+the shortest are among loops that deliver as many flyers, and split at most one side.
+
+| What runs out | Sides waiting | Empty walking | The least possible | Longer than the shortest | Flyers, of the most possible |
+|-|-|-|-|-|-|
+| The bag | All | 6% | 0% | 62% | 97%, and at worst 82% |
+| The bag | About half | 24% | 11% | 26% | 97%, and at worst 80% |
+| The time | All | 3% | 0% | 46% | 81%, and at worst 38% |
+| The time | About half | 20% | 13% | 17% | 86%, and at worst 33% |

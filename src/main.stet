@@ -2,7 +2,8 @@
 //
 // api/ has the endpoints, which ask access.stet who may do what, and then call mapping, team,
 // stock, dispatch or reports to make the change. planner/ builds the loops, and state.stet has the
-// data and its rules. NOTES.md lists what must always hold.
+// data and its rules, with those about reports in coverage.stet. privacy.stet is only a proof.
+// NOTES.md lists what must always hold.
 
 import cores
 import settings
