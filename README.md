@@ -92,9 +92,9 @@ a route's expiry, but says nothing of what was saved before the rule was added.
 
 **Checked on every call, which saves nothing if the check fails:**
 - A route is unbroken, returns to its start, and fits the bag and the time. It's proved that no route
-  skips this check, that it goes by the corner, minutes and bag in the walker's request and by the
-  owner's pace, and that a route's view has the steps that were checked. That the planner's loops
-  always pass it is only tested.
+  skips this check, that `POST /routes` gives it the corner, minutes and bag in the request and the
+  owner's pace, and that a route's view has the steps that were checked. The bag counts as smaller if
+  stock is short. That the planner's loops always pass the check is only tested.
 - A new route follows real blocks, and has only mailboxes that are waiting, each of them once.
 - No walker has two open routes. A block runs between real corners, and the map is within its quota.
 
