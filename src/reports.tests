@@ -1,7 +1,8 @@
 import tasks
 import server/scenarios
 import ./scenes {
-  account_path, ask_for_route, flyers_of, hired, open_board, refusal, report, sides_of, with_server,
+  account_path, ask_for_route, enter_block, flyers_of, hired, open_board, refusal, report,
+  route_path, sides_of, with_server,
 }
 
 with scenarios
@@ -87,5 +88,19 @@ test "a side that's reported twice at once is paid once" {
       simulate(only: [], () => tasks.map_index(2, _ => report(ann, route, "ab left").status()))
     expect statuses.sorted() == [200, 409]
     expect ann.get("/me").int_at("cents.earned") == 50
+  })
+}
+
+// The reply to a write with an idempotency key is kept in memory for a day, and each side is a
+// write.
+test "the reply to a report is small, however long the route is" {
+  with_server(() => {
+    owner = open_board()
+    for end in "cdefghijklmnopqrstuv".chars { _ = enter_block(owner, "a{end}", 1, 1) }
+    ann = hired(owner, "ann")
+    route = ask_for_route(ann, bag: 100)
+    expect route.int_at("steps.size") == 44
+    expect report(ann, route, "ab left", locked: [2]).body.size < 400
+    expect ann.get(route_path(route)).contains(`"locked":[2],"missed":[]`)
   })
 }
