@@ -108,6 +108,9 @@ fn Run.agree(edit self, kind: Str, reply: Reply, expected: Str) {
   answer = if reply.status() < 300 { "ok" } else { reply.text_at("error") }
   expect "{kind} {answer}" == "{kind} {expected}"
   @seen.add("{kind} {answer}")
+
+  // A write's reply may be kept for a day. Only those that the quota of routes limits may be large.
+  if kind != "ask" and kind != "end" { expect reply.body.size < 400 }
 }
 
 fn Run.any_corner(edit self) -> Text { corners[@rng.below(corners.size)] }
