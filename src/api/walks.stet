@@ -51,7 +51,7 @@ pub data RouteView is Json {
   flyers: Int,
   delivered: Int,
   cents_per_flyer: Int,
-  steps: List<StepView>? = none,  // Lists leave these out.
+  steps: List<StepView>? = none,  // Lists and the replies to reports leave these out.
 }
 
 fn summary(id: Str, route: Route) -> RouteView {
@@ -151,7 +151,8 @@ fn ask(caller: SignedIn<Text>, request: Request, asking: Asking) -> Response {
   })
 }
 
-// The owner may report for a walker, as when their phone has died.
+// The owner may report for a walker, as when their phone has died. The reply has no steps, since
+// the store may keep one reply for each side of the route.
 fn add_report(caller: SignedIn<Text>, request: Request, id: Str, visit: Visit) -> Response {
   claim before reports.record(_, route_id, recorded) { route_id == id and recorded == visit }
 
@@ -159,7 +160,7 @@ fn add_report(caller: SignedIn<Text>, request: Request, id: Str, visit: Visit) -
     writer = access.writer_for(tx)
     _ = access.route(state, writer, id)
     access.check_on_team(state, writer)
-    http.json_of(200, view(id, reports.record(edit state, id, visit)))
+    http.json_of(200, summary(id, reports.record(edit state, id, visit)))
   })
 }
 
