@@ -53,6 +53,13 @@ test "a nearly full bag isn't topped up by splitting a side or by a long detour"
   expect loop_over(far, 60, 20).flyers() == 10
 }
 
+test "an hour isn't spent on a long lane with two mailboxes while a terrace is waiting" {
+  (lane, terrace) = (block("ab", 2_900, 1, 1), block("ac", 100, 80, 80))
+  blocks = each([lane, terrace], [terrace, lane])
+  expect loop_over(blocks, 60, 200).flyers() == 160
+  expect loop_over(blocks, 60, 50).flyers() == 50
+}
+
 test "there's no loop if no mailbox is in reach" {
   expect plan([], Set(), outing_of(60, 100)) is none
   expect plan([block("bc", 100, 5, 5)], Set(), outing_of(60, 100)) is none
