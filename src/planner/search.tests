@@ -6,9 +6,17 @@ import ./planner { plan }
 import ./sketches { block }
 
 type Number = Int where 0 <= it <= 4
-type Length = Int where 1 <= it <= 300
-type Few = Int where 0 <= it <= 12
-data Sketch { from: Number, to: Number, metres: Length, left: Few, right: Few, held: Hand? = none }
+type Length = Int where 1 <= it <= 1_200
+type Count = Int where 0 <= it <= 120
+
+data Sketch {
+  from: Number,
+  to: Number,
+  metres: Length,
+  left: Count,
+  right: Count,
+  held: Hand? = none,
+}
 
 const letters = "abcde"
 const pace = Pace { seconds_per_km: 750, seconds_per_mailbox: 15 }
@@ -95,6 +103,15 @@ fn connected_sketches(edit rng: random.Rng) -> List<Sketch> {
 fn fresh_sketches(edit rng: random.Rng) -> List<Sketch> {
   connected_sketches(edit rng)
     .map(sketch => Sketch { ..sketch, left: 1 + rng.below(12), right: 1 + rng.below(12) })
+}
+
+// A third of the blocks are terraces, and the rest are long lanes with hardly any mailboxes.
+fn uneven_sketches(edit rng: random.Rng) -> List<Sketch> {
+  connected_sketches(edit rng).map(sketch => if rng.below(3) == 0 {
+    Sketch { ..sketch, left: 20 + rng.below(100), right: 20 + rng.below(100) }
+  } else {
+    Sketch { ..sketch, metres: 5 * sketch.metres, left: rng.below(3), right: rng.below(3) }
+  })
 }
 
 test "with room for everything, a loop is close to the shortest that there is" {
@@ -210,17 +227,17 @@ fn score(walk: Loop, choices: [Choice]) -> Score {
 }
 
 // On a fresh map every side is waiting, and on a patchy one about half are.
-type Streets = fresh | patchy
+type Streets = fresh | patchy | uneven
 type Shortage = bag | time
 
 // Plans 100 maps with room for a quarter, a half and three quarters of the work.
 fn scores_for(streets: Streets, shortage: Shortage) -> List<Score> {
   var rng = random.new(3), scores = List<Score>()
   for _ in 0..100 {
-    sketches = if streets is :fresh {
-      fresh_sketches(edit rng)
-    } else {
-      connected_sketches(edit rng)
+    sketches = match streets {
+      :fresh => fresh_sketches(edit rng)
+      :patchy => connected_sketches(edit rng)
+      :uneven => uneven_sketches(edit rng)
     }
 
     choices = all_choices(sketches)
@@ -299,4 +316,11 @@ test "when the time runs out first, loops stay within bounds of the best that th
     worst_empty: 320,
     worst_flyers: 33,
   })
+}
+
+test "among terraces and lanes, a walker gets at least half of the flyers that they could deliver" {
+  set_time_limit(120s)
+  scores = scores_for(:uneven, each(Shortage.all))
+  expect scores.size == 300
+  expect scores.count(one => 2 * one.flyers < one.most_flyers) == 0
 }
