@@ -284,16 +284,16 @@ test "when the bag runs out first, loops stay within bounds of the best that the
   set_time_limit(120s)
   expect_within(scores_for(:fresh, :bag), Bounds {
     extra_empty: 6,
-    extra_metres: 63,
-    flyers: 97,
-    worst_empty: 320,
+    extra_metres: 32,
+    flyers: 98,
+    worst_empty: 340,
     worst_flyers: 80,
   })
 
   expect_within(scores_for(:patchy, :bag), Bounds {
-    extra_empty: 14,
-    extra_metres: 27,
-    flyers: 96,
+    extra_empty: 13,
+    extra_metres: 17,
+    flyers: 97,
     worst_empty: 450,
     worst_flyers: 80,
   })
@@ -303,18 +303,18 @@ test "when the time runs out first, loops stay within bounds of the best that th
   set_time_limit(120s)
   expect_within(scores_for(:fresh, :time), Bounds {
     extra_empty: 3,
-    extra_metres: 47,
-    flyers: 80,
-    worst_empty: 200,
-    worst_flyers: 33,
+    extra_metres: 9,
+    flyers: 93,
+    worst_empty: 210,
+    worst_flyers: 60,
   })
 
   expect_within(scores_for(:patchy, :time), Bounds {
-    extra_empty: 8,
-    extra_metres: 18,
-    flyers: 85,
+    extra_empty: 7,
+    extra_metres: 6,
+    flyers: 93,
     worst_empty: 320,
-    worst_flyers: 33,
+    worst_flyers: 40,
   })
 }
 

@@ -11,7 +11,14 @@ pub data Job { from: Size, to: Size, metres: Int, waiting: Size, twin: Size? = n
 // A job, in the direction that it's walked. It may serve only some of the mailboxes.
 pub data Visit { job: Size, from: Size, to: Size, flyers: Size }
 
+// Which metres a tour saves on, for each flyer, as it picks its next side.
+type Thrift = empty_metres | all_metres
+
+// When tours are compared, an empty metre counts as this many. It was chosen by search.tests.
+const empty_weight = 6
+
 type Tour {
+  thrift: Thrift,
   outing: Outing,
   jobs: [Job],
   distances: [List<Int>],
@@ -24,19 +31,35 @@ type Tour {
 // A way to add a visit before the one at `gap`, which makes the tour `detour` metres longer.
 data Insertion { visit: Visit, gap: Size, detour: Int }
 
-// Of jobs that are equally good, the earlier is chosen.
+// Saving only empty metres can spend the day on a long lane with two mailboxes, and saving all
+// metres leaves more of them empty, so this tries both. Of equally good jobs, the earlier is
+// chosen.
 pub fn choose_visits(outing: Outing, jobs: [Job], distances: [List<Int>]) -> List<Visit> {
-  var tour = Tour { outing, jobs, distances, is_visited: List.filled(jobs.size, false) }
-  tour.fill()
-  while tour.shorten() { tour.fill() }
-  tour.visits
+  var best = List<Visit>(), most_merit = 0.0
+  for thrift in Thrift.all {
+    var tour = Tour { thrift, outing, jobs, distances, is_visited: List.filled(jobs.size, false) }
+    tour.fill()
+    while tour.shorten() { tour.fill() }
+    if tour.merit() > most_merit {
+      most_merit = tour.merit()
+      best = tour.visits
+    }
+  }
+
+  best
 }
 
-// Keeps adding the side that costs the least empty walking for each flyer.
+// The flyers times the rate at which they go out, so that a tour doesn't win just by being short.
+fn Tour.merit(self) -> F64 {
+  effort = @outing.pace.time_for(@metres + (empty_weight - 1) * @empty_metres(), @flyers)
+  F64(@flyers) * F64(@flyers) / F64(effort)
+}
+
+// Keeps adding the side that costs the least for each flyer.
 fn Tour.fill(edit self) {
   loop {
     choices = List.filled_by(@jobs.size, job => @insertion_for(job)).filter_map(choice => choice)
-    Insertion { visit, gap, detour } = choices.min_by(choice => @waste(choice)) else return
+    Insertion { visit, gap, detour } = choices.min_by(choice => @cost(choice)) else return
     @visits.insert(gap, visit)
     @is_visited[visit.job] = true
     @metres += detour
@@ -136,6 +159,8 @@ fn Tour.measure(self) -> Int {
   metres
 }
 
+fn Tour.empty_metres(self) -> Int { @metres - @visits.sum(visit => @jobs[visit.job].metres) }
+
 // Returns none if the job doesn't fit, or isn't worth adding.
 fn Tour.insertion_for(self, index: Size) -> Insertion? {
   if @is_visited[index] { return none }
@@ -173,22 +198,25 @@ fn Tour.shortest_insertion(self, index: Size) -> Insertion {
   }
 }
 
-// The empty metres that an insertion adds for each flyer. It's negative for a side that the tour
-// already walks past.
-fn Tour.waste(self, insertion: Insertion) -> F64 {
+// The metres that an insertion adds for each flyer, of the kind that the tour saves on. The empty
+// ones are negative for a side that the tour already walks past.
+fn Tour.cost(self, insertion: Insertion) -> F64 {
   job = @jobs[insertion.visit.job]
-  var empty = insertion.detour - job.metres, flyers: Int = insertion.visit.flyers
+  var served = job.metres
+  var empty = insertion.detour - job.metres
+  var flyers: Int = insertion.visit.flyers
 
   // The way back isn't empty if the other side can be served on it.
   if empty > 0 and job.twin is some(twin) and not @is_visited[twin] {
     both = flyers + @jobs[twin].waiting
     if both <= @room_after(insertion.detour) {
+      served += job.metres
       empty = max(empty - job.metres, 0)
       flyers = both
     }
   }
 
-  F64(empty) / F64(flyers)
+  F64(if @thrift is :all_metres { served + empty } else { empty }) / F64(flyers)
 }
 
 // How many more flyers would fit the bag and the time, after walking `detour` metres more.
