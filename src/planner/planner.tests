@@ -53,6 +53,22 @@ test "a nearly full bag isn't topped up by splitting a side or by a long detour"
   expect loop_over(far, 60, 20).flyers() == 10
 }
 
+test "a walker with room to spare isn't sent kilometres for one more mailbox" {
+  street = block("ab", 100, 20, 20)
+  farm = [street, block("ac", 3_000, 0, 0), block("cd", 50, 1, 0)]
+  blocks = each<List<(Text, Block)>>(
+    farm,
+    farm + [block("ae", 2_000, 1, 0), block("bf", 2_000, 1, 0)],
+    [street, block("bc", 3_000, 1, 0)],
+  )
+
+  walk = loop_over(blocks, 240, each(45, 100))
+  expect (walk.flyers(), walk.empty_metres()) == (40, 0)
+
+  // It's still given out once it's all that's left.
+  expect loop_over(farm[1..], 240, 100).flyers() == 1
+}
+
 test "an hour isn't spent on a long lane with two mailboxes while a terrace is waiting" {
   (lane, terrace) = (block("ab", 2_900, 1, 1), block("ac", 100, 80, 80))
   blocks = each([lane, terrace], [terrace, lane])
