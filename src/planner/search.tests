@@ -6,7 +6,7 @@ import ./planner { plan }
 import ./sketches { block }
 
 type Number = Int where 0 <= it <= 4
-type Length = Int where 1 <= it <= 1_200
+type Length = Int where 1 <= it <= 4_800
 type Count = Int where 0 <= it <= 120
 
 data Sketch {
@@ -106,11 +106,11 @@ fn fresh_sketches(edit rng: random.Rng) -> List<Sketch> {
 }
 
 // A third of the blocks are terraces, and the rest are long lanes with hardly any mailboxes.
-fn uneven_sketches(edit rng: random.Rng) -> List<Sketch> {
+fn uneven_sketches(edit rng: random.Rng, lane_scale: Int = 5) -> List<Sketch> {
   connected_sketches(edit rng).map(sketch => if rng.below(3) == 0 {
     Sketch { ..sketch, left: 20 + rng.below(100), right: 20 + rng.below(100) }
   } else {
-    Sketch { ..sketch, metres: 5 * sketch.metres, left: rng.below(3), right: rng.below(3) }
+    Sketch { ..sketch, metres: lane_scale * sketch.metres, left: rng.below(3), right: rng.below(3) }
   })
 }
 
@@ -323,4 +323,30 @@ test "among terraces and lanes, a walker gets at least half of the flyers that t
   scores = scores_for(:uneven, each(Shortage.all))
   expect scores.size == 300
   expect scores.count(one => 2 * one.flyers < one.most_flyers) == 0
+}
+
+// Whether another loop delivers four fifths as many flyers, in less time than just the empty
+// walking that it avoids.
+fn is_stretched(walk: Loop, choices: [Choice]) -> Bool {
+  choices.any(choice => {
+    flyers = choice.flyers_in(walk.outing)
+    5 * flyers >= 4 * walk.flyers()
+      and choice.metres * 750 + flyers * 15_000 < (walk.empty_metres() - choice.empty_metres) * 750
+  })
+}
+
+test "the last fifth of a loop's flyers doesn't double it with empty walking" {
+  set_time_limit(120s)
+  var rng = random.new(4), stretched = 0
+  for _ in 0..300 {
+    sketches = uneven_sketches(edit rng, lane_scale: 20)
+    choices = all_choices(sketches)
+    for minutes in [60, 180, 720] {
+      outing = Outing { start: "a", minutes, bag: 5_000, pace }
+      walk = plan(blocks_of(sketches), Set(), outing) else continue
+      if is_stretched(walk, choices) { stretched += 1 }
+    }
+  }
+
+  expect stretched == 0
 }
