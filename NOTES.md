@@ -34,6 +34,8 @@
 - A route may serve only part of a side, if the whole doesn't fit. It still holds the whole side.
 - Once four fifths of the bag or the time are used, a route takes only whole sides that are on or
   beside its way, so it may leave some room unused.
+- A route leaves out its last-picked sides, up to a fifth of its flyers, if they would more than
+  double its time. They're given out once nothing better is left.
 - A walker's leftover flyers count toward their next route, and the stock supplies the rest. If
   stock is short, the route is smaller.
 - A side is reported once for each route, and a report can't be undone. It frees the side at once,

@@ -118,9 +118,9 @@ the shortest are among loops that deliver as many flyers, and split at most one 
 
 | What runs out | Sides waiting | Empty walking | The least possible | Longer than the shortest | Flyers, of the most possible |
 |-|-|-|-|-|-|
-| The bag | All | 6% | 0% | 32% | 98%, and at worst 83% |
+| The bag | All | 5% | 0% | 31% | 98%, and at worst 80% |
 | The bag | About half | 24% | 12% | 16% | 97%, and at worst 80% |
-| The bag | Terraces and long lanes | 17% | 4% | 112% | 98%, and at worst 82% |
+| The bag | Terraces and long lanes | 18% | 5% | 75% | 97%, and at worst 75% |
 | The time | All | 3% | 0% | 8% | 94%, and at worst 63% |
 | The time | About half | 21% | 15% | 5% | 93%, and at worst 41% |
-| The time | Terraces and long lanes | 19% | 10% | 9% | 95%, and at worst 60% |
+| The time | Terraces and long lanes | 19% | 10% | 9% | 95%, and at worst 49% |

@@ -50,7 +50,11 @@ test "a nearly full bag isn't topped up by splitting a side or by a long detour"
   expect loop_over([block("ab", 100, 9, 0), block("bc", 100, 9, 0)], 60, 10).flyers() == 9
   far = [block("ab", 100, 9, 0), block("bc", 900, 0, 0), block("cd", 100, 1, 0)]
   expect loop_over(far, 60, 10).metres() == 200
-  expect loop_over(far, 60, 20).flyers() == 10
+  expect loop_over(far, 60, 20).flyers() == 9
+
+  near = [block("ab", 100, 9, 0), block("bc", 50, 0, 0), block("cd", 50, 1, 0)]
+  expect loop_over(near, 60, 10).flyers() == 9
+  expect loop_over(near, 60, 20).flyers() == 10
 }
 
 test "a walker with room to spare isn't sent kilometres for one more mailbox" {

@@ -318,11 +318,11 @@ test "when the time runs out first, loops stay within bounds of the best that th
   })
 }
 
-test "among terraces and lanes, a walker gets at least half of the flyers that they could deliver" {
+test "among terraces and lanes, a walker gets at least 45% of the flyers that they could deliver" {
   set_time_limit(120s)
   scores = scores_for(:uneven, each(Shortage.all))
   expect scores.size == 300
-  expect scores.count(one => 2 * one.flyers < one.most_flyers) == 0
+  expect scores.count(one => 100 * one.flyers < 45 * one.most_flyers) == 0
 }
 
 // Whether another loop delivers four fifths as many flyers, in less time than just the empty

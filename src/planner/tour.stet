@@ -23,6 +23,7 @@ type Tour {
   jobs: [Job],
   distances: [List<Int>],
   is_visited: List<Bool>,
+  added: List<Size> = [],  // the jobs, in the order that they were picked
   visits: List<Visit> = [],
   metres: Int = 0,
   flyers: Int = 0,
@@ -40,6 +41,7 @@ pub fn choose_visits(outing: Outing, jobs: [Job], distances: [List<Int>]) -> Lis
     var tour = Tour { thrift, outing, jobs, distances, is_visited: List.filled(jobs.size, false) }
     tour.fill()
     while tour.shorten() { tour.fill() }
+    tour.drop_stragglers()
     if tour.merit() > most_merit {
       most_merit = tour.merit()
       best = tour.visits
@@ -62,9 +64,31 @@ fn Tour.fill(edit self) {
     Insertion { visit, gap, detour } = choices.min_by(choice => @cost(choice)) else return
     @visits.insert(gap, visit)
     @is_visited[visit.job] = true
+    @added.push(visit.job)
     @metres += detour
     @flyers += visit.flyers
   }
+}
+
+// The last fifth of the flyers isn't worth more time than all the rest. Those sides stay on the
+// board, for a walker who is nearer or has nothing better.
+fn Tour.drop_stragglers(edit self) {
+  all_flyers = @flyers
+  var rest = copy self
+  while rest.added.size > 1 {
+    rest.remove_latest()
+    if 5 * rest.flyers < 4 * all_flyers { return }
+    if 2 * rest.time() < @time() { self = copy rest }
+  }
+}
+
+// The ways between visits are the shortest, so this can't make the tour longer.
+fn Tour.remove_latest(edit self) {
+  job = @added.pop() else panic("the tour has a visit")
+  @is_visited[job] = false
+  @visits.retain(visit => visit.job != job)
+  @metres = @measure()
+  @flyers = @visits.sum(visit => visit.flyers)
 }
 
 // Makes one attempt to reorder the visits, and returns whether that saved any walking.
@@ -159,6 +183,7 @@ fn Tour.measure(self) -> Int {
   metres
 }
 
+fn Tour.time(self) -> Int { @outing.pace.time_for(@metres, @flyers) }
 fn Tour.empty_metres(self) -> Int { @metres - @visits.sum(visit => @jobs[visit.job].metres) }
 
 // Returns none if the job doesn't fit, or isn't worth adding.
@@ -230,8 +255,7 @@ fn Tour.room_after(self, detour: Int) -> Size {
 
 // Whether four fifths of the bag or of the time are used.
 fn Tour.is_nearly_full(self) -> Bool {
-  Outing { minutes, bag, pace, .. } = @outing
-  5 * @flyers >= 4 * bag or 5 * pace.time_for(@metres, @flyers) >= 4 * minutes * 60_000
+  5 * @flyers >= 4 * @outing.bag or 5 * @time() >= 4 * @outing.minutes * 60_000
 }
 
 fn Tour.distance(self, from: Size, to: Size) -> Int { @distances[from][to] }
