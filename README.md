@@ -84,6 +84,10 @@ a route's expiry, but says nothing of what was saved before the rule was added.
   except that a route may expire.
 
 **Proved, for today's endpoints:**
+- Only a hired walker gets a route. They then carry just the flyers that it needs, or what they
+  already had if that's more.
+- The check for the team admits just the owner and hired walkers. That each endpoint makes the check
+  is only tested.
 - A saved report has just the locked and missed mailboxes that its request named.
 - The sides that the planner is told to avoid are exactly those that are held, so ending, expiry and
   a report each lift the hold.
@@ -101,9 +105,10 @@ a route's expiry, but says nothing of what was saved before the rule was added.
 
 **Only tested:**
 - That valid requests are accepted, that a walker gets a route whenever a free mailbox is in reach,
-  that a route expires an hour after its time, and that the replies show what's stored. Drawn runs
-  of map changes, routes, reports, waits and restarts are compared with a plain model, and each has
-  to end with no mailbox left waiting.
+  that a route expires an hour after its time or ends when its walker is dismissed, that a payment,
+  return, loss or change of stock has the amount in its request, and that the replies show what's
+  stored. Drawn runs of map changes, routes, reports, waits and restarts are compared with a plain
+  model, and each has to end with no mailbox left waiting.
 - That empty walking is small. The planner is a heuristic, which is compared with an exhaustive
   search on maps of seven blocks. With room for every side, its loops total within 1% of the
   shortest, and none is more than 25% longer. With less room it does worse, as the table shows.

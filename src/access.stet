@@ -24,11 +24,17 @@ pub fn writer_for(tx: Tx) -> Viewer {
 // Anyone can make an account, so the board is only for the owner and those who work
 // for her.
 pub fn check_on_team(state: State, viewer: Viewer) {
+  claim succeeds == (viewer.is_owner or state.walkers.row(viewer.id)?.is_hired == true)
+
   if not viewer.is_owner { _ = hired_walker(state, viewer.id) }
 }
 
 pub fn hired_walker(state: State, id: Str) -> Walker {
-  claim if succeeds { result.is_hired }
+  claim if succeeds {
+    state.walkers.row(id) is some(saved) and identical(saved, result)
+  }
+
+  claim succeeds == (state.walkers.row(id)?.is_hired == true)
 
   if state.walkers.get(id) is some(found) and found.is_hired { return found }
   fail error.forbidden("only a hired walker can do that", code: "not_hired")

@@ -34,6 +34,20 @@ pub fn issue_route(
     state.terms is some(offer) and fits(result.1.walk, minutes, bag, offer)
   }
 
+  // The walker sets out with enough flyers for the route, and isn't handed any more.
+  claim if succeeds {
+    (old state).walkers.row(tx.user_id) is some(was)
+      and state.walkers.row(tx.user_id) is some(now)
+      and was.is_hired
+      and now.flyers.carried == max(was.flyers.carried, result.1.walk.flyers())
+  }
+
+  claim before planner.plan(_, avoided, _) {
+    every side: (Text, Hand) {
+      avoided.has(side) == any id: Text { (old state).is_held_by(id, side.0, side.1) }
+    }
+  }
+
   var walker = access.hired_walker(state, tx.user_id)
   if not state.corners.has(start) {
     fail error.with_field(error.bad_request("isn't a corner", code: "no_such_corner"), "corner")

@@ -51,6 +51,14 @@ pub fn Step.is_numbered_as(self, block: Block) -> Bool {
   }
 }
 
+// Reports and the store's rules both rely on that test, so a slip in it would fool both. A step
+// passes it when it's issued, and so by this, can't once the block has other corners.
+claim every step: Step, planned: Block, later: Block {
+  if step.is_numbered_as(planned) {
+    step.is_numbered_as(later) == (later.from == planned.from and later.to == planned.to)
+  }
+}
+
 pub type Loop { pub readonly outing: Outing, pub readonly steps: List<Step> }
   // It leaves from the walker's corner and returns there, with no gap on the way.
   claim @steps.size > 0
