@@ -8,9 +8,22 @@
 - **When does a walker get the flyers?** Here the board issues them from stock along with the route,
   and trusts the walker to pick them up.
 - **Should a locked gate be tried again?** Here it isn't until the owner says so.
-- **How little is "little empty walking"?** The spec has no number. The planner avoids empty walking
-  one side at a time, and doesn't seek out the streets with the most mailboxes. Is the table at the
-  end of README.md good enough?
+- **How little is "little empty walking"?** The spec has no number. The planner accepts more empty
+  walking for a loop that's much shorter or delivers more. A loop can still be mostly empty, if the
+  mailboxes that are left are far away. Is the table at the end of README.md good enough?
+- **Should work be reportable after its route is ended?** Here it isn't, even by the owner. So if she
+  ends a route or dismisses its walker before a finished side is reported, that side is unpaid and
+  is given out again. It could instead be taken late, as an expired route's is.
+- **Should a late report have a deadline?** Here it has none, pays the route's old rate, and can lock
+  a gate that the owner has since retried. She can stop it only by dismissing the walker.
+- **Should a walker get more flyers partway along a route?** Here one who runs short, by a loss or by
+  a late report of an earlier route, has to end the route and ask again.
+- **Should the owner be able to undo a mistake?** Here a report, a loss, a return and a payment are
+  all final. Reports are also taken on trust, however soon they come.
+- **Which way does a block run if both its ends are the same corner?** Nothing tells the walker, so
+  its left and right can be mixed up. It's accepted here, but could be made to need a second corner.
+- **Who may make an account?** Here anyone may, with no limit on the total, though it shows nothing
+  until they're hired. Nobody can change or reset a password. The owner could invite walkers instead.
 
 ## Rules that must always hold
 1. My route is one unbroken walk along real blocks, and brings me back to my corner within the time
@@ -42,9 +55,9 @@
   so its missed mailboxes can go to anyone. It can't deliver more flyers than the walker carries.
 - An open route expires an hour after the walker's stated time is up. A side of it can still be
   reported and paid, unless another route holds that side, a mailbox that it would mark is no longer
-  waiting, or the block has since been removed, turned around or given other corners.
+  waiting, or the map no longer has a block with that id and those corners, the same way around.
 - Dismissing a walker ends their open route. They can still see their account and routes, report a
-  loss and be paid, but only the owner can report a side for them.
+  loss and be paid. Only the owner can report a side for them, and only of a route that had expired.
 - A block can't be corrected or removed while an open route goes along it. Mailboxes are added or
   removed at its `to` end, and never so as to erase a delivery. Its corners are fixed while it has
   a delivered or locked mailbox. A corner can be removed only if no block ends there.

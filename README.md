@@ -110,8 +110,9 @@ a route's expiry, but says nothing of what was saved before the rule was added.
   stored. Drawn runs of map changes, routes, reports, waits and restarts are compared with a plain
   model, and each has to end with no mailbox left waiting.
 - That empty walking is small. The planner is a heuristic, which is compared with an exhaustive
-  search on maps of seven blocks. With room for every side, its loops total within 1% of the
-  shortest, and none is more than 25% longer. With less room it does worse, as the table shows.
+  search on maps of seven blocks. With room for every side of similar streets, its loops total
+  within 1% of the shortest, and none is more than 25% longer. With less room it does worse, as the
+  table shows. Those are results on the maps that were tried, and not bounds for every map.
 - That the handlers, the pages of `GET /routes` and the replies to writes give away nothing of
   another walker's account or routes, beyond which sides are free and how the map is covered.
 - Walkers who act at once, crashes, disk faults and retries.

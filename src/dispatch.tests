@@ -123,3 +123,45 @@ test "a walker gets at most 50 routes in a day" {
     expect ask_for_route(ann).status() == 201
   })
 }
+
+test "once a walker is dismissed, the owner can report only a route of theirs that had expired" {
+  with_server(() => {
+    owner = open_board()
+    ann = hired(owner, "ann")
+    late = ask_for_route(ann)
+    wait(3h)
+    current = ask_for_route(ann)
+    _ = owner.post("{account_path(ann)}/dismiss", "")
+    expect refusal(report(owner, current, "ab left")) == "409 route_closed"
+    expect report(owner, late, "ab left").int_at("delivered") == 5
+  })
+}
+
+test "a late report uses flyers that the walker's next route counted on" {
+  with_server(() => {
+    ann = hired(open_board(), "ann")
+    late = ask_for_route(ann, bag: 10)
+    wait(3h)
+    next = ann.post("/routes", `{"corner":"c","minutes":60,"bag":10}`)
+    for side in sides_of(late) { expect report(ann, late, side).status() == 200 }
+    expect refusal(report(ann, next, "bc left")) == "409 not_carried"
+
+    _ = ann.post("{route_path(next)}/end", "")
+    expect report(ann, ask_for_route(ann), "bc left").int_at("delivered") == 5
+  })
+}
+
+test "a late report has no deadline, and can lock a gate that the owner has retried" {
+  with_server(() => {
+    owner = open_board()
+    (ann, bo) = (hired(owner, "ann"), hired(owner, "bo"))
+    late = ask_for_route(ann)
+    wait(72h)
+    expect refusal(owner.post("{route_path(late)}/end", "")) == "409 route_closed"
+    _ = report(bo, ask_for_route(bo), "ab left", locked: [3])
+    expect owner.post("/blocks/ab/retry", "").json_at("left.locked") == "[]"
+
+    expect report(ann, late, "ab left", locked: [3], missed: [1, 2, 4, 5]).status() == 200
+    expect owner.get("/blocks/ab").json_at("left.locked") == "[3]"
+  })
+}
