@@ -1,8 +1,8 @@
 import tasks
-import server/scenarios
+import server/scenarios { TestClient }
 import ./scenes {
-  account_path, ask_for_route, enter_block, flyers_of, hired, open_board, refusal, report,
-  route_path, sides_of, with_server,
+  account_path, ask_for_route, enter_block, flyers_of, hired, one_block_board, open_board, refusal,
+  report, route_path, sides_of, with_server,
 }
 
 with scenarios
@@ -102,5 +102,53 @@ test "the reply to a report is small, however long the route is" {
     expect route.int_at("steps.size") == 44
     expect report(ann, route, "ab left", locked: [2]).body.size < 400
     expect ann.get(route_path(route)).contains(`"locked":[2],"missed":[]`)
+  })
+}
+
+fn earned_and_carried(walker: TestClient) -> (Int, Int) {
+  account = walker.get("/me")
+  (account.int_at("cents.earned"), account.int_at("flyers.carried"))
+}
+
+test "work on an ended route is paid, unless its side has gone to someone else" {
+  with_server(() => {
+    (owner, ann, route) = one_block_board()
+    ender = if each(true, false) { ann } else { owner }
+    expect ender.post("{route_path(route)}/end", "").status() == 200
+
+    late = report(ann, route, "ab left")
+    expect late.status() == 200
+    expect late.text_at("status") == "ended" and late.int_at("delivered") == 6
+    expect earned_and_carried(ann) == (60, 4)
+
+    next = ask_for_route(hired(owner, "bob"), minutes: 30)
+    expect sides_of(next) == ["ab right"] and next.int_at("flyers") == 4
+    board = owner.get("/board").body
+    expect refusal(report(ann, route, "ab right")) == "409 rerouted"
+    expect owner.get("/board").body == board and earned_and_carried(ann) == (60, 4)
+  })
+}
+
+test "only the owner reports for a dismissed walker, who is paid at the route's rate" {
+  with_server(() => {
+    (owner, ann, route) = one_block_board()
+    expect owner.post("{account_path(ann)}/dismiss", "").status() == 200
+    expect owner.put("/terms", `{"cents_per_flyer":20}`).status() == 200
+    expect refusal(report(ann, route, "ab left")) == "403 not_hired"
+
+    expect report(owner, route, "ab left", locked: [3]).status() == 200
+    expect report(owner, route, "ab right").text_at("status") == "ended"
+    expect earned_and_carried(ann) == (90, 1)
+    expect refusal(report(owner, route, "ab left")) == "409 already_reported"
+  })
+}
+
+test "an ended route's flyers can't be reported once they're handed back" {
+  with_server(() => {
+    (owner, ann, route) = one_block_board()
+    expect owner.post("{route_path(route)}/end", "").status() == 200
+    expect owner.post("{account_path(ann)}/returns", `{"flyers":10}`).status() == 200
+    expect refusal(report(ann, route, "ab left")) == "409 not_carried"
+    expect owner.get("/board").int_at("mailboxes.waiting") == 10
   })
 }

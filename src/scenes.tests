@@ -46,6 +46,19 @@ pub fn open_board() -> TestClient {
   owner
 }
 
+// Sets up just the block ab, with six mailboxes on its left and four on its right, and gives it all
+// to Ann. Returns the owner, Ann and her route.
+pub fn one_block_board() -> (TestClient, TestClient, Reply) {
+  owner = log_in_owner()
+  expect enter_block(owner, "ab", 6, 4).status() == 200
+  expect owner.put("/terms", `{"cents_per_flyer":10}`).status() == 200
+  expect owner.post("/stock", `{"flyers":100}`).status() == 200
+  ann = hired(owner, "ann")
+  route = ask_for_route(ann, minutes: 30)
+  expect route.int_at("flyers") == 10
+  (owner, ann, route)
+}
+
 pub fn ask_for_route(walker: TestClient, minutes: Int = 60, bag: Int = 50) -> Reply {
   walker.post(
     "/routes",
