@@ -206,16 +206,16 @@ pub fn Board.take_route(
   @routes.push(Route { id, walker, rate: @terms.cents_per_flyer, deadline, blocks, tasks })
 }
 
+// Work counts for as long as its side hasn't moved on, however its route was closed.
 pub fn Board.report(edit self, index: Int, visit: Visit) -> Text {
   route = @routes[index]
   at = route.tasks.find_where(task => task.block == visit.block and task.side == visit.side)
     else return "not_on_route"
   task = route.tasks[at]
   if task.is_done { return "already_reported" }
-  if route.status is :ended { return "route_closed" }
 
   visited = task.numbers.filter(number => not visit.missed.has(number))
-  if route.status is :expired and @has_moved_on(task, visited) { return "rerouted" }
+  if route.status is not :open and @has_moved_on(task, visited) { return "rerouted" }
   flyers = visited.count(number => not visit.locked.has(number))
   if flyers > @accounts[route.walker].carried() { return "not_carried" }
 

@@ -41,7 +41,8 @@ test "drawn runs meet each answer that rerouting can give" {
     "end ok",
     "dismiss ok",
     "report open ok",
-    "report ended route_closed",
+    "report ended ok",
+    "report ended rerouted",
     "report expired ok",
     "report expired rerouted",
     "retry ok",
