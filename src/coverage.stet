@@ -39,9 +39,7 @@ pub fn may_report(state: State, route: Route, index: Size) -> Bool {
   step = route.walk.steps.get(index) else return false
   drop = step.drop else return false
   block = state.blocks.get(step.block) else return false
-  step.is_numbered_as(block)
-    and (route.status is :open
-      or route.status is :expired and not state.is_held(step.block, drop.side))
+  step.is_numbered_as(block) and (route.status is :open or not state.is_held(step.block, drop.side))
 }
 
 // Whether the step's side has changed just as the report says.

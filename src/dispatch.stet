@@ -124,7 +124,8 @@ fn held_sides(state: State) -> Set<(Text, Hand)> {
   held
 }
 
-// The sides that weren't reported are free for the next walker. The flyers stay in the bag.
+// The sides that weren't reported are free for the next walker, and can be reported late until
+// then. The flyers stay in the bag.
 pub fn end_route(edit state: State, id: Str) -> Route {
   var route = error.found(state.routes.get(id))
   if route.status is not :open {

@@ -21,8 +21,8 @@ test "what's left of an ended route goes to the next walker" {
     ender = if each(true, false) { ann } else { owner }
     expect ender.post("{route_path(route)}/end", "").text_at("status") == "ended"
     expect refusal(ann.post("{route_path(route)}/end", "")) == "409 route_closed"
-    expect refusal(report(ann, route, "ab right")) == "409 route_closed"
     expect sides_of(ask_for_route(bo)) == ["ab right", "bc left", "bc right"]
+    expect refusal(report(ann, route, "ab right")) == "409 rerouted"
   })
 }
 
@@ -76,7 +76,7 @@ test "a late report and a new route that come at once never both get a side" {
     owner = open_board()
     (ann, bo) = (hired(owner, "ann"), hired(owner, "bo"))
     late = ask_for_route(ann)
-    wait(3h)
+    if each(true, false) { wait(3h) } else { _ = ann.post("{route_path(late)}/end", "") }
     (reported, next) = simulate(
       only: [],
       () => tasks.all(() => report(ann, late, "ab left"), () => ask_for_route(bo)),
@@ -124,7 +124,7 @@ test "a walker gets at most 50 routes in a day" {
   })
 }
 
-test "once a walker is dismissed, the owner can report only a route of theirs that had expired" {
+test "once a walker is dismissed, the owner can report a side for just one route of theirs" {
   with_server(() => {
     owner = open_board()
     ann = hired(owner, "ann")
@@ -132,8 +132,10 @@ test "once a walker is dismissed, the owner can report only a route of theirs th
     wait(3h)
     current = ask_for_route(ann)
     _ = owner.post("{account_path(ann)}/dismiss", "")
-    expect refusal(report(owner, current, "ab left")) == "409 route_closed"
-    expect report(owner, late, "ab left").int_at("delivered") == 5
+    (first, second) = if each(true, false) { (late, current) } else { (current, late) }
+    expect report(owner, first, "ab left").int_at("delivered") == 5
+    expect refusal(report(owner, second, "ab left")) == "409 rerouted"
+    expect ann.get("/me").int_at("cents.earned") == 50
   })
 }
 

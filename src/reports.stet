@@ -80,15 +80,11 @@ fn mark_side(edit side: Side, report: Report) {
 // Someone who did the work and reports it late is still paid, unless the side has been given to
 // someone else.
 fn check_takes_report(state: State, route: Route, visit: Visit) {
-  match route.status {
-    :open => {}
-    :expired => if state.is_held(visit.block, visit.side) { fail rerouted() }
-    :finished | :ended => fail error.conflict("the route isn't open", code: "route_closed")
-  }
+  if route.status is not :open and state.is_held(visit.block, visit.side) { fail rerouted() }
 }
 
 fn rerouted() -> error.Error {
-  error.conflict("the route expired, and that side has moved on", code: "rerouted")
+  error.conflict("the route is closed, and that side has moved on", code: "rerouted")
 }
 
 fn sort_mailboxes(mailboxes: [MailboxNumber], visit: Visit) -> Report {

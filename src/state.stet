@@ -263,6 +263,14 @@ pub State is saved_state.Stored {
       tx.keeps_rule("a side is reported only while it's still the route's", still_theirs)
     proved require kept_theirs
 
+    still_hired = coverage.all_new_reports(before, after, (route, _, _) => {
+      before.walkers.get(route.walker)?.is_hired == true
+    })
+
+    kept_hired =
+      tx.keeps_rule("only the owner reports for a dismissed walker", is_owner or still_hired)
+    proved require kept_hired
+
     reports_land = coverage.all_new_reports(before, after, (route, index, report) => {
       coverage.is_on_map(before, after, route, index, report)
     })

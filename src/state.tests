@@ -168,7 +168,7 @@ test "the store refuses a second hold on a side, and a walker's second open rout
 // Gives Ann a route, and has her deliver its two flyers.
 fn deliver(edit state: State) {
   state.routes.put("r", route_for("ann", first_step))
-  _ = reports.record(edit state, "r", Visit { block: "ab", side: :left })
+  report_first_side(edit state)
 }
 
 fn broken_after_delivery(make_edit: fn(edit State) fails error.Error) -> Text? {
@@ -329,7 +329,7 @@ fn broken_by_report(
 
 test "a report lists just the mailboxes that its step was given" {
   rule = "a report lists just the mailboxes that its step was given"
-  before = with_route(each(Status.open, Status.expired))
+  before = with_route(each(Status.open, Status.ended, Status.expired))
   expect broken_by_report(before, report_of([1], missed: [2]), [:delivered, :waiting]) is none
   wrong_lists: List<List<MailboxNumber>> = [[], [1], [3], [1, 2], [2, 3]]
   for missed in wrong_lists {
@@ -343,18 +343,31 @@ test "a report lists just the mailboxes that its step was given" {
 }
 
 test "a side is reported only while it's still the route's" {
-  var taken = with_route(:expired), turned = with_route(:expired)
+  status = each(Status.ended, Status.expired)
+  var taken = with_route(status), turned = with_route(status)
   taken.routes.put("s", route_for("bo", first_step))
   turned.blocks.put("ab", block("b", "a"))
-  for before in [with_route(:ended), taken, turned] {
+  for before in [taken, turned] {
     expect broken_by_report(before, report_of([1, 2]), [:delivered, :delivered])
       == "a side is reported only while it's still the route's"
   }
 }
 
+fn report_first_side(edit state: State) {
+  _ = reports.record(edit state, "r", Visit { block: "ab", side: :left })
+}
+
+test "only the owner reports for a dismissed walker" {
+  var before = with_route(:open)
+  _ = team.dismiss(edit before, "ann")
+  expect broken_from(before, "owner", report_first_side) is none
+  expect broken_from(before, "ann", report_first_side)
+    == "only the owner reports for a dismissed walker"
+}
+
 test "a reported side is marked as its report says" {
   rule = "a reported side is marked as its report says"
-  before = with_route(each(Status.open, Status.expired))
+  before = with_route(each(Status.open, Status.ended, Status.expired))
   expect broken_by_report(before, report_of([1], locked: [2]), [:delivered, :locked]) is none
   expect broken_by_report(before, report_of([1], locked: [2]), [:locked, :delivered]) == rule
   expect broken_by_report(before, report_of([1], locked: [2]), [:delivered, :waiting]) == rule
