@@ -62,3 +62,13 @@ pub fn route(state: State, viewer: Viewer, id: Str) -> Route {
   if not viewer.may_see(found) { fail error.not_found() }
   found
 }
+
+// This goes by the time and not the status, since a route whose expiry fell while the server was
+// down is still open for a moment after it starts.
+pub fn check_in_time(viewer: Viewer, reported: Route, now: Moment) {
+  claim succeeds == (viewer.is_owner or now < reported.expires_at() + 48h)
+
+  if not viewer.is_owner and now >= reported.deadline() {
+    fail error.conflict("only the owner can report this route now", code: "too_late")
+  }
+}

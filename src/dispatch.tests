@@ -153,12 +153,12 @@ test "a late report uses flyers that the walker's next route counted on" {
   })
 }
 
-test "a late report has no deadline, and can lock a gate that the owner has retried" {
+test "a late report can lock a gate that the owner has retried" {
   with_server(() => {
     owner = open_board()
     (ann, bo) = (hired(owner, "ann"), hired(owner, "bo"))
     late = ask_for_route(ann)
-    wait(72h)
+    wait(49h)
     expect refusal(owner.post("{route_path(late)}/end", "")) == "409 route_closed"
     _ = report(bo, ask_for_route(bo), "ab left", locked: [3])
     expect owner.post("/blocks/ab/retry", "").json_at("left.locked") == "[]"

@@ -35,7 +35,7 @@ pub data Route {
   id: Text,
   walker: Int,
   rate: Int,
-  deadline: Moment,
+  expires: Moment,
   blocks: List<Text>,
   tasks: List<Task>,
   status: Status = :open,
@@ -201,18 +201,20 @@ pub fn Board.take_route(
 
   top_up = max(flyers - @accounts[walker].carried(), 0)
   @accounts[walker].issued += top_up
-  deadline = now + 1m * asking.minutes + 1h
+  expires = now + 1m * asking.minutes + 1h
   blocks = steps.map(step => step.block)
-  @routes.push(Route { id, walker, rate: @terms.cents_per_flyer, deadline, blocks, tasks })
+  @routes.push(Route { id, walker, rate: @terms.cents_per_flyer, expires, blocks, tasks })
 }
 
-// Work counts for as long as its side hasn't moved on, however its route was closed.
-pub fn Board.report(edit self, index: Int, visit: Visit) -> Text {
+// How a route was closed makes no difference to whether its work counts.
+pub fn Board.report(edit self, index: Int, visit: Visit, is_owner: Bool, now: Moment) -> Text {
   route = @routes[index]
+  if not is_owner and not @accounts[route.walker].is_hired { return "not_hired" }
   at = route.tasks.find_where(task => task.block == visit.block and task.side == visit.side)
     else return "not_on_route"
   task = route.tasks[at]
   if task.is_done { return "already_reported" }
+  if not is_owner and now - route.expires >= 48h { return "too_late" }
 
   visited = task.numbers.filter(number => not visit.missed.has(number))
   if route.status is not :open and @has_moved_on(task, visited) { return "rerouted" }
@@ -256,7 +258,7 @@ pub fn Board.end(edit self, index: Int) -> Text {
 
 pub fn Board.expire(edit self, now: Moment) {
   for edit route in @routes {
-    if route.status is :open and now >= route.deadline { route.status = :expired }
+    if route.status is :open and now >= route.expires { route.status = :expired }
   }
 }
 

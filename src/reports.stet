@@ -1,6 +1,8 @@
 // What a walker tells the board about a side, and what follows from it.
 import error
 import json { Json }
+import server/saved_state { Tx }
+import ./access
 import ./coverage
 import ./routes { Report, Route }
 import ./state { State }
@@ -25,7 +27,7 @@ spec fn says(report: Report, visit: Visit, given: [MailboxNumber]) -> Bool {
 }
 
 // Updates the coverage, the walker's flyers and their pay together, and lets go of the side.
-pub fn record(edit state: State, route_id: Str, visit: Visit) -> Route {
+pub fn record(edit state: State, tx: Tx, route_id: Str, visit: Visit) -> Route {
   claim if succeeds {
     state.routes.row(route_id) is some(saved) and identical(saved, result)
   }
@@ -43,6 +45,7 @@ pub fn record(edit state: State, route_id: Str, visit: Visit) -> Route {
     fail error.conflict("that side has been reported", code: "already_reported")
   }
 
+  access.check_in_time(access.writer_for(tx), route, tx.now)
   check_takes_report(state, route, visit)
   report = sort_mailboxes(drop.mailboxes, visit)
   flyers = report.delivered.size

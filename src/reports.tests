@@ -1,5 +1,6 @@
 import tasks
-import server/scenarios { TestClient }
+import time
+import server/scenarios { TestClient, day, wait }
 import ./scenes {
   account_path, ask_for_route, enter_block, flyers_of, hired, one_block_board, open_board, refusal,
   report, route_path, sides_of, with_server,
@@ -150,5 +151,39 @@ test "an ended route's flyers can't be reported once they're handed back" {
     expect owner.post("{account_path(ann)}/returns", `{"flyers":10}`).status() == 200
     expect refusal(report(ann, route, "ab left")) == "409 not_carried"
     expect owner.get("/board").int_at("mailboxes.waiting") == 10
+  })
+}
+
+test "a walker can report until 48 hours after a route expires, and the owner at any time" {
+  with_server(() => {
+    (owner, ann, route) = one_block_board()
+    if each(true, false) {
+      expect ann.post("{route_path(route)}/end", "").status() == 200
+    }
+
+    expires_at = time.parse(route.text_at("expires_at")) else panic("it's a time")
+
+    wait(expires_at + 48h - 1s - Clock.now())
+    expect report(ann, route, "ab left").status() == 200
+    wait(1s)
+    expect refusal(report(ann, route, "ab right")) == "409 too_late"
+    expect refusal(report(ann, route, "ab left")) == "409 already_reported"
+
+    wait(day * 7)
+    expect report(owner, route, "ab right").status() == 200
+    expect earned_and_carried(ann) == (100, 0)
+  })
+}
+
+test "a walker hears that a report is too late before that its side has moved on" {
+  with_server(() => {
+    (owner, ann, route) = one_block_board()
+    wait(50h)
+    next = ask_for_route(hired(owner, "bob"))
+    expect report(owner, next, "ab left").status() == 200
+    for side in ["ab left", "ab right"] {
+      expect refusal(report(ann, route, side)) == "409 too_late"
+      expect refusal(report(owner, route, side)) == "409 rerouted"
+    }
   })
 }

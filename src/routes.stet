@@ -11,6 +11,9 @@ pub type Status = open | finished | ended | expired
 // How long a walker keeps their sides after their stated time is up.
 const grace = 1h
 
+// How long a walker can still report after that.
+const time_to_report = 48h
+
 // What happened at each of a drop's mailboxes. Those that were missed are still waiting.
 pub data Report is Json {
   delivered: List<MailboxNumber>,
@@ -31,6 +34,7 @@ pub data Route {
 }
 
 pub fn Route.expires_at(self) -> Moment { @issued_at + 1m * @walk.outing.minutes + grace }
+pub fn Route.deadline(self) -> Moment { @expires_at() + time_to_report }
 
 // What it means to hold a side: the route is open, and has yet to report a step that serves it.
 pub spec fn Route.holds(self, block: Str, hand: Hand) -> Bool {

@@ -4,14 +4,14 @@ import json
 import random
 import server/scenarios { Reply, TestClient, kill, start, wait }
 import ./model { Account, Asking, Board, Hand, Step, Survey, Terms, Visit }
-import ./scenes { account_path, hired, log_in_owner, with_server }
+import ./scenes { account_path, hired, log_in, log_in_owner, with_server }
 
 with scenarios
 
 const names: List<Text> = ["ann", "bo", "cy"]
 const corners: List<Text> = ["a", "b", "c", "d", "e"]
 const block_count = 9
-const steps_in_a_run = 150
+const steps_in_a_run = 180
 
 // `seen` has each kind of request with each answer that it has had, as in "ask no_work".
 type Run {
@@ -43,6 +43,9 @@ test "drawn runs meet each answer that rerouting can give" {
     "report open ok",
     "report ended ok",
     "report ended rerouted",
+    "report ended not_hired",
+    "report ended too_late",
+    "report expired too_late",
     "report expired ok",
     "report expired rerouted",
     "retry ok",
@@ -90,19 +93,27 @@ fn Run.new(seed: u32) -> Run {
 
 fn Run.take_step(edit self) {
   walker = @rng.below(names.size)
-  match @rng.below(20) {
+  match @rng.below(24) {
     0..=4 => {
       corner = @any_corner()
       _ = @ask(walker, Asking { corner, minutes: 1 + @rng.below(30), bag: 1 + @rng.below(30) })
     }
-    5..=9 => @report_any()
-    10 => @end_any()
-    11..=12 => wait(1m * @rng.below(100))
-    13..=16 => @change_map()
-    17 => @change_account(walker)
-    18 => @add_stock(@rng.below(50) - 15)
+    5..=11 => @report_any()
+    12..=13 => @end_any()
+    14..=15 => wait(1m * @rng.below(100))
+    16 => @wait_about_two_days()
+    17..=20 => @change_map()
+    21 => @change_account(walker)
+    22 => @add_stock(@rng.below(50) - 15)
     else => @change_board(walker)
   }
+}
+
+// Everyone logs in again, since enough of these would outlast a session.
+fn Run.wait_about_two_days(edit self) {
+  wait(1h * (45 + @rng.below(10)), jumps: 10)
+  @owner = log_in_owner()
+  @walkers = names.map(name => log_in(name))
 }
 
 fn Run.agree(edit self, kind: Str, reply: Reply, expected: Str) {
@@ -174,14 +185,14 @@ fn Run.report_any(edit self) {
     }
   }
 
-  @report(index, visit)
+  @report(index, visit, is_owner: @rng.below(3) == 0)
 }
 
-fn Run.report(edit self, index: Int, visit: Visit) {
+fn Run.report(edit self, index: Int, visit: Visit, is_owner: Bool = false) {
   route = @board.routes[index]
-  client = if @board.accounts[route.walker].is_hired { @walkers[route.walker] } else { @owner }
+  client = if is_owner { @owner } else { @walkers[route.walker] }
   reply = client.post("/routes/{route.id}/reports", json.encode(visit))
-  @agree("report {route.status.name}", reply, @board.report(index, visit))
+  @agree("report {route.status.name}", reply, @board.report(index, visit, is_owner, Clock.now()))
 }
 
 fn Run.end_any(edit self) {
@@ -258,9 +269,9 @@ fn Run.finish_the_job(edit self) {
 
 fn Run.compare(edit self) {
   // Requests take a little time, so this steps over any deadline that could fall in the next few.
-  while @board.routes.any(route => route.deadline - 5s < Clock.now() < route.deadline + 5s) {
-    wait(10s)
-  }
+  deadlines =
+    @board.routes.map(route => route.expires) + @board.routes.map(route => route.expires + 48h)
+  while deadlines.any(deadline => deadline - 5s < Clock.now() < deadline + 5s) { wait(10s) }
 
   @board.expire(Clock.now())
 

@@ -271,6 +271,16 @@ pub State is saved_state.Stored {
       tx.keeps_rule("only the owner reports for a dismissed walker", is_owner or still_hired)
     proved require kept_hired
 
+    // This doesn't call `Route.deadline`, or a slip there would change the rule too.
+    in_time = after.all_route_edits(before, (was, now) => {
+      tx.now < was.expires_at() + 48h
+        or now.delivered == was.delivered and was.keeps_reports_of(now)
+    })
+
+    kept_deadline =
+      tx.keeps_rule("only the owner reports from a route's deadline on", is_owner or in_time)
+    proved require kept_deadline
+
     reports_land = coverage.all_new_reports(before, after, (route, index, report) => {
       coverage.is_on_map(before, after, route, index, report)
     })

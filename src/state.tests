@@ -32,9 +32,14 @@ fn broken_rule(user_id: Str, make_edit: fn(edit State) fails error.Error) -> Tex
   broken_from(small_board(), user_id, make_edit)
 }
 
-fn broken_from(before: State, user_id: Str, make_edit: fn(edit State) fails error.Error) -> Text? {
+fn broken_from(
+  before: State,
+  user_id: Str,
+  make_edit: fn(edit State) fails error.Error,
+  time: Moment = Moment.epoch(),
+) -> Text? {
   role = if user_id == "owner" { owner_role } else { 0 }
-  var after = copy before, tx = saved_state.fake_tx(user_id, Moment.epoch(), role: role)
+  var after = copy before, tx = saved_state.fake_tx(user_id, time, role: role)
   make_edit(edit after)
   saved_state.run_rules(before, after, edit tx)
   tx.broken_rule.map(failure => "{failure.text()}")
@@ -354,7 +359,8 @@ test "a side is reported only while it's still the route's" {
 }
 
 fn report_first_side(edit state: State) {
-  _ = reports.record(edit state, "r", Visit { block: "ab", side: :left })
+  tx = saved_state.fake_tx("ann", Moment.epoch())
+  _ = reports.record(edit state, tx, "r", Visit { block: "ab", side: :left })
 }
 
 test "only the owner reports for a dismissed walker" {
@@ -363,6 +369,27 @@ test "only the owner reports for a dismissed walker" {
   expect broken_from(before, "owner", report_first_side) is none
   expect broken_from(before, "ann", report_first_side)
     == "only the owner reports for a dismissed walker"
+}
+
+// Ann's route is for an hour, so it expires after two.
+const deadline = Moment.epoch() + 50h
+
+test "only the owner reports from a route's deadline on" {
+  before = with_route(each(Status.open, Status.ended, Status.expired))
+  late = deadline + each(0s, 1us, 24h * 36_500)
+  expect broken_from(before, "ann", report_first_side, deadline - 1us) is none
+  expect broken_from(before, "owner", report_first_side, late) is none
+  expect broken_from(before, "ann", report_first_side, late)
+    == "only the owner reports from a route's deadline on"
+}
+
+test "a report at the very deadline is refused, even if the route has yet to be marked as expired" {
+  var state = with_route(each(Status.open, Status.ended, Status.expired))
+  tx = saved_state.fake_tx("ann", deadline)
+  expect reports.record(edit state, tx, "r", Visit { block: "ab", side: :left }) fails error.Error {
+    code: "too_late",
+    ..,
+  }
 }
 
 test "a reported side is marked as its report says" {
