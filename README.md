@@ -53,9 +53,12 @@ call $owner GET /board
 The *team* is the owner and her hired walkers, and *own* is the walker concerned or the owner.
 
 A block's `left` and `right` are as seen from its `from` corner, and each side's mailboxes are
-numbered from 1 at that corner. A route's `steps` are in walking order. One that delivers has its
-`side`, which hand that's on (`on_your`) and its `mailboxes`, and the others are empty walking.
-`GET /routes` and the reply to a report have a route's totals and status, but not its steps.
+numbered from 1 at that corner. So its two corners have to differ, or it gets 400 `same_corner`.
+Enter a ring as two blocks, with a second corner partway around.
+
+A route's `steps` are in walking order. One that delivers has its `side`, which hand that's on
+(`on_your`) and its `mailboxes`, and the others are empty walking. `GET /routes` and the reply to a
+report have a route's totals and status, but not its steps.
 
 A list is `{items, next}`, and takes `?limit=` and `?from=NEXT`. A refusal is `{error, message}`. A
 write that's repeated with the same `Idempotency-Key` header is done only once.

@@ -11,6 +11,7 @@ pub fn put_block(edit state: State, id: MapId, survey: Survey) -> Block {
     }
   }
 
+  check_is_no_new_ring(state, id, survey)
   check_is_idle(state, id)
   block = match state.blocks.get(id) {
     some(known) => known.corrected(survey) else fail already_visited()
@@ -44,6 +45,17 @@ pub fn remove_corner(edit state: State, id: Str) {
   }
 
   state.corners.remove(id)
+}
+
+// A block with the same corner at both ends has no clear left and right. One that's already saved
+// may stay as it is.
+fn check_is_no_new_ring(state: State, id: Str, survey: Survey) {
+  if survey.from != survey.to { return }
+  if state.blocks.get(id) is some(known) and known.from == survey.from and known.to == survey.to {
+    return
+  }
+
+  fail error.with_field(error.bad_request("must be a second corner", code: "same_corner"), "to")
 }
 
 // An open route's length and mailboxes have to stay true.

@@ -90,8 +90,9 @@ fn Survey.size(self, side: Hand) -> Int {
 }
 
 pub fn Board.put_block(edit self, id: Str, survey: Survey) -> Text {
-  if @is_walked(id) { return "in_use" }
   is_moved = @blocks.get(id) is some(known) and (known.from != survey.from or known.to != survey.to)
+  if survey.from == survey.to and (is_moved or not @blocks.has(id)) { return "same_corner" }
+  if @is_walked(id) { return "in_use" }
   for box in @mailboxes {
     if box.block != id or box.mark is :waiting { continue }
     if is_moved or box.mark is :delivered and box.number > survey.size(box.side) {
@@ -99,6 +100,11 @@ pub fn Board.put_block(edit self, id: Str, survey: Survey) -> Text {
     }
   }
 
+  @save_block(id, survey)
+  "ok"
+}
+
+pub fn Board.save_block(edit self, id: Str, survey: Survey) {
   @mailboxes.retain(box => box.block != id or box.number <= survey.size(box.side))
   for side in Hand.all {
     had = @mailboxes.count(box => box.block == id and box.side == side)
@@ -108,7 +114,6 @@ pub fn Board.put_block(edit self, id: Str, survey: Survey) -> Text {
   }
 
   @blocks[id] = survey
-  "ok"
 }
 
 pub fn Board.remove_block(edit self, id: Str) -> Text {

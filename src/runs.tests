@@ -4,13 +4,14 @@ import json
 import random
 import server/scenarios { Reply, TestClient, kill, start, wait }
 import ./model { Account, Asking, Board, Hand, Step, Survey, Terms, Visit }
-import ./scenes { account_path, hired, log_in, log_in_owner, with_server }
+import ./older_data { with_saved_ring }
+import ./scenes { account_path, hired, log_in, log_in_owner }
 
 with scenarios
 
 const names: List<Text> = ["ann", "bo", "cy"]
 const corners: List<Text> = ["a", "b", "c", "d", "e"]
-const block_count = 9
+const block_ids: List<Text> = ["aa", "k1", "k2", "k3", "k4", "k5", "k6", "k7", "k8", "k9"]
 const steps_in_a_run = 180
 
 // `seen` has each kind of request with each answer that it has had, as in "ask no_work".
@@ -26,14 +27,14 @@ test "the server agrees with a plain board, and all that's left can still be del
   seed: u32,
 ) {
   set_time_limit(5m)
-  with_server(() => { _ = play(seed) })
+  with_saved_ring(() => { _ = play(seed) })
 }
 
 // Without this, a change to the draws could leave the test above with nothing hard to compare.
 test "drawn runs meet each answer that rerouting can give" {
   set_time_limit(5m)
   var seen = Set<Text>()
-  for seed in 0..6 { with_server(() => seen.add_all(play(u32(seed)))) }
+  for seed in 0..6 { with_saved_ring(() => seen.add_all(play(u32(seed)))) }
   wanted: List<Text> = [
     "ask no_work",
     "ask out_of_flyers",
@@ -50,6 +51,7 @@ test "drawn runs meet each answer that rerouting can give" {
     "report expired rerouted",
     "retry ok",
     "survey in_use",
+    "survey same_corner",
     "survey already_visited",
     "remove ok",
   ]
@@ -87,7 +89,9 @@ fn Run.new(seed: u32) -> Run {
   }
 
   run.add_stock(40)
-  for number in 0..block_count { run.put_block("k{number}", run.any_survey()) }
+  ring = Survey { street: "Mill Lane", from: "a", to: "a", metres: 100, left: 3, right: 2 }
+  run.board.save_block("aa", ring)
+  for id in block_ids[1..] { run.put_block(id, run.any_survey()) }
   run
 }
 
@@ -145,7 +149,7 @@ fn Run.put_block(edit self, id: Str, survey: Survey) {
 }
 
 fn Run.change_map(edit self) {
-  id = "k{@rng.below(block_count)}"
+  id = block_ids[@rng.below(block_ids.size)]
   drawn = @any_survey()
   known = @board.blocks.get(id) else drawn
   match @rng.below(6) {

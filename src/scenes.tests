@@ -3,9 +3,9 @@ import json
 import server/scenarios { Reply, TestClient, anonymous, as_user }
 import ./main
 
-pub fn with_server(scene: fn()) {
-  scenarios.run(main.main, settings: ["OWNER_NAME=olga", "OWNER_PASSWORD=olga password"], scene)
-}
+pub const owner_settings = ["OWNER_NAME=olga", "OWNER_PASSWORD=olga password"]
+
+pub fn with_server(scene: fn()) { scenarios.run(main.main, settings: owner_settings, scene) }
 
 pub fn sign_up(name: Str) -> TestClient { enter("/join", name) }
 pub fn log_in(name: Str) -> TestClient { enter("/login", name) }

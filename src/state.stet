@@ -321,6 +321,15 @@ pub State is saved_state.Stored {
       proved require if before.holds_each_side_once() { after.holds_each_side_once() }
     }
 
+    // Older data may have such a block, so this is about a change of corners.
+    no_new_rings = blocks.all_changes(before.blocks, (_, was, now) => {
+      block = now else return true
+      block.from != block.to or was?.from == block.from and was?.to == block.to
+    })
+
+    kept_two_corners = tx.keeps_rule("no block is given the same corner at both ends", no_new_rings)
+    proved require kept_two_corners
+
     // Routes and blocks fit the map. These rest on the planner or on a quota, so they are only
     // guarded.
     follows_map = routes.all_new_values(

@@ -63,6 +63,17 @@ test "a block runs between corners of the map" {
   expect broken_rule("owner", state => state.corners.remove("b")) == rule
 }
 
+test "no block is given the same corner at both ends" {
+  var before = small_board()
+  before.blocks.put("ring", block("a", "a"))
+  corrected = each(Block { ..block("a", "a"), metres: 900 }, block("a", "b"))
+  expect broken_from(before, "owner", state => state.blocks.put("ring", corrected)) is none
+  for (id, corner) in [("new", "a"), ("ab", "a"), ("ab", "b"), ("ring", "b")] {
+    expect broken_from(before, "owner", state => state.blocks.put(id, block(corner, corner)))
+      == "no block is given the same corner at both ends"
+  }
+}
+
 test "the map has at most 5,000 corners" {
   expect broken_rule("owner", state => add_corners(edit state, 4_998)) is none
   expect broken_rule("owner", state => add_corners(edit state, 4_999)) == "The map is full."

@@ -113,7 +113,7 @@ pub fn Hand.opposite(self) -> Hand {
   if self is :left { :right } else { :left }
 }
 
-// The stretch of a street between two corners. They're the same corner for a crescent.
+// The stretch of a street between two corners. Only in older data can they be the same one.
 pub data Block { street: Name, from: MapId, to: MapId, metres: Metres, left: Side, right: Side }
 
 pub fn Block.side(self, hand: Hand) -> edit Side {

@@ -1,7 +1,9 @@
+import json
 import server/scenarios { anonymous }
+import /src/older_data { with_saved_ring }
 import /src/scenes {
   ask_for_route, hired, open_board, report, sides_of, log_in_owner, enter_block, refusal, sign_up,
-  with_server,
+  with_server, one_block_board, route_path,
 }
 
 with scenarios
@@ -83,5 +85,47 @@ test "a block that has had flyers can grow, but can't lose them" {
     expect refusal(enter_block(owner, "ab", 4, 5)) == "409 already_visited"
     expect enter_block(owner, "ab", 7, 5).json_at("left")
       == `{"mailboxes":7,"delivered":5,"waiting":2,"locked":[]}`
+  })
+}
+
+fn ring_at(corner: Str) -> Text {
+  json.encode(Survey {
+    street: "Mill Lane",
+    from: corner,
+    to: corner,
+    metres: 250,
+    left: 3,
+    right: 2,
+  })
+}
+
+test "a block can't be given the same corner at both ends" {
+  with_server(() => {
+    (owner, ann, route) = one_block_board()
+    _ = ann.post("{route_path(route)}/end", "")
+    blocks = owner.get("/blocks").body
+    for (id, corner) in [("ring", "a"), ("ab", "a"), ("ab", "b")] {
+      refused = owner.put("/blocks/{id}", ring_at(corner))
+      expect refusal(refused) == "400 same_corner" and refused.text_at("field") == "to"
+    }
+
+    expect owner.get("/blocks").body == blocks
+  })
+}
+
+test "a ring that's already saved is given out, and can be corrected where it is" {
+  with_saved_ring(() => {
+    owner = open_board()
+    expect refusal(owner.put("/blocks/aa", ring_at("b"))) == "400 same_corner"
+
+    ann = hired(owner, "ann")
+    route = ask_for_route(ann)
+    expect sides_of(route)[..2] == ["aa left", "aa right"]
+    expect report(ann, route, "aa left").int_at("delivered") == 3
+    expect refusal(owner.put("/blocks/aa", ring_at("a"))) == "409 in_use"
+
+    _ = ann.post("{route_path(route)}/end", "")
+    expect owner.put("/blocks/aa", ring_at("a")).int_at("metres") == 250
+    expect report(ann, route, "aa right").int_at("delivered") == 5
   })
 }
