@@ -56,7 +56,9 @@
 - The team shares the map, so a walker can tell that a side is held or was visited, but not by whom.
 - Anyone who's signed in can change their own password. The owner can set a walker's, hired or
   dismissed, but never an owner's. Either ends all of the account's earlier sessions, and the new
-  password has to meet the rules of `/join`.
+  password has to meet the rules of `/join`: at least 8 characters and at most 4,096 bytes, and
+  neither a common password nor the account's name. It may be the same as the old one. Someone who
+  was never hired isn't a walker, so the owner gets 404 for them.
 - Accounts and routes are never deleted.
 - The quotas are 5,000 corners, 5,000 blocks, 10,000 metres a block, 1,000 mailboxes a side, 720
   minutes and 5,000 flyers a route, 10,000 cents a flyer, and 50 routes for a walker in 24 hours.

@@ -7,8 +7,9 @@ the pay and the flyers, and whatever they leave goes to the next walker.
     stet build
     OWNER_NAME=olga OWNER_PASSWORD='a long password' tmp/main
 
-That makes the owner's account the first time. `HOST` (127.0.0.1), `PORT` (8080) and `DATA` (data/)
-say where it listens and where it saves. In another shell:
+That makes the owner's account the first time, and later starts leave her password as it is.
+`HOST` (127.0.0.1), `PORT` (8080) and `DATA` (data/) say where it listens and where it saves. In
+another shell:
 
 ```sh
 call() { curl -s -X "$2" "127.0.0.1:8080$3" -H "Authorization: Bearer $1" ${4:+--json} ${4:+"$4"}; echo; }
@@ -34,6 +35,7 @@ call $owner GET /board
 | Request | Who | What it does |
 |-|-|-|
 | `POST /join`, `/login` `{name, password}`; `POST /logout` | anyone | Starts or ends a session |
+| `POST /password` `{old_password, new_password}` | signed in | Changes the caller's password, ends their sessions, and answers as `/login` does |
 | `PUT /corners/:id` `{name}`; `DELETE` | owner | Enters, corrects or removes a corner |
 | `PUT /blocks/:id` `{street, from, to, metres, left, right}`; `DELETE` | owner | The same for a block, with each side's number of mailboxes |
 | `GET /corners`, `/blocks`, `/blocks/:id` | team | The map and its coverage. `/blocks?has=` takes `waiting`, `locked` or `delivered` |
@@ -42,6 +44,7 @@ call $owner GET /board
 | `POST /stock` `{flyers}` | owner | Adds printed flyers. A negative number corrects the count |
 | `GET /board` | owner | Totals of mailboxes, sides, flyers and pay |
 | `POST /walkers` `{name}`; `GET /walkers`; `POST /walkers/:id/dismiss` | owner | Hires someone who has joined, lists walkers, or dismisses one |
+| `POST /walkers/:id/password` `{password}` | owner | Sets a walker's password, and ends their sessions. She can then sign in as them, until they change it |
 | `GET /me`, `/walkers/:id` | own | A walker's flyers and pay |
 | `POST /walkers/:id/losses` `{flyers}` | own | Reports flyers lost |
 | `POST /walkers/:id/returns` `{flyers}`, `/walkers/:id/payments` `{cents}` | owner | Records flyers handed back, or money paid |

@@ -4,8 +4,8 @@ import server/access_test { Customer }
 import server/request_search
 import server/scenarios { TestClient }
 import ./scenes {
-  account_path, ask_for_route, enter_block, hired, log_in, log_in_owner, open_board, report,
-  route_path, sides_of, with_server,
+  account_path, ask_for_route, change_password, enter_block, hired, log_in, log_in_owner,
+  open_board, report, route_path, sides_of, with_server,
 }
 
 with scenarios
@@ -21,7 +21,8 @@ fn with_open_board(scene: fn()) {
 // made-up request wouldn't get to work, and leaves the walker partway along a route.
 fn set_up_walker(name: Str) -> Customer {
   owner = log_in_owner()
-  walker = hired(owner, name)
+  _ = change_password(hired(owner, name), "{name} password", "{name} password")
+  walker = log_in(name)
   _ = owner.put("/corners/spare", `{"name":"Spare"}`)
   _ = owner.delete("/corners/spare")
   _ = walker.post("{route_path(ask_for_route(walker, bag: 10))}/end", "")
@@ -44,6 +45,7 @@ fn set_up_walker(name: Str) -> Customer {
       "PUT /terms",
       "/walkers",
       "/walkers/:id/dismiss",
+      "/walkers/:id/password",
       "/walkers/:id/payments",
       "/walkers/:id/returns",
     ],

@@ -15,6 +15,11 @@ fn enter(path: Str, name: Str) -> TestClient {
   as_user(name).with_login(anonymous().post(path, "name={name}&password={name}+password", :form))
 }
 
+pub fn change_password(client: TestClient, old_password: Str, new_password: Str) -> Reply {
+  form = json.object().put("old_password", old_password).put("new_password", new_password)
+  client.post("/password", form.finish())
+}
+
 // A refusal's status and code, as in "409 in_use".
 pub fn refusal(reply: Reply) -> Text { "{reply.status()} {reply.text_at("error")}" }
 

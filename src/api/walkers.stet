@@ -24,7 +24,7 @@ pub fn add_routes(edit router: http.Router<Text>) {
 pub data PayView is Json { earned: Int, paid: Int, owed: Int }
 pub data WalkerView is Json { id: Text, name: Text, is_hired: Bool, flyers: Ledger, cents: PayView }
 
-fn view(id: Str, walker: Walker) -> WalkerView {
+pub fn view(id: Str, walker: Walker) -> WalkerView {
   cents = PayView {
     earned: walker.wages.earned,
     paid: walker.wages.paid,
