@@ -267,10 +267,30 @@ data Bounds {
   worst_flyers: Int,  // of any one loop, as a percentage of the most
 }
 
+const fresh_bag_bounds = Bounds {
+  extra_empty: 6,
+  extra_metres: 32,
+  flyers: 98,
+  worst_empty: 340,
+  worst_flyers: 80,
+}
+
+const fresh_time_bounds = Bounds {
+  extra_empty: 3,
+  extra_metres: 9,
+  flyers: 93,
+  worst_empty: 210,
+  worst_flyers: 60,
+}
+
+fn Bounds.allows_empty_of(self, one: Score) -> Bool {
+  one.least_empty <= one.empty <= one.least_empty + @worst_empty
+}
+
 fn expect_within(scores: [Score], bounds: Bounds) {
   expect scores.size >= 290
   for one in scores {
-    expect one.least_empty <= one.empty <= one.least_empty + bounds.worst_empty
+    expect bounds.allows_empty_of(one)
     expect 100 * one.flyers >= bounds.worst_flyers * one.most_flyers
   }
 
@@ -282,14 +302,7 @@ fn expect_within(scores: [Score], bounds: Bounds) {
 
 test "when the bag runs out first, loops stay within bounds of the best that there are" {
   set_time_limit(120s)
-  expect_within(scores_for(:fresh, :bag), Bounds {
-    extra_empty: 6,
-    extra_metres: 32,
-    flyers: 98,
-    worst_empty: 340,
-    worst_flyers: 80,
-  })
-
+  expect_within(scores_for(:fresh, :bag), fresh_bag_bounds)
   expect_within(scores_for(:patchy, :bag), Bounds {
     extra_empty: 13,
     extra_metres: 17,
@@ -301,14 +314,7 @@ test "when the bag runs out first, loops stay within bounds of the best that the
 
 test "when the time runs out first, loops stay within bounds of the best that there are" {
   set_time_limit(120s)
-  expect_within(scores_for(:fresh, :time), Bounds {
-    extra_empty: 3,
-    extra_metres: 9,
-    flyers: 93,
-    worst_empty: 210,
-    worst_flyers: 60,
-  })
-
+  expect_within(scores_for(:fresh, :time), fresh_time_bounds)
   expect_within(scores_for(:patchy, :time), Bounds {
     extra_empty: 7,
     extra_metres: 6,
@@ -316,6 +322,16 @@ test "when the time runs out first, loops stay within bounds of the best that th
     worst_empty: 320,
     worst_flyers: 40,
   })
+}
+
+test "on fresh maps, an edit can't take a loop past 320 extra empty metres, or 200 with short time" {
+  set_time_limit(120s)
+  (shortage, bounds, limit) =
+    each((Shortage.bag, fresh_bag_bounds, 320), (Shortage.time, fresh_time_bounds, 200))
+  for one in scores_for(:fresh, shortage) {
+    expect bounds.allows_empty_of(Score { ..one, empty: one.least_empty + limit })
+    expect not bounds.allows_empty_of(Score { ..one, empty: one.least_empty + limit + 1 })
+  }
 }
 
 test "among terraces and lanes, a walker gets at least 45% of the flyers that they could deliver" {
