@@ -205,6 +205,8 @@ fn Choice.flyers_in(self, outing: Outing) -> Int {
 // A loop beside the best that fit its outing. `least_metres` and `least_empty` are among those that
 // deliver as many flyers as it does, and may come from different ones.
 data Score {
+  map: Int,
+  quarters: Int,
   flyers: Int,
   most_flyers: Int,
   metres: Int,
@@ -213,9 +215,11 @@ data Score {
   least_empty: Int,
 }
 
-fn score(walk: Loop, choices: [Choice]) -> Score {
+fn score(map: Int, quarters: Int, walk: Loop, choices: [Choice]) -> Score {
   rivals = choices.filter(choice => choice.flyers_in(walk.outing) >= walk.flyers())
   Score {
+    map,
+    quarters,
     flyers: walk.flyers(),
     most_flyers: rivals.map(choice => choice.flyers_in(walk.outing)).max()
       else panic("the search missed a loop"),
@@ -233,7 +237,7 @@ type Shortage = bag | time
 // Plans 100 maps with room for a quarter, a half and three quarters of the work.
 fn scores_for(streets: Streets, shortage: Shortage) -> List<Score> {
   var rng = random.new(3), scores = List<Score>()
-  for _ in 0..100 {
+  for map in 0..100 {
     sketches = match streets {
       :fresh => fresh_sketches(edit rng)
       :patchy => connected_sketches(edit rng)
@@ -248,7 +252,7 @@ fn scores_for(streets: Streets, shortage: Shortage) -> List<Score> {
       bag = if shortage is :bag { max(whole.most * quarters / 4, 1) } else { 5_000 }
       outing = Outing { start: "a", minutes, bag, pace }
       match plan(blocks_of(sketches), Set(), outing) {
-        some(walk) => scores.push(score(walk, choices))
+        some(walk) => scores.push(score(map, quarters, walk, choices))
         none => expect choices.all(choice => choice.flyers_in(outing) == 0)
       }
     }
@@ -265,26 +269,49 @@ data Bounds {
   flyers: Int,        // in all, as a percentage of the most
   worst_empty: Int,   // the extra empty metres of any one loop
   worst_flyers: Int,  // of any one loop, as a percentage of the most
+
+  // The owner has accepted this very loop, though it's past `worst_empty`.
+  accepted: Score? = none,
 }
 
 const fresh_bag_bounds = Bounds {
   extra_empty: 6,
   extra_metres: 32,
   flyers: 98,
-  worst_empty: 340,
+  worst_empty: 320,
   worst_flyers: 80,
+  accepted: Score {
+    map: 50,
+    quarters: 1,
+    flyers: 25,
+    most_flyers: 25,
+    metres: 766,
+    least_metres: 304,
+    empty: 339,
+    least_empty: 0,
+  },
 }
 
 const fresh_time_bounds = Bounds {
   extra_empty: 3,
   extra_metres: 9,
   flyers: 93,
-  worst_empty: 210,
+  worst_empty: 200,
   worst_flyers: 60,
+  accepted: Score {
+    map: 81,
+    quarters: 1,
+    flyers: 24,
+    most_flyers: 27,
+    metres: 546,
+    least_metres: 500,
+    empty: 202,
+    least_empty: 0,
+  },
 }
 
 fn Bounds.allows_empty_of(self, one: Score) -> Bool {
-  one.least_empty <= one.empty <= one.least_empty + @worst_empty
+  one.least_empty <= one.empty <= one.least_empty + @worst_empty or one == @accepted
 }
 
 fn expect_within(scores: [Score], bounds: Bounds) {
