@@ -10,6 +10,7 @@ import web
 
 data Login is Json { name: Text, password: Text }
 data Session is Json { token: Text }
+data Account is Json { id: Text, name: Text }
 data Survey is Json { street: Text, from: Text, to: Text, metres: Int, left: Int, right: Int }
 data Step { block: Text, from: Text, to: Text, side: Text?, mailboxes: List<Int> = [] }
 data Route is Json { id: Text, minutes: Int, flyers: Int, steps: List<Step> }
@@ -44,10 +45,10 @@ fn start() -> exec.Child {
 }
 
 // Signs up or logs in, as `path` says.
-fn enter(path: Url, name: Str) -> web.Client {
+fn enter(path: Url, name: Str, password: Str) -> web.Client {
   url = settings.url("URL") else panic("URL isn't set")
   var client = web.Client { site: web.site(url) }
-  login = Login { name, password: "{name} password" }
+  login = Login { name, password }
   token = client.post_json<Session>(path, json.encode(login)).token
   client.auth = web.bearer_from_secret(copy token, url)
   client
@@ -114,8 +115,9 @@ fn report(walker: web.Client, route: Route, step: Step) -> List<Text> {
 
 // The store's rules compare a report with its side mailbox by mailbox, so the largest side is the
 // most work for them.
-fn time_largest_reports(walker: web.Client) -> List<Text> {
+fn time_largest_reports(walker: web.Client, is_late: Bool) -> List<Text> {
   route = ask(walker, 720, 5_000)
+  if is_late { end(walker, route) }
   began = Clock.monotonic()
   var served = List<Text>()
   for step in route.steps { served.append(report(walker, route, step)) }
@@ -136,6 +138,16 @@ fn work(walker: web.Client) -> List<Text> {
   served
 }
 
+// Scenes don't use real hashes, so this does.
+fn use_longest_passwords(owner: web.Client, walker: web.Client) {
+  Account { id, name } = walker.get_json<Account>("/me")
+  (given, chosen) = ("ab".repeat(2_048), "cd".repeat(2_048))
+  _ = owner.post("/walkers/{id}/password", :json(json.object().put("password", given).finish()))
+  change = json.object().put("old_password", given).put("new_password", chosen).finish()
+  _ = enter("/login", name, given).post("/password", :json(change))
+  _ = enter("/login", name, chosen)
+}
+
 fn check_board(owner: web.Client, served: [Text]) {
   Board { flyers, cents } = owner.get_json<Board>("/board")
   if Set.of(served).size != served.size { panic("a mailbox got two flyers") }
@@ -148,9 +160,9 @@ fn check_board(owner: web.Client, served: [Text]) {
 
 fn main() {
   var server = start()
-  owner = enter("/login", "olga")
+  owner = enter("/login", "olga", "olga password")
   walkers = List.filled_by(8, number => {
-    walker = enter("/join", "walker{number}")
+    walker = enter("/join", "walker{number}", "walker password")
     _ = owner.post("/walkers", :json(json.object().put("name", "walker{number}").finish()))
     walker
   })
@@ -174,7 +186,8 @@ fn main() {
 
   put(owner, "/terms", fastest_terms)
   enter_map(owner, _ => (1_000, 1_000))
-  served.append(time_largest_reports(walkers[0]))
+  for is_late in [false, true] { served.append(time_largest_reports(walkers[0], is_late)) }
+  use_longest_passwords(owner, walkers[0])
 
   _ = exec.stop(server, :kill, 0s)
   server = start()
