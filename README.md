@@ -63,6 +63,10 @@ A route's `steps` are in walking order. One that delivers has its `side`, which 
 (`on_your`) and its `mailboxes`, and the others are empty walking. `GET /routes` and the reply to a
 report have a route's totals and status, but not its steps.
 
+A route that has ended or expired can still be reported, at its own rate, unless the side has moved
+on (409 `rerouted`). Its walker has until 48 hours after its `expires_at` (409 `too_late`), and the
+owner has no deadline.
+
 A list is `{items, next}`, and takes `?limit=` and `?from=NEXT`. A refusal is `{error, message}`. A
 write that's repeated with the same `Idempotency-Key` header is done only once.
 
@@ -78,11 +82,14 @@ a route's expiry, but says nothing of what was saved before the rule was added.
   Such a mailbox stays that way.
 - A report lists just the mailboxes that its route was given on that side. Those that it calls
   delivered or locked were waiting, and are marked so, and nothing else marks a mailbox.
-- A report is saved only for an open route, or for an expired one whose side nobody holds, and only
+- A report is saved only for an open route, or for a closed one whose side nobody holds, and only
   while the block has the corners that the route was planned with, the same way around.
+- From 48 hours after a route's `expires_at`, by the server's clock, only the owner adds a report to
+  it or changes what it has earned. Only she reports for a dismissed walker.
 - A route keeps its walker, walk and rate, a closed route stays closed, and a report stays as it was
   made. A route doesn't finish with a side unreported, or expire before its `expires_at`.
 - A block isn't corrected or removed while an open route goes along it.
+- No block is given the same corner at both ends, unless it had just those corners already.
 - A walker has earned, for each flyer delivered on their routes, the rate that was on offer when the
   route was issued. Recorded payments never exceed that.
 - Only the owner changes the corners and blocks, the team, the terms or the flyers received, retries
@@ -115,6 +122,11 @@ a route's expiry, but says nothing of what was saved before the rule was added.
   return, loss or change of stock has the amount in its request, and that the replies show what's
   stored. Drawn runs of map changes, routes, reports, waits and restarts are compared with a plain
   model, and each has to end with no mailbox left waiting.
+- That a late report is accepted whenever NOTES.md says so, and the order of its refusals.
+- That a block which was saved with one corner at both ends is still routed and corrected.
+- That a new password meets the rules of `/join`, that only the owner sets a walker's, and that she
+  never sets an owner's. After a change, neither the old password nor an earlier token gets in, even
+  by a login at the same moment or after a restart.
 - That empty walking is small. The planner is a heuristic, which is compared with an exhaustive
   search on maps of seven blocks. With room for every side of similar streets, its loops total
   within 1% of the shortest, and none is more than 25% longer. With less room it does worse, as the
