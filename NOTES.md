@@ -1,27 +1,43 @@
 # Notes
 
+## Open questions
+- Do repeats count toward the 5,000 ids of a mailing's `blocks`? Today they do, so a list of 5,001
+  gets 400 even if some are the same.
+
 ## Rules that must always hold
 1. My route is one unbroken walk along real blocks, and brings me back to my corner within the time
    that I stated.
 2. My route never needs more flyers than fit in my bag.
 3. No street side is held by two walkers at once.
 4. Flyers issued always equal those delivered, returned, reported lost or still carried.
-5. Whatever a walker leaves unfinished goes back on the board, and a mailbox that has had its flyer
-   is never handed out again.
+5. Whatever a walker leaves unfinished goes back on the board. Within a mailing, a mailbox that has
+   had its flyer is never handed out again, and one outside its blocks never at all.
 6. I earn the agreed rate once for each flyer that I deliver, and nobody is paid more than they've
    earned.
-7. Only the owner changes the map, the stock or the pay, and no other walker can see my routes or my
-   account, or report on my work.
+7. Only the owner changes the map, the stock or the pay, or starts a mailing, and no other walker can
+   see my routes or my account, or report on my work.
 8. A mailbox is marked only by a report of a route that was given it, and just as that report says.
 9. A closed route stays closed, and a report stays as it was made.
 10. A flyer that's reported late is paid once, at its route's rate, and no late report touches a side
-    that another route holds.
+    that another route of its mailing holds.
 11. Once a route's deadline has come, only the owner can add to what it earned.
 12. Once a password is changed, neither the old one nor an earlier token gets in.
+13. A report changes only its own route's mailing, and nothing else changes a closed mailing.
+14. The mailings' deliveries and earnings add up to the walkers', and every flyer received is on hand,
+    scrapped, delivered, lost or carried.
+15. Once a mailing starts with a new flyer, the old print never goes out again. Short of that, a new
+    mailing costs nobody their pay.
 
 ## Other rules
-- A server has one board, so a second mailing needs a fresh data folder. Anyone may join, but sees
-  nothing until they're hired.
+- Anyone may join, but sees nothing until they're hired.
+- One mailing runs at a time, and starting the next closes it for good. Every mailbox of the new one
+  is waiting, locked gates included. The map, team, terms and accounts carry on.
+- A start is refused with any 400 first, then 409 `route_open`, and then 409 `still_carried`.
+- A listed block that's removed drops out of the mailing until it's entered again. A mailing with no
+  list also has the blocks that are entered later.
+- A new flyer needs every bag to be empty, even a dismissed walker's, and scraps the stock on hand.
+  From then on, reports of all earlier routes get 409 `old_flyer`, after `too_late` and before
+  `rerouted`.
 - Pay is for delivered flyers only, so a locked gate and empty walking earn nothing.
 - The table in README.md is little enough empty walking.
 - A route's time is its metres and mailboxes at the owner's pace. Crossing a street takes no time,
@@ -42,7 +58,9 @@
 - An open route expires an hour after the walker's stated time is up.
 - A side of an ended or expired route can still be reported and paid, unless another route holds that
   side, a mailbox that it would mark is no longer waiting, or the map no longer has a block with that
-  id and those corners, the same way around.
+  id and those corners, the same way around. For a closed mailing, that goes by the map and coverage
+  that it closed with, and its late reports since. Later holds, deliveries, retries and map changes
+  make no difference.
 - A route's deadline is 48 hours after its `expires_at`, even if it was ended sooner. From then its
   walker's report gets 409 `too_late`, which comes after `already_reported` and before `rerouted`.
   The owner has no deadline.
@@ -52,7 +70,8 @@
   routed, and can be corrected with its corners unchanged.
 - A block can't be corrected or removed while an open route goes along it. Mailboxes are added or
   removed at its `to` end, and never so as to erase a delivery. Its corners are fixed while it has
-  a delivered or locked mailbox. A corner can be removed only if no block ends there.
+  a delivered or locked mailbox. Only the current mailing's visits count for these. A corner can be
+  removed only if no block ends there.
 - The team shares the map, so a walker can tell that a side is held or was visited, but not by whom.
 - Anyone who's signed in can change their own password. The owner can set a walker's, hired or
   dismissed, but never an owner's. Either ends all of the account's earlier sessions, and the new
