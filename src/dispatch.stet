@@ -73,6 +73,7 @@ pub fn issue_route(
     walk,
     cents_per_flyer: terms.cents_per_flyer,
     issued_at: tx.now,
+    mailing: state.mailing.number,
   }
 
   state.routes.insert(id, route)

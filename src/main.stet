@@ -15,6 +15,7 @@ import server/members
 import server/saved_state
 import ./api/accounts
 import ./api/board
+import ./api/mailings
 import ./api/map
 import ./api/walkers
 import ./api/walks
@@ -24,6 +25,7 @@ import ./state { database, owner_role }
 fn add_routes(edit router: http.Router<Text>) {
   accounts.add_routes(edit router)
   board.add_routes(edit router)
+  mailings.add_routes(edit router)
   map.add_routes(edit router)
   walkers.add_routes(edit router)
   walks.add_routes(edit router)

@@ -41,6 +41,7 @@ fn set_up_walker(name: Str) -> Customer {
       "PUT DELETE /corners/:id",
       "PUT DELETE POST /blocks/*",
       "/board",
+      "/mailings/*",
       "/stock",
       "PUT /terms",
       "/walkers",

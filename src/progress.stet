@@ -21,13 +21,15 @@ pub data FlyerTotals {
 pub data CentTotals { earned: Int, paid: Int, owed: Int }
 
 pub data Progress is Json {
+  mailing: Int,
   mailboxes: MailboxTotals,
   sides: SideTotals,
   flyers: FlyerTotals,
   cents: CentTotals,
 }
 
-pub fn summarize(state: State) -> Progress {
+// These are of the current mailing.
+fn coverage_totals(state: State) -> (MailboxTotals, SideTotals) {
   var mailboxes = MailboxTotals {}, sides = SideTotals {}
   for row in state.blocks.all() {
     block = row.value()
@@ -49,6 +51,11 @@ pub fn summarize(state: State) -> Progress {
     }
   }
 
+  (mailboxes, sides)
+}
+
+pub fn summarize(state: State) -> Progress {
+  (mailboxes, sides) = coverage_totals(state)
   walkers = state.walkers.all().values()
   flyers = FlyerTotals {
     received: state.stock.received,
@@ -66,5 +73,24 @@ pub fn summarize(state: State) -> Progress {
     owed: walkers.sum(walker => walker.wages.owed()),
   }
 
-  Progress { mailboxes, sides, flyers, cents }
+  Progress { mailing: state.mailing.number, mailboxes, sides, flyers, cents }
+}
+
+pub data MailingProgress is Json {
+  number: Int,
+  name: Text,
+  new_flyer: Bool,
+  mailboxes: MailboxTotals,
+  cents_earned: Int,
+}
+
+pub fn of_mailing(state: State, number: Int) -> MailingProgress? {
+  if number != state.mailing.number { return none }
+  MailingProgress {
+    number,
+    name: state.mailing.name,
+    new_flyer: state.mailing.new_flyer,
+    mailboxes: coverage_totals(state).0,
+    cents_earned: state.routes.sum_by(it => it.earned, number),
+  }
 }

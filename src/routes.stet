@@ -31,6 +31,7 @@ pub data Route {
   status: Status = :open,
   reports: Map<Size, Report> = Map(),  // by the step's index
   delivered: Delivered = 0,
+  mailing: Int = 1,  // The default is for routes that were saved before there were mailings.
 }
 
 pub fn Route.expires_at(self) -> Moment { @issued_at + 1m * @walk.outing.minutes + grace }

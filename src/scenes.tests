@@ -64,6 +64,17 @@ pub fn one_block_board() -> (TestClient, TestClient, Reply) {
   (owner, ann, route)
 }
 
+// Sets up the block ab, with six mailboxes on its left and four on its right, and bc, with three
+// and two. Returns the owner, Ann and Bob.
+pub fn two_block_board() -> (TestClient, TestClient, TestClient) {
+  owner = log_in_owner()
+  expect enter_block(owner, "ab", 6, 4).status() == 200
+  expect enter_block(owner, "bc", 3, 2).status() == 200
+  expect owner.put("/terms", `{"cents_per_flyer":10}`).status() == 200
+  expect owner.post("/stock", `{"flyers":100}`).status() == 200
+  (owner, hired(owner, "ann"), hired(owner, "bob"))
+}
+
 pub fn ask_for_route(walker: TestClient, minutes: Int = 60, bag: Int = 50) -> Reply {
   walker.post(
     "/routes",

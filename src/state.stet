@@ -5,6 +5,7 @@ import server/store
 import ./coverage
 import ./flyers { Ledger }
 import ./loops { Loop, Step }
+import ./mailings { Mailing }
 import ./pay { Terms, Wages }
 import ./routes { Route }
 import ./streets { Block, Corner, Hand, Side }
@@ -24,6 +25,7 @@ pub BlockIndexes is store.Indexes<Text, Block> {
 pub data RouteIndexes {
   walker: store.Index<Text>,
   status: store.Index<Text>,
+  earned: store.Index<Int>,  // the cents, by mailing
 
   // These have only the routes that are open.
   open_for: store.Index<Text>,       // by walker
@@ -49,6 +51,7 @@ pub RouteIndexes is store.Indexes<Text, Route> {
 
     @walker.add(route.walker)
     @status.add(route.status.name)
+    @earned.add_amount(route.mailing, route.delivered * route.cents_per_flyer)
     if route.status is not :open { return }
 
     // The store refuses any change that gives a unique key to two routes, and won't open on rows
@@ -93,6 +96,7 @@ pub type State {
   pub routes: store.Table<Text, Route, store.InMemory, RouteIndexes> = store.Table(),
   pub stock: Stock = Stock {},
   pub terms: Terms? = none,
+  pub mailing: Mailing = Mailing.first(),
 }
 
 pub State is store.Tables
@@ -123,7 +127,7 @@ pub State is saved_state.Stored {
   // This runs after every change. If a rule is broken, nothing is saved.
   fn rules(before: State, after: State, edit tx: Tx) {
     // A new table won't compile until it's listed here.
-    State { corners, blocks, walkers, routes, stock, terms } = after
+    State { corners, blocks, walkers, routes, stock, terms, mailing } = after
     is_owner = tx.role >= owner_role
 
     // Who may change what.
@@ -231,6 +235,13 @@ pub State is saved_state.Stored {
 
     kept_walk = tx.keeps_rule("a route keeps its walk and its time of issue", same_walk)
     proved require kept_walk
+
+    same_mailing = routes.all_changes(before.routes, (_, was, now) => {
+      now?.mailing == (was?.mailing else mailing.number)
+    })
+
+    kept_mailing = tx.keeps_rule("a route stays in the mailing that it was issued in", same_mailing)
+    proved require kept_mailing
 
     stays_closed =
       after.all_route_edits(before, (was, now) => was.status is :open or now.status == was.status)

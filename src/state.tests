@@ -270,6 +270,13 @@ test "a route keeps its walk and its time of issue" {
   expect broken_by_edit(with_route(:open), route => route.issued_at += 1h) == rule
 }
 
+test "a route stays in the mailing that it was issued in" {
+  rule = "a route stays in the mailing that it was issued in"
+  ahead = Route { ..route_for("ann", first_step), mailing: 2 }
+  expect broken_rule("ann", state => state.routes.put("r", ahead)) == rule
+  expect broken_by_edit(with_route(:ended), route => route.mailing = 2) == rule
+}
+
 test "a closed route stays as it was closed" {
   (was, now) = (each(Status.finished, Status.ended, Status.expired), each(Status.all))
   broken = broken_by_edit(with_route(was), route => route.status = now)

@@ -41,6 +41,7 @@ pub data StepView is Json {
 pub data RouteView is Json {
   id: Text,
   walker: Text,
+  mailing: Int,
   status: Status,
   corner: Text,
   issued_at: Moment,
@@ -55,10 +56,11 @@ pub data RouteView is Json {
 }
 
 fn summary(id: Str, route: Route) -> RouteView {
-  Route { walker, walk, cents_per_flyer, issued_at, status, delivered, .. } = route
+  Route { walker, mailing, walk, cents_per_flyer, issued_at, status, delivered, .. } = route
   RouteView {
     id,
     walker,
+    mailing,
     status,
     corner: walk.outing.start,
     issued_at,
@@ -108,7 +110,7 @@ fn step_view(route: Route, index: Size) -> StepView {
   }
 }
 
-data Filter is http.Query { status: Status? }
+data Filter is http.Query { status: Status?, mailing: Int? }
 
 // The newest come first.
 fn list(
@@ -124,7 +126,8 @@ fn routes_for(state: State, viewer: Viewer, paging: Paging, filter: Filter) -> L
   claim before summary(_, route) { viewer.is_owner or route.walker == viewer.id }
 
   listing(state.routes.all().reversed().page(paging.from, paging.limit, (id, route) => {
-    is_wanted = filter.status is none or filter.status == route.status
+    is_wanted = (filter.status is none or filter.status == route.status)
+      and (filter.mailing is none or filter.mailing == route.mailing)
     if is_wanted and viewer.may_see(route) { summary(id, route) } else { none }
   }))
 }
