@@ -7,3 +7,6 @@ pub data Mailing { number: Int, name: Name, new_flyer: Bool }
 pub fn Mailing.first() -> Mailing {
   Mailing { number: 1, name: "First mailing", new_flyer: false }
 }
+
+// `mailboxes` is how many it had when it closed.
+pub data ClosedMailing { name: Name, new_flyer: Bool, closed_at: Moment, mailboxes: Int }

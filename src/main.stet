@@ -1,9 +1,9 @@
 // Flyer Walks: a board that gives each walker a loop of street sides to deliver flyers to.
 //
 // api/ has the endpoints, which ask access.stet who may do what, and then call mapping, team,
-// stock, dispatch or reports to make the change. planner/ builds the loops, and state.stet has the
-// data and its rules, with those about reports in coverage.stet. privacy.stet is only a proof.
-// NOTES.md lists what must always hold.
+// stock, dispatch, reports or rollover to make the change. planner/ builds the loops, and
+// state.stet has the data and its rules, with those about reports in coverage.stet. privacy.stet is
+// only a proof. NOTES.md lists what must always hold.
 
 import cores
 import settings
@@ -44,7 +44,10 @@ pub fn main() {
 
   // Check the settings first, since opening the data may upgrade it, and that can't be undone.
   http_config.validate(host)
-  with saved_state.Store = database.open() {
+
+  // Closing a mailing that visited every block of the largest map writes about 66 MB.
+  options = saved_state.Options { max_change_bytes: 128 << 20 }
+  with saved_state.Store = database.open(options) {
     members.add_admin_from_env("OWNER_NAME", "OWNER_PASSWORD", database, owner_role)
     cores.each(config.core_count(port), _ => {
       http.serve(

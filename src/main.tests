@@ -5,14 +5,16 @@ import server/request_search
 import server/scenarios { TestClient }
 import ./scenes {
   account_path, ask_for_route, change_password, enter_block, hired, log_in, log_in_owner,
-  open_board, report, route_path, sides_of, with_server,
+  open_board, report, route_path, sides_of, start_mailing, with_server,
 }
 
 with scenarios
 
 fn with_open_board(scene: fn()) {
   with_server(() => {
-    _ = enter_block(open_board(), "cd", 30, 30)
+    owner = open_board()
+    _ = enter_block(owner, "cd", 30, 30)
+    _ = start_mailing(owner)
     scene()
   })
 }

@@ -1,5 +1,6 @@
 // The totals that tell the owner how far the delivery has got.
 import json { Json }
+import ./mailings { ClosedMailing, Mailing }
 import ./state { State }
 import ./streets { Hand }
 
@@ -80,17 +81,25 @@ pub data MailingProgress is Json {
   number: Int,
   name: Text,
   new_flyer: Bool,
+  closed_at: Moment?,
   mailboxes: MailboxTotals,
   cents_earned: Int,
 }
 
 pub fn of_mailing(state: State, number: Int) -> MailingProgress? {
-  if number != state.mailing.number { return none }
-  MailingProgress {
-    number,
-    name: state.mailing.name,
-    new_flyer: state.mailing.new_flyer,
-    mailboxes: coverage_totals(state).0,
-    cents_earned: state.routes.sum_by(it => it.earned, number),
-  }
+  if number == state.mailing.number { return of_current_mailing(state) }
+  ClosedMailing { name, new_flyer, closed_at, mailboxes: total } =
+    try state.closed_mailings.get(number)
+  delivered = state.closed_blocks.sum_by(it => it.delivered, number)
+  locked = state.closed_blocks.sum_by(it => it.locked, number)
+  mailboxes = MailboxTotals { total, delivered, locked, waiting: total - delivered - locked }
+  cents_earned = state.routes.sum_by(it => it.earned, number)
+  MailingProgress { number, name, new_flyer, closed_at, mailboxes, cents_earned }
+}
+
+pub fn of_current_mailing(state: State) -> MailingProgress {
+  Mailing { number, name, new_flyer } = state.mailing
+  (mailboxes, _) = coverage_totals(state)
+  cents_earned = state.routes.sum_by(it => it.earned, number)
+  MailingProgress { number, name, new_flyer, closed_at: none, mailboxes, cents_earned }
 }

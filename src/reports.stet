@@ -83,6 +83,7 @@ fn mark_side(edit side: Side, report: Report) {
 // Someone who did the work and reports it late is still paid, unless the side has been given to
 // someone else.
 fn check_takes_report(state: State, route: Route, visit: Visit) {
+  if route.mailing != state.mailing.number { fail rerouted() }
   if route.status is not :open and state.is_held(visit.block, visit.side) { fail rerouted() }
 }
 

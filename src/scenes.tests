@@ -82,6 +82,10 @@ pub fn ask_for_route(walker: TestClient, minutes: Int = 60, bag: Int = 50) -> Re
   )
 }
 
+pub fn start_mailing(owner: TestClient, form: Str = `{"name":"Easter"}`) -> Reply {
+  owner.post("/mailings", form)
+}
+
 // The sides that a route serves, as in "ab left", sorted.
 pub fn sides_of(route: Reply) -> List<Text> {
   var sides = List<Text>()

@@ -5,9 +5,9 @@ import server/store
 import ./coverage
 import ./flyers { Ledger }
 import ./loops { Loop, Step }
-import ./mailings { Mailing }
+import ./mailings { ClosedMailing, Mailing }
 import ./pay { Terms, Wages }
-import ./routes { Route }
+import ./routes { Route, Status }
 import ./streets { Block, Corner, Hand, Side }
 
 // The account role of the board's owner. Everyone who signs up has role 0.
@@ -19,6 +19,16 @@ pub BlockIndexes is store.Indexes<Text, Block> {
   fn add_keys(edit self, _id: Text, block: Block) {
     @corner.add(block.from)
     @corner.add(block.to)
+  }
+}
+
+// These count the mailboxes, by mailing.
+pub data ClosedBlockIndexes { delivered: store.Index<Int>, locked: store.Index<Int> }
+
+pub ClosedBlockIndexes is store.Indexes<(Int, Text), Block> {
+  fn add_keys(edit self, key: (Int, Text), block: Block) {
+    @delivered.add_amount(key.0, block.count(:delivered))
+    @locked.add_amount(key.0, block.count(:locked))
   }
 }
 
@@ -96,7 +106,14 @@ pub type State {
   pub routes: store.Table<Text, Route, store.InMemory, RouteIndexes> = store.Table(),
   pub stock: Stock = Stock {},
   pub terms: Terms? = none,
+
+  // The current mailing, whose coverage is in `blocks`.
   pub mailing: Mailing = Mailing.first(),
+  pub closed_mailings: store.Table<Int, ClosedMailing> = store.Table(),
+
+  // By mailing and id, each block that a closed mailing visited.
+  pub closed_blocks: store.Table<(Int, Text), Block, store.InMemory, ClosedBlockIndexes> =
+    store.Table(),
 }
 
 pub State is store.Tables
@@ -127,7 +144,18 @@ pub State is saved_state.Stored {
   // This runs after every change. If a rule is broken, nothing is saved.
   fn rules(before: State, after: State, edit tx: Tx) {
     // A new table won't compile until it's listed here.
-    State { corners, blocks, walkers, routes, stock, terms, mailing } = after
+    State {
+      corners,
+      blocks,
+      walkers,
+      routes,
+      stock,
+      terms,
+      mailing,
+      closed_mailings,
+      closed_blocks,
+    } = after
+
     is_owner = tx.role >= owner_role
 
     // Who may change what.
@@ -181,8 +209,12 @@ pub State is saved_state.Stored {
     kept_deal = tx.keeps_rule("a route keeps its walker and the rate that was on offer", keeps_deal)
     proved require kept_deal
 
-    stays_delivered = blocks.all_changes(before.blocks, (_, was, now) => {
+    // When a mailing starts, the marks on the map stay with the one that closes.
+    closing = before.mailing.number
+    is_start = mailing.number != closing
+    stays_delivered = blocks.all_changes(before.blocks, (id, was, now) => {
       block = was else return true
+      if is_start { return closed_blocks.get((closing, id)) == block }
       block.left.is_kept_by(now?.left else Side {})
         and block.right.is_kept_by(now?.right else Side {})
     })
@@ -192,6 +224,7 @@ pub State is saved_state.Stored {
     proved require kept_delivered
 
     flyers_land = blocks.total_change(before.blocks, block => block.count(:delivered))
+        + closed_blocks.total_change(before.closed_blocks, block => block.count(:delivered))
       == walkers.total_change(before.walkers, walker => walker.flyers.delivered)
     kept_flyers_land = tx.keeps_rule("each delivered flyer is in one mailbox", flyers_land)
     proved require kept_flyers_land
@@ -319,7 +352,34 @@ pub State is saved_state.Stored {
     kept_locked = tx.keeps_rule("only the owner retries a locked gate", is_owner or stays_locked)
     proved require kept_locked
 
+    // One mailing follows another.
+    kept_starter = tx.keeps_rule("only the owner starts a mailing", is_owner or not is_start)
+    proved require kept_starter
+
+    in_turn = if is_start {
+      mailing.number > closing and mailing.number - 1 == closing and closed_mailings.has(closing)
+    } else {
+      mailing == before.mailing
+    }
+
+    kept_turn = tx.keeps_rule("a mailing stays as it is until the next one starts", in_turn)
+    proved require kept_turn
+
+    same_history = closed_mailings.all_changes(before.closed_mailings, (number, was, _) => {
+      was is none and is_start and number == closing
+    })
+      and closed_blocks.all_changes(before.closed_blocks, (key, was, now) => {
+        was is none and is_start and key.0 == closing and now == before.blocks.get(key.1)
+      })
+
+    kept_history = tx.keeps_rule("a closed mailing stays as it closed", same_history)
+    proved require kept_history
+
     // Nothing gets in an open route's way.
+    starts_idle = not is_start or routes.count_by(it => it.status, Status.open.name) == 0
+    kept_idle = tx.keeps_rule("no mailing starts while a route is open", starts_idle)
+    proved require kept_idle
+
     leaves_walks_true = blocks.all_changes(before.blocks, (id, was, now) => {
       was?.survey() == now?.survey() or routes.count_by(it => it.crosses, id) == 0
     })

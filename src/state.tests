@@ -3,7 +3,8 @@
 import error
 import ./loops { Drop, Outing, Pace }
 import ./reports { Visit }
-import ./routes { Report, Status }
+import ./rollover { NextMailing }
+import ./routes { Report }
 import ./stock
 import ./streets { Mailbox, MailboxNumber, Survey }
 import ./team
@@ -459,4 +460,51 @@ test "only the owner retries a locked gate" {
   expect broken_from(before, "owner", state => state.blocks.put("ab", block("a", "b"))) is none
   expect broken_from(before, "ann", state => state.blocks.put("ab", block("a", "b")))
     == "only the owner retries a locked gate"
+}
+
+fn start_next(edit state: State) {
+  rollover.start(edit state, NextMailing { name: "Easter" }, Moment.epoch())
+}
+
+test "only the owner starts a mailing" {
+  expect broken_rule("owner", start_next) is none
+  expect broken_rule("ann", start_next) == "only the owner starts a mailing"
+}
+
+test "a mailing stays as it is until the next one starts" {
+  rule = "a mailing stays as it is until the next one starts"
+  expect broken_rule("owner", state => state.mailing.name = "Easter") == rule
+  expect broken_rule("owner", state => state.mailing.number = 2) == rule
+  expect broken_rule("owner", state => {
+    start_next(edit state)
+    state.mailing.number = each(0, 3)
+  }) == rule
+}
+
+test "a closing mailing keeps its deliveries" {
+  expect broken_after_delivery(start_next) is none
+  expect broken_after_delivery(state => {
+    start_next(edit state)
+    state.closed_blocks.remove((1, "ab"))
+  }) == "a mailbox that has had its flyer stays that way"
+}
+
+test "a closed mailing stays as it closed" {
+  rule = "a closed mailing stays as it closed"
+  var before = small_board()
+  lock_first_gate(edit before)
+  start_next(edit before)
+  expect broken_from(before, "owner", state => state.closed_mailings.remove(1)) == rule
+  expect broken_from(before, "owner", state => state.closed_blocks.remove((1, "ab"))) == rule
+  for id in ["ab", "new"] {
+    expect broken_from(before, "owner", state => state.closed_blocks.put((1, id), block("a", "b")))
+      == rule
+  }
+}
+
+test "no mailing starts while a route is open" {
+  expect broken_rule("owner", state => {
+    start_next(edit state)
+    state.routes.put("r", Route { ..route_for("ann", first_step), mailing: 2 })
+  }) == "no mailing starts while a route is open"
 }

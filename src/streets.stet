@@ -125,6 +125,9 @@ pub fn Block.side(self, hand: Hand) -> edit Side {
 
 pub fn Block.count(self, wanted: Mailbox) -> Int { @left.count(wanted) + @right.count(wanted) }
 
+pub fn Block.mailboxes(self) -> Int { @left.mailboxes.size + @right.mailboxes.size }
+pub fn Block.is_visited(self) -> Bool { @count(:delivered) + @count(:locked) > 0 }
+
 // What the owner enters for a block.
 pub data Survey is Json {
   street: Name,
@@ -149,8 +152,7 @@ pub fn Block.new(survey: Survey) -> Block {
 // would erase a delivery, or renumber mailboxes that have been visited.
 pub fn Block.corrected(self, survey: Survey) -> Block? {
   Survey { street, from, to, metres, left, right } = survey
-  is_visited = @count(:delivered) + @count(:locked) > 0
-  if is_visited and (from != @from or to != @to) { return none }
+  if @is_visited() and (from != @from or to != @to) { return none }
   Block {
     street,
     from,

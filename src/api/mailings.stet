@@ -1,14 +1,18 @@
 // The endpoints for mailings, which are all the owner's.
 import error
-import server/http { Request, Staff }
+import server/http { Created, Reply, Request, Response, Staff }
 import server/verbs { Verbs }
 import /src/progress { MailingProgress }
+import /src/rollover { NextMailing }
 import /src/state { database }
 import ./paging { Listing, Paging }
 
 pub fn add_routes(edit router: http.Router<Text>) {
   router.read("GET /mailings", list)
   router.read("GET /mailings/:number", show)
+
+  // Closing the largest map can take longer than the usual limit.
+  router.with(http.Options { cpu: 10s }, group => group.write("POST /mailings", start_next))
 }
 
 // The newest come first. Their numbers have no gaps, so a cursor is just a number. As in the other
@@ -28,4 +32,11 @@ fn list(_: Staff<Text>, request: Request, paging: Paging) -> Listing<MailingProg
 
 fn show(_: Staff<Text>, request: Request, number: Int) -> MailingProgress {
   database.read(request, state => error.found(progress.of_mailing(state, number)))
+}
+
+fn start_next(owner: Staff<Text>, request: Request, next: NextMailing) -> Response {
+  database.write(request, owner, (state, tx) => {
+    rollover.start(edit state, next, tx.now)
+    Created(progress.of_current_mailing(state)).respond()
+  })
 }

@@ -1,5 +1,5 @@
 import server/scenarios
-import /src/scenes { ask_for_route, report, two_block_board, with_server }
+import /src/scenes { ask_for_route, report, start_mailing, two_block_board, with_server }
 
 with scenarios
 
@@ -19,5 +19,19 @@ test "a fresh board is the first mailing" {
     expect ann.get("/routes?mailing=1").int_at("items.size") == 1
     expect ann.get("/routes?mailing=2").int_at("items.size") == 0
     expect ann.get("/routes?mailing=one").status() == 400
+  })
+}
+
+test "mailings come in pages, newest first, even if one starts in between" {
+  with_server(() => {
+    (owner, _, _) = two_block_board()
+    for _ in 2..=4 { _ = start_mailing(owner) }
+    first = owner.get("/mailings?limit=2&from={each("", "junk", "0", "5")}")
+    expect (first.int_at("items.0.number"), first.int_at("items.1.number")) == (4, 3)
+
+    _ = start_mailing(owner)
+    last = owner.get("/mailings?limit=2&from={first.text_at("next")}")
+    expect (last.int_at("items.0.number"), last.int_at("items.1.number")) == (2, 1)
+    expect first.int_at("items.size") == 2 and not last.contains(`"next"`)
   })
 }

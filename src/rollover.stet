@@ -1,0 +1,35 @@
+// Closing one mailing, and starting the next.
+import error
+import json { Json }
+import ./mailings { ClosedMailing, Mailing }
+import ./routes { Status }
+import ./state { State }
+import ./streets { Block, Name }
+
+// What the owner asks of the next mailing.
+pub data NextMailing is Json { name: Name }
+
+pub fn start(edit state: State, next: NextMailing, now: Moment) {
+  if state.routes.count_by(it => it.status, Status.open.name) > 0 {
+    fail error.conflict("a route is still open", code: "route_open")
+  }
+
+  Mailing { number, name, new_flyer } = copy state.mailing
+  mailboxes = clear_map(edit state)
+  state.closed_mailings.insert(number, ClosedMailing { name, new_flyer, closed_at: now, mailboxes })
+  state.mailing = Mailing { number: number + 1, name: next.name, new_flyer: false }
+}
+
+// Moves the visits from the map to the closing mailing, and returns how many mailboxes that has.
+fn clear_map(edit state: State) -> Int {
+  var mailboxes = 0
+  for id in state.blocks.all().keys() {
+    block = state.blocks.get(id) else panic("no block is removed here")
+    mailboxes += block.mailboxes()
+    if not block.is_visited() { continue }
+    state.blocks.put(id, Block(block.survey()))
+    state.closed_blocks.insert((state.mailing.number, id), block)
+  }
+
+  mailboxes
+}

@@ -1,0 +1,112 @@
+import tasks
+import server/scenarios { Reply, TestClient, kill }
+import ./scenes {
+  ask_for_route, enter_block, refusal, report, route_path, sides_of, start_mailing, two_block_board,
+  with_server,
+}
+
+with scenarios
+
+fn ask(walker: TestClient) -> Reply { ask_for_route(walker, minutes: 30) }
+
+fn end(walker: TestClient, route: Reply) {
+  expect walker.post("{route_path(route)}/end", "").status() == 200
+}
+
+// A mailing's delivered, locked and waiting mailboxes, and its cents.
+fn totals(mailing: Reply) -> (Int, Int, Int, Int) {
+  counts = ["delivered", "locked", "waiting"].map(name => mailing.int_at("mailboxes.{name}"))
+  expect counts.sum() == mailing.int_at("mailboxes.total")
+  (counts[0], counts[1], counts[2], mailing.int_at("cents_earned"))
+}
+
+test "the next mailing serves every mailbox again, and the accounts carry on" {
+  with_server(() => {
+    (owner, ann, bob) = two_block_board()
+    first = ask(ann)
+    _ = report(ann, first, "ab left", locked: [3])
+    for side in ["ab right", "bc left", "bc right"] { _ = report(ann, first, side) }
+
+    easter = start_mailing(owner)
+    expect easter.status() == 201
+    expect easter.body
+      == `{"number":2,"name":"Easter","new_flyer":false,`
+        + `"mailboxes":{"total":15,"delivered":0,"locked":0,"waiting":15},"cents_earned":0}`
+
+    second = ask(ann)
+    expect second.int_at("flyers") == 15 and second.int_at("mailing") == 2
+    expect owner.get("/board").int_at("flyers.on_hand") == 71
+    for side in sides_of(second) { _ = report(ann, second, side) }
+
+    if each(false, true) {
+      kill()
+      scenarios.start([])
+    }
+
+    expect ann.get("/me").int_at("cents.earned") == 290
+    board = owner.get("/board")
+    expect ["mailing", "mailboxes.delivered", "flyers.delivered"].map(path => board.int_at(path))
+      == [2, 15, 29]
+
+    (closed, current) = (owner.get("/mailings/1"), owner.get("/mailings/2"))
+    expect totals(closed) == (14, 1, 0, 140) and closed.contains("closed_at")
+    expect totals(current) == (15, 0, 0, 150) and not current.contains("closed_at")
+    expect owner.get("/mailings").json_at("items") == "[{current.body},{closed.body}]"
+
+    for query in ["mailing=1", "mailing=1&status=finished"] {
+      listed = ann.get("/routes?{query}")
+      expect listed.int_at("items.size") == 1
+        and listed.text_at("items.0.id") == first.text_at("id")
+    }
+
+    expect ann.get("/routes?mailing=1&status=ended").int_at("items.size") == 0
+    expect bob.get("/routes?mailing=1").int_at("items.size") == 0
+  })
+}
+
+test "only the current mailing's visits stop a block from being corrected or removed" {
+  with_server(() => {
+    (owner, ann, _) = two_block_board()
+    route = ask(ann)
+    for side in sides_of(route) { _ = report(ann, route, side, locked: [1]) }
+    _ = start_mailing(owner)
+    closed = owner.get("/mailings/1").body
+
+    expect owner.post("/blocks/ab/retry", "").status() == 200
+    expect enter_block(owner, "ab", 1, 0).status() == 200
+    expect owner.delete("/blocks/bc").status() == 204
+    expect report(ann, ask(ann), "ab left").status() == 200
+    expect refusal(owner.delete("/blocks/ab")) == "409 already_visited"
+    expect owner.get("/mailings/1").body == closed
+  })
+}
+
+test "a start and a route that are asked for at once never leave an open route in a closed mailing" {
+  with_server(() => {
+    (owner, ann, _) = two_block_board()
+    (started, route) =
+      simulate(only: [], () => tasks.all(() => start_mailing(owner), () => ask(ann)))
+    if started.status() == 201 {
+      expect route.int_at("mailing") == 2
+    } else {
+      expect refusal(started) == "409 route_open" and route.int_at("mailing") == 1
+    }
+  })
+}
+
+test "whatever fails, a start that's retried makes one mailing, and keeps the last one's visits" {
+  with_server(() => {
+    (owner, ann, _) = two_block_board()
+    route = ask(ann)
+    _ = report(ann, route, "ab left", locked: [3])
+    end(ann, route)
+
+    keyed = owner.with_header("idempotency-key", "easter")
+    started = simulate(() => start_mailing(keyed))
+    if started.end is :status(201) { expect owner.get("/board").int_at("mailing") == 2 }
+
+    expect start_mailing(keyed).int_at("number") == 2
+    expect totals(owner.get("/mailings/1")) == (5, 1, 9, 50)
+    expect totals(owner.get("/mailings/2")) == (0, 0, 15, 0)
+  })
+}
