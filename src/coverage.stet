@@ -34,20 +34,22 @@ pub fn accounts_for(report: Report, mailboxes: [MailboxNumber]) -> Bool {
     and report.missed.all(number => mailboxes.has(number))
 }
 
-// Whether the step's side is still the route's to report, and still has the same mailboxes.
+// Whether the step's side is still the route's to report, and still has the same mailboxes. Only
+// the current mailing has open routes, so their holds are nothing to a closed one.
 pub fn may_report(state: State, route: Route, index: Size) -> Bool {
   step = route.walk.steps.get(index) else return false
   drop = step.drop else return false
-  block = state.blocks.get(step.block) else return false
-  step.is_numbered_as(block) and (route.status is :open or not state.is_held(step.block, drop.side))
+  block = state.block_in(route.mailing, step.block) else return false
+  is_taken = route.mailing == state.mailing.number and state.is_held(step.block, drop.side)
+  step.is_numbered_as(block) and (route.status is :open or not is_taken)
 }
 
 // Whether the step's side has changed just as the report says.
 pub fn is_on_map(before: State, after: State, route: Route, index: Size, report: Report) -> Bool {
   step = route.walk.steps.get(index) else return false
   drop = step.drop else return false
-  was = before.blocks.get(step.block) else return false
-  now = after.blocks.get(step.block) else return false
+  was = before.block_in(route.mailing, step.block) else return false
+  now = after.block_in(route.mailing, step.block) else return false
   is_marked_by(report, was.side(drop.side), now.side(drop.side))
 }
 
@@ -66,19 +68,36 @@ pub fn is_marked_by(report: Report, was: Side, now: Side) -> Bool {
     }
 }
 
-// Whether each side that has a newly delivered or locked mailbox was reported in this change.
+// Whether each side of the map that has a newly delivered or locked mailbox was reported in this
+// change, for the current mailing.
 pub fn marks_are_reported(before: State, after: State) -> Bool {
   after.blocks.all_changes(before.blocks, (id, was, now) => {
     block = now else return true
-    (block.left.has_only_marks_of(was?.left else Side {}) or is_reported(before, after, id, :left))
+    mailing = after.mailing.number
+    (block.left.has_only_marks_of(was?.left else Side {})
+        or is_reported(before, after, mailing, id, :left))
       and (block.right.has_only_marks_of(was?.right else Side {})
-        or is_reported(before, after, id, :right))
+        or is_reported(before, after, mailing, id, :right))
   })
 }
 
-fn is_reported(before: State, after: State, block: Str, hand: Hand) -> Bool {
+// Whether a closed mailing's block is as it was, but for sides that were reported for that mailing.
+pub fn differs_only_by_reports(
+  before: State,
+  after: State,
+  key: (Int, Text),
+  was: Block,
+  now: Block,
+) -> Bool {
+  (mailing, id) = key
+  now.survey() == was.survey()
+    and (now.left == was.left or is_reported(before, after, mailing, id, :left))
+    and (now.right == was.right or is_reported(before, after, mailing, id, :right))
+}
+
+fn is_reported(before: State, after: State, mailing: Int, block: Str, hand: Hand) -> Bool {
   not all_new_reports(before, after, (route, index, _) => {
     step = route.walk.steps.get(index) else return true
-    step.block != block or step.drop?.side != hand
+    route.mailing != mailing or step.block != block or step.drop?.side != hand
   })
 }

@@ -93,13 +93,13 @@ pub fn of_mailing(state: State, number: Int) -> MailingProgress? {
   delivered = state.closed_blocks.sum_by(it => it.delivered, number)
   locked = state.closed_blocks.sum_by(it => it.locked, number)
   mailboxes = MailboxTotals { total, delivered, locked, waiting: total - delivered - locked }
-  cents_earned = state.routes.sum_by(it => it.earned, number)
+  cents_earned = state.routes.sum_by(it => it.mailing, number)
   MailingProgress { number, name, new_flyer, closed_at, mailboxes, cents_earned }
 }
 
 pub fn of_current_mailing(state: State) -> MailingProgress {
   Mailing { number, name, new_flyer } = state.mailing
   (mailboxes, _) = coverage_totals(state)
-  cents_earned = state.routes.sum_by(it => it.earned, number)
+  cents_earned = state.routes.sum_by(it => it.mailing, number)
   MailingProgress { number, name, new_flyer, closed_at: none, mailboxes, cents_earned }
 }

@@ -26,7 +26,8 @@ spec fn says(report: Report, visit: Visit, given: [MailboxNumber]) -> Bool {
   }
 }
 
-// Updates the coverage, the walker's flyers and their pay together, and lets go of the side.
+// Updates the coverage of the route's mailing, the walker's flyers and their pay together, and lets
+// go of the side.
 pub fn record(edit state: State, tx: Tx, route_id: Str, visit: Visit) -> Route {
   claim if succeeds {
     state.routes.row(route_id) is some(saved) and identical(saved, result)
@@ -50,10 +51,10 @@ pub fn record(edit state: State, tx: Tx, route_id: Str, visit: Visit) -> Route {
   report = sort_mailboxes(drop.mailboxes, visit)
   flyers = report.delivered.size
 
-  var block = state.blocks.get(visit.block) else fail rerouted()
+  var block = state.block_in(route.mailing, visit.block) else fail rerouted()
   if not route.walk.steps[index].is_numbered_as(block) { fail rerouted() }
   mark_side(edit block.side(visit.side), report)
-  state.blocks.put(visit.block, block)
+  state.put_block_in(route.mailing, visit.block, block)
 
   var walker = state.walkers.get(route.walker) else panic("a walker is never removed")
   walker.flyers.take_out(flyers, :delivered)
@@ -81,9 +82,9 @@ fn mark_side(edit side: Side, report: Report) {
 }
 
 // Someone who did the work and reports it late is still paid, unless the side has been given to
-// someone else.
+// someone else in the same mailing.
 fn check_takes_report(state: State, route: Route, visit: Visit) {
-  if route.mailing != state.mailing.number { fail rerouted() }
+  if route.mailing != state.mailing.number { return }
   if route.status is not :open and state.is_held(visit.block, visit.side) { fail rerouted() }
 }
 

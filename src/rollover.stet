@@ -20,16 +20,33 @@ pub fn start(edit state: State, next: NextMailing, now: Moment) {
   state.mailing = Mailing { number: number + 1, name: next.name, new_flyer: false }
 }
 
-// Moves the visits from the map to the closing mailing, and returns how many mailboxes that has.
+// Moves the visits from the map to the closing mailing, which also keeps the blocks that its late
+// reports will be judged by. Returns how many mailboxes it has.
 fn clear_map(edit state: State) -> Int {
+  unreported = unreported_blocks(state)
   var mailboxes = 0
   for id in state.blocks.all().keys() {
     block = state.blocks.get(id) else panic("no block is removed here")
     mailboxes += block.mailboxes()
-    if not block.is_visited() { continue }
-    state.blocks.put(id, Block(block.survey()))
-    state.closed_blocks.insert((state.mailing.number, id), block)
+    is_visited = block.is_visited()
+    if is_visited { state.blocks.put(id, Block(block.survey())) }
+    if is_visited or unreported.has(id) {
+      state.closed_blocks.insert((state.mailing.number, id), block)
+    }
   }
 
   mailboxes
+}
+
+// The blocks with a side that a route of the current mailing was given, and hasn't reported.
+fn unreported_blocks(state: State) -> Set<Text> {
+  var ids = Set<Text>()
+  for row in state.routes.all_with_key(it => it.mailing, state.mailing.number) {
+    route = row.value()
+    for index, step in route.walk.steps {
+      if step.drop is not none and not route.reports.has(index) { ids.add(step.block) }
+    }
+  }
+
+  ids
 }

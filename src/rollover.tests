@@ -1,9 +1,12 @@
+import json
 import tasks
-import server/scenarios { Reply, TestClient, kill }
+import time
+import server/scenarios { Reply, TestClient, kill, wait }
 import ./scenes {
   ask_for_route, enter_block, refusal, report, route_path, sides_of, start_mailing, two_block_board,
   with_server,
 }
+import ./streets { Survey }
 
 with scenarios
 
@@ -107,6 +110,124 @@ test "whatever fails, a start that's retried makes one mailing, and keeps the la
 
     expect start_mailing(keyed).int_at("number") == 2
     expect totals(owner.get("/mailings/1")) == (5, 1, 9, 50)
+    expect totals(owner.get("/mailings/2")) == (0, 0, 15, 0)
+  })
+}
+
+fn ended_route(walker: TestClient) -> Reply {
+  route = ask(walker)
+  end(walker, route)
+  route
+}
+
+test "a late report counts toward its own mailing, at its own rate, until the usual deadline" {
+  with_server(() => {
+    (owner, ann, bob) = two_block_board()
+    late = ended_route(ann)
+    _ = start_mailing(owner)
+    _ = owner.put("/terms", `{"cents_per_flyer":20}`)
+    next = ask(bob)
+    expect next.int_at("flyers") == 15
+
+    expect report(ann, late, "ab left").status() == 200
+    account = ann.get("/me")
+    expect account.int_at("cents.earned") == 60 and account.int_at("flyers.carried") == 9
+    expect totals(owner.get("/mailings/1")) == (6, 0, 9, 60)
+    expect totals(owner.get("/mailings/2")) == (0, 0, 15, 0)
+    expect report(bob, next, "ab left").status() == 200
+    expect bob.get("/me").int_at("cents.earned") == 120
+
+    expires_at = time.parse(late.text_at("expires_at")) else panic("it's a time")
+    wait(expires_at + 48h - Clock.now())
+    expect refusal(report(ann, late, "ab right")) == "409 too_late"
+    expect report(owner, late, "ab right").status() == 200
+  })
+}
+
+test "a closed mailing judges a late report by its own coverage, even of a removed block" {
+  with_server(() => {
+    (owner, ann, bob) = two_block_board()
+    anns = ended_route(ann)
+    bobs = ask(bob)
+    _ = report(bob, bobs, "ab left")
+    end(bob, bobs)
+    _ = start_mailing(owner)
+    expect owner.delete("/blocks/ab").status() == 204
+    expect totals(owner.get("/mailings/2")) == (0, 0, 5, 0)
+    expect totals(owner.get("/mailings/1")) == (6, 0, 9, 60)
+
+    expect refusal(report(ann, anns, "ab left")) == "409 rerouted"
+    expect report(ann, anns, "ab right").status() == 200
+    expect refusal(report(bob, bobs, "ab right")) == "409 rerouted"
+    expect totals(owner.get("/mailings/1")) == (10, 0, 5, 100)
+    expect owner.get("/blocks/ab").status() == 404
+  })
+}
+
+const ab = Survey { street: "Mill Lane", from: "a", to: "b", metres: 100, left: 6, right: 4 }
+
+// Removes ab, turns it around or shortens it, so that a route's numbers for it no longer hold.
+fn spoil_ab(owner: TestClient) {
+  expect owner.delete("/blocks/ab").status() == 204
+  if each(true, false) { return }
+  survey = each(Survey { ..ab, from: "b", to: "a" }, Survey { ..ab, left: 5 })
+  expect owner.put("/blocks/ab", json.encode(survey)).status() == 200
+}
+
+test "a change to the map after a mailing closed costs nobody their pay" {
+  with_server(() => {
+    (owner, ann, _) = two_block_board()
+    late = ask(ann)
+    wait(2h)
+    expect start_mailing(owner).status() == 201
+    spoil_ab(owner)
+    expect start_mailing(owner).status() == 201
+    kill()
+    scenarios.start([])
+
+    expect report(ann, late, "ab left", locked: [2], missed: [3]).status() == 200
+    expect totals(owner.get("/mailings/1")) == (4, 1, 10, 40)
+  })
+}
+
+test "a change to the map before a mailing closed can't be undone for it" {
+  with_server(() => {
+    (owner, ann, _) = two_block_board()
+    late = ended_route(ann)
+    spoil_ab(owner)
+    _ = start_mailing(owner)
+    expect owner.put("/blocks/ab", json.encode(ab)).status() == 200
+    expect refusal(report(ann, late, "ab left")) == "409 rerouted"
+  })
+}
+
+test "a gate that was locked when its mailing closed stays locked there" {
+  with_server(() => {
+    (owner, ann, bob) = two_block_board()
+    late = ended_route(ann)
+    _ = report(bob, ended_route(bob), "bc right", locked: [1], missed: [2])
+    _ = start_mailing(owner)
+    expect owner.post("/blocks/bc/retry", "").status() == 200
+    expect refusal(report(ann, late, "bc right")) == "409 rerouted"
+    expect report(ann, late, "bc right", missed: [1]).int_at("delivered") == 1
+  })
+}
+
+test "two late reports of a side that come along with a start are paid once, in their own mailing" {
+  with_server(() => {
+    (owner, ann, bob) = two_block_board()
+    (anns, bobs) = (ended_route(ann), ended_route(bob))
+    replies = simulate(
+      only: [],
+      () => tasks.all(
+        () => report(ann, anns, "ab left"),
+        () => start_mailing(owner),
+        () => report(bob, bobs, "ab left"),
+      ),
+    )
+
+    expect [replies.0.status(), replies.2.status()].sorted() == [200, 409]
+    expect totals(owner.get("/mailings/1")) == (6, 0, 9, 60)
     expect totals(owner.get("/mailings/2")) == (0, 0, 15, 0)
   })
 }

@@ -35,7 +35,7 @@ pub ClosedBlockIndexes is store.Indexes<(Int, Text), Block> {
 pub data RouteIndexes {
   walker: store.Index<Text>,
   status: store.Index<Text>,
-  earned: store.Index<Int>,  // the cents, by mailing
+  mailing: store.Index<Int>,  // with the cents that each route has earned
 
   // These have only the routes that are open.
   open_for: store.Index<Text>,       // by walker
@@ -61,7 +61,7 @@ pub RouteIndexes is store.Indexes<Text, Route> {
 
     @walker.add(route.walker)
     @status.add(route.status.name)
-    @earned.add_amount(route.mailing, route.delivered * route.cents_per_flyer)
+    @mailing.add_amount(route.mailing, route.delivered * route.cents_per_flyer)
     if route.status is not :open { return }
 
     // The store refuses any change that gives a unique key to two routes, and won't open on rows
@@ -111,12 +111,26 @@ pub type State {
   pub mailing: Mailing = Mailing.first(),
   pub closed_mailings: store.Table<Int, ClosedMailing> = store.Table(),
 
-  // By mailing and id, each block that a closed mailing visited.
+  // By mailing and id, each block that a closed mailing visited, or that it may get a late report
+  // of. The others aren't kept, so a small mailing on a large map takes little room.
   pub closed_blocks: store.Table<(Int, Text), Block, store.InMemory, ClosedBlockIndexes> =
     store.Table(),
 }
 
 pub State is store.Tables
+
+// A block as this mailing has it, whether that's the current one or a closed one.
+pub fn State.block_in(self, mailing: Int, id: Str) -> Block? {
+  if mailing == @mailing.number { @blocks.get(id) } else { @closed_blocks.get((mailing, id)) }
+}
+
+pub fn State.put_block_in(edit self, mailing: Int, id: Str, take block: Block) {
+  if mailing == @mailing.number {
+    @blocks.put(id, block)
+  } else {
+    @closed_blocks.put((mailing, id), block)
+  }
+}
 
 pub fn State.is_held(self, block: Str, hand: Hand) -> Bool {
   claim result == any id: Text { @is_held_by(id, block, hand) }
@@ -369,10 +383,11 @@ pub State is saved_state.Stored {
       was is none and is_start and number == closing
     })
       and closed_blocks.all_changes(before.closed_blocks, (key, was, now) => {
-        was is none and is_start and key.0 == closing and now == before.blocks.get(key.1)
+        block = was else return is_start and key.0 == closing and now == before.blocks.get(key.1)
+        coverage.differs_only_by_reports(before, after, key, block, now else return false)
       })
 
-    kept_history = tx.keeps_rule("a closed mailing stays as it closed", same_history)
+    kept_history = tx.keeps_rule("only a late report changes a closed mailing", same_history)
     proved require kept_history
 
     // Nothing gets in an open route's way.

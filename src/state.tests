@@ -489,8 +489,8 @@ test "a closing mailing keeps its deliveries" {
   }) == "a mailbox that has had its flyer stays that way"
 }
 
-test "a closed mailing stays as it closed" {
-  rule = "a closed mailing stays as it closed"
+test "only a late report changes a closed mailing" {
+  rule = "only a late report changes a closed mailing"
   var before = small_board()
   lock_first_gate(edit before)
   start_next(edit before)
@@ -507,4 +507,36 @@ test "no mailing starts while a route is open" {
     start_next(edit state)
     state.routes.put("r", Route { ..route_for("ann", first_step), mailing: 2 })
   }) == "no mailing starts while a route is open"
+}
+
+test "a report changes only its own route's mailing" {
+  var before = with_route(:ended)
+  start_next(edit before)
+  before.routes.put("s", Route { ..route_for("ann", first_step), mailing: 2, status: :ended })
+  start_next(edit before)
+  expect broken_from(before, "ann", report_first_side) is none
+
+  // Each of these also locks a gate that the report doesn't name.
+  (mailing, hand, rule) = each(
+    (1, Hand.right, "only a late report changes a closed mailing"),
+    (2, Hand.left, "only a late report changes a closed mailing"),
+    (3, Hand.left, "only a report marks a mailbox"),
+  )
+
+  expect broken_from(before, "ann", state => {
+    report_first_side(edit state)
+    var ab = state.block_in(mailing, "ab") else panic("it was kept")
+    ab.side(hand).mark([1], :locked)
+    state.put_block_in(mailing, "ab", ab)
+  }) == rule
+}
+
+test "a late report's deliveries can't go to the current mailing" {
+  var before = with_route(:ended)
+  start_next(edit before)
+  expect broken_from(before, "ann", state => {
+    report_first_side(edit state)
+    state.blocks.put("ab", state.block_in(1, "ab") else panic("it was kept"))
+    state.closed_blocks.put((1, "ab"), block("a", "b"))
+  }) == "a reported side is marked as its report says"
 }
