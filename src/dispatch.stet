@@ -44,7 +44,7 @@ pub fn issue_route(
 
   claim before planner.plan(_, avoided, _) {
     every side: (Text, Hand) {
-      avoided.has(side) == any id: Text { (old state).is_held_by(id, side.0, side.1) }
+      avoided.has(side) == is_off_limits(old state, side.0, side.1)
     }
   }
 
@@ -59,7 +59,7 @@ pub fn issue_route(
     else fail error.conflict("there are no flyers in stock", code: "out_of_flyers")
 
   outing = Outing { start, minutes, bag: flyers, pace: terms.pace() }
-  walk = planner.plan(state.blocks.all().to_list(), held_sides(state), outing)
+  walk = planner.plan(state.blocks.all().to_list(), sides_to_avoid(state), outing)
     else fail error.conflict("no free mailbox is in reach in that time", code: "no_work")
 
   top_up = max(walk.flyers() - walker.flyers.carried, 0)
@@ -98,6 +98,25 @@ fn check_is_free(state: State, walker_id: Str, now: Moment) {
   if latest.map(row => row.value().issued_at).count(time => time > now - 24h) == max_routes_a_day {
     fail error.new(429, "that's too many routes for one day", code: "too_many_routes")
   }
+}
+
+spec fn is_off_limits(state: State, block: Text, hand: Hand) -> Bool {
+  state.blocks.row(block) is not none and not state.is_in_mailing(block)
+    or any id: Text { state.is_held_by(id, block, hand) }
+}
+
+// A route may walk along these, but not serve them.
+fn sides_to_avoid(state: State) -> Set<(Text, Hand)> {
+  claim every side: (Text, Hand) { result.has(side) == is_off_limits(state, side.0, side.1) }
+
+  var sides = held_sides(state)
+  for id in state.blocks.all().keys() {
+    if state.is_in_mailing(id) { continue }
+    sides.add((id, :left))
+    sides.add((id, :right))
+  }
+
+  sides
 }
 
 fn held_sides(state: State) -> Set<(Text, Hand)> {

@@ -33,6 +33,7 @@ pub data Progress is Json {
 fn coverage_totals(state: State) -> (MailboxTotals, SideTotals) {
   var mailboxes = MailboxTotals {}, sides = SideTotals {}
   for row in state.blocks.all() {
+    if not state.is_in_mailing(row.key()) { continue }
     block = row.value()
     for hand in Hand.all {
       side = block.side(hand)

@@ -6,10 +6,20 @@ import ./routes { Status }
 import ./state { State }
 import ./streets { Block, Name }
 
-// What the owner asks of the next mailing.
-pub data NextMailing is Json { name: Name }
+pub type BlockIds = List<Text> where 1 <= it.size <= 5_000, "must have 1 to 5,000 ids"
+
+// What the owner asks of the next mailing. With no `blocks`, it has the whole map.
+pub data NextMailing is Json { name: Name, blocks: BlockIds? = none }
 
 pub fn start(edit state: State, next: NextMailing, now: Moment) {
+  ids: List<Text> = if next.blocks is some(listed) { listed } else { [] }
+  if not ids.all(id => state.blocks.has(id)) {
+    fail error.with_field(
+      error.bad_request("has an id that isn't a block", code: "no_such_block"),
+      "blocks",
+    )
+  }
+
   if state.routes.count_by(it => it.status, Status.open.name) > 0 {
     fail error.conflict("a route is still open", code: "route_open")
   }
@@ -18,6 +28,8 @@ pub fn start(edit state: State, next: NextMailing, now: Moment) {
   mailboxes = clear_map(edit state)
   state.closed_mailings.insert(number, ClosedMailing { name, new_flyer, closed_at: now, mailboxes })
   state.mailing = Mailing { number: number + 1, name: next.name, new_flyer: false }
+  state.listed.clear()
+  for id in ids { state.listed.put(id, ()) }
 }
 
 // Moves the visits from the map to the closing mailing, which also keeps the blocks that its late
@@ -27,7 +39,7 @@ fn clear_map(edit state: State) -> Int {
   var mailboxes = 0
   for id in state.blocks.all().keys() {
     block = state.blocks.get(id) else panic("no block is removed here")
-    mailboxes += block.mailboxes()
+    if state.is_in_mailing(id) { mailboxes += block.mailboxes() }
     is_visited = block.is_visited()
     if is_visited { state.blocks.put(id, Block(block.survey())) }
     if is_visited or unreported.has(id) {

@@ -231,3 +231,77 @@ test "two late reports of a side that come along with a start are paid once, in 
     expect totals(owner.get("/mailings/2")) == (0, 0, 15, 0)
   })
 }
+
+const far_end = `{"name":"Far end","blocks":["bc","bc"]}`
+
+test "a mailing with a list serves and counts just those blocks" {
+  with_server(() => {
+    (owner, ann, bob) = two_block_board()
+    expect totals(start_mailing(owner, far_end)) == (0, 0, 5, 0)
+    outside = ann.get("/blocks/ab")
+    expect outside.json_at("in_mailing") == "false"
+    expect outside.json_at("left") == `{"mailboxes":6,"delivered":0,"waiting":0,"locked":[]}`
+    expect ann.get("/blocks").int_at("items.size") == 2
+    waiting = ann.get("/blocks?has=waiting")
+    expect waiting.int_at("items.size") == 1 and waiting.text_at("items.0.id") == "bc"
+    expect waiting.json_at("items.0.in_mailing") == "true"
+
+    route = ask(ann)
+    expect ["flyers", "metres", "empty_metres"].map(name => route.int_at(name)) == [5, 400, 200]
+    expect refusal(ask(bob)) == "409 no_work"
+    expect enter_block(owner, "ac", 7, 7).json_at("in_mailing") == "false"
+    board = owner.get("/board")
+    expect board.int_at("mailboxes.total") == 5
+    expect board.json_at("sides") == `{"finished":0,"held":2,"free":0}`
+
+    end(ann, route)
+    expect totals(start_mailing(owner, `{"name":"All"}`)) == (0, 0, 29, 0)
+    expect enter_block(owner, "cd", 1, 0).json_at("in_mailing") == "true"
+    expect totals(owner.get("/mailings/3")) == (0, 0, 30, 0)
+    expect report(ann, route, "bc left").status() == 200
+    expect totals(owner.get("/mailings/2")) == (3, 0, 2, 30)
+  })
+}
+
+test "a listed block that's removed drops out until it's entered again" {
+  with_server(() => {
+    (owner, ann, _) = two_block_board()
+    _ = start_mailing(owner, far_end)
+    expect owner.delete("/blocks/bc").status() == 204
+    expect totals(owner.get("/mailings/2")) == (0, 0, 0, 0)
+    expect refusal(ask(ann)) == "409 no_work"
+
+    expect enter_block(owner, "bc", 4, 0).json_at("in_mailing") == "true"
+    expect sides_of(ask(ann)) == ["bc left"]
+  })
+}
+
+test "a late report counts even if its block is outside the current mailing" {
+  with_server(() => {
+    (owner, ann, _) = two_block_board()
+    late = ended_route(ann)
+    _ = start_mailing(owner, far_end)
+    expect report(ann, late, "ab left").int_at("delivered") == 6
+    expect owner.get("/blocks/ab").int_at("left.delivered") == 0
+  })
+}
+
+fn listing(ids: [Text]) -> Text {
+  json.object().put("name", "Some").put("blocks", ids).finish()
+}
+
+test "a list has 1 to 5,000 ids, all on the map" {
+  with_server(() => {
+    (owner, _, _) = two_block_board()
+    for count in [0, 5_001] {
+      refused = start_mailing(owner, listing(List<Text>.filled(count, "ab")))
+      expect refused.status() == 400 and refused.text_at("field") == "blocks"
+    }
+
+    for id in ["zz", "AB", ""] {
+      expect refusal(start_mailing(owner, listing(["ab", id]))) == "400 no_such_block"
+    }
+
+    expect start_mailing(owner, listing(List<Text>.filled(5_000, "ab"))).int_at("number") == 2
+  })
+}

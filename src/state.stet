@@ -109,6 +109,10 @@ pub type State {
 
   // The current mailing, whose coverage is in `blocks`.
   pub mailing: Mailing = Mailing.first(),
+
+  // The ids of its blocks, or nothing if it has the whole map. A removed block stays listed.
+  pub listed: store.Table<Text, ()> = store.Table(),
+
   pub closed_mailings: store.Table<Int, ClosedMailing> = store.Table(),
 
   // By mailing and id, each block that a closed mailing visited, or that it may get a late report
@@ -118,6 +122,8 @@ pub type State {
 }
 
 pub State is store.Tables
+
+pub fn State.is_in_mailing(self, block: Str) -> Bool { @listed.size() == 0 or @listed.has(block) }
 
 // A block as this mailing has it, whether that's the current one or a closed one.
 pub fn State.block_in(self, mailing: Int, id: Str) -> Block? {
@@ -166,6 +172,7 @@ pub State is saved_state.Stored {
       stock,
       terms,
       mailing,
+      listed,
       closed_mailings,
       closed_blocks,
     } = after
@@ -373,7 +380,7 @@ pub State is saved_state.Stored {
     in_turn = if is_start {
       mailing.number > closing and mailing.number - 1 == closing and closed_mailings.has(closing)
     } else {
-      mailing == before.mailing
+      mailing == before.mailing and listed.all_changes(before.listed, (_, _, _) => false)
     }
 
     kept_turn = tx.keeps_rule("a mailing stays as it is until the next one starts", in_turn)
@@ -389,6 +396,16 @@ pub State is saved_state.Stored {
 
     kept_history = tx.keeps_rule("only a late report changes a closed mailing", same_history)
     proved require kept_history
+
+    stays_inside = routes.all_new_values(
+      before.routes,
+      route => route.walk,
+      walk => {
+        walk.steps.all(step => step.drop is none or after.is_in_mailing(step.block))
+      },
+    )
+
+    tx.guard_rule("a new route serves only the mailing's blocks", stays_inside)
 
     // Nothing gets in an open route's way.
     starts_idle = not is_start or routes.count_by(it => it.status, Status.open.name) == 0

@@ -475,6 +475,7 @@ test "a mailing stays as it is until the next one starts" {
   rule = "a mailing stays as it is until the next one starts"
   expect broken_rule("owner", state => state.mailing.name = "Easter") == rule
   expect broken_rule("owner", state => state.mailing.number = 2) == rule
+  expect broken_rule("owner", state => state.listed.put("ab", ())) == rule
   expect broken_rule("owner", state => {
     start_next(edit state)
     state.mailing.number = each(0, 3)
@@ -539,4 +540,14 @@ test "a late report's deliveries can't go to the current mailing" {
     state.blocks.put("ab", state.block_in(1, "ab") else panic("it was kept"))
     state.closed_blocks.put((1, "ab"), block("a", "b"))
   }) == "a reported side is marked as its report says"
+}
+
+test "a new route serves only the mailing's blocks" {
+  var before = small_board()
+  before.listed.put("bc", ())
+  (serving, passing) =
+    (route_for("ann", first_step), route_for("ann", Step { ..first_step, drop: none }))
+  expect broken_from(before, "ann", state => state.routes.put("r", passing)) is none
+  expect broken_from(before, "ann", state => state.routes.put("r", serving))
+    == "a new route serves only the mailing's blocks"
 }

@@ -11,8 +11,10 @@ pub fn add_routes(edit router: http.Router<Text>) {
   router.read("GET /mailings", list)
   router.read("GET /mailings/:number", show)
 
-  // Closing the largest map can take longer than the usual limit.
-  router.with(http.Options { cpu: 10s }, group => group.write("POST /mailings", start_next))
+  // On the largest map, a list of blocks is over the usual limit on a body, and closing a mailing
+  // can take longer than the usual limit on time.
+  limits = http.Options { max_body: 2 << 20, cpu: 10s }
+  router.with(limits, group => group.write("POST /mailings", start_next))
 }
 
 // The newest come first. Their numbers have no gaps, so a cursor is just a number. As in the other

@@ -61,22 +61,33 @@ pub data BlockView is Json {
   from: Text,
   to: Text,
   metres: Int,
+  in_mailing: Bool,
   left: SideView,
   right: SideView,
 }
 
-fn side_view(side: Side) -> SideView {
+fn side_view(side: Side, in_mailing: Bool) -> SideView {
   SideView {
     mailboxes: side.mailboxes.size,
     delivered: side.count(:delivered),
-    waiting: side.count(:waiting),
+    waiting: if in_mailing { side.count(:waiting) } else { 0 },
     locked: side.numbers(:locked),
   }
 }
 
-fn block_view(id: Str, block: Block) -> BlockView {
+fn block_view(state: State, id: Str, block: Block) -> BlockView {
   Block { street, from, to, metres, left, right } = block
-  BlockView { id, street, from, to, metres, left: side_view(left), right: side_view(right) }
+  in_mailing = state.is_in_mailing(id)
+  BlockView {
+    id,
+    street,
+    from,
+    to,
+    metres,
+    in_mailing,
+    left: side_view(left, in_mailing),
+    right: side_view(right, in_mailing),
+  }
 }
 
 pub data BlockFilter is http.Query { has: Mailbox? }
@@ -98,8 +109,11 @@ pub fn blocks_for(
 ) -> Listing<BlockView> {
   access.check_on_team(state, viewer)
   listing(state.blocks.all().page(paging.from, paging.limit, (id, block) => {
-    if filter.has is some(wanted) and block.count(wanted) == 0 { return none }
-    block_view(id, block)
+    if filter.has is some(wanted) and (not state.is_in_mailing(id) or block.count(wanted) == 0) {
+      return none
+    }
+
+    block_view(state, id, block)
   }))
 }
 
@@ -109,13 +123,14 @@ fn show_block(caller: SignedIn<Text>, request: Request, id: Str) -> BlockView {
 
 pub fn block_for(state: State, viewer: Viewer, id: Str) -> BlockView {
   access.check_on_team(state, viewer)
-  block_view(id, error.found(state.blocks.get(id)))
+  block_view(state, id, error.found(state.blocks.get(id)))
 }
 
 fn put_block(owner: Staff<Text>, request: Request, id: Str, survey: Survey) -> Response {
   block_id = new_id(id)
   database.write(request, owner, (state, _) => {
-    http.json_of(200, block_view(id, mapping.put_block(edit state, block_id, survey)))
+    block = mapping.put_block(edit state, block_id, survey)
+    http.json_of(200, block_view(state, id, block))
   })
 }
 
@@ -128,7 +143,8 @@ fn remove_block(owner: Staff<Text>, request: Request, id: Str) -> Response {
 
 fn retry_gates(owner: Staff<Text>, request: Request, id: Str) -> Response {
   database.write(request, owner, (state, _) => {
-    http.json_of(200, block_view(id, mapping.retry_gates(edit state, id)))
+    block = mapping.retry_gates(edit state, id)
+    http.json_of(200, block_view(state, id, block))
   })
 }
 

@@ -12,8 +12,8 @@ const bags_to_choose_from = 4
 // A free side that the walker has time to serve. `link` is its block's number.
 data Candidate { link: Size, hand: Hand, waiting: Size, metres_away: Int }
 
-// `held` has the sides that other walkers hold. Returns none only if there's no time to get to a
-// single waiting mailbox and back.
+// `held` has the sides not to serve: those that other walkers hold, and those outside the mailing.
+// Returns none only if there's no time to get to a single waiting mailbox and back.
 pub fn plan(blocks: [(Text, Block)], held: Set<(Text, Hand)>, outing: Outing) -> Loop? {
   claim if result is some(walk) { walk.outing == outing }
   claim if result is some(walk) {
