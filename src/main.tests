@@ -92,6 +92,6 @@ test "whatever fails, an acknowledged write is kept and a retry doesn't count tw
     expect report(keyed(ann, "report"), route, "ab left").status() == 200
     expect sides_of(ask_for_route(keyed(bo, "ask"))) == ["bc left", "bc right"]
     expect owner.get("/board").json_at("flyers")
-      == `{"received":100,"on_hand":80,"issued":20,"delivered":5,"returned":0,"lost":0,"carried":15}`
+      == `{"received":100,"on_hand":80,"scrapped":0,"issued":20,"delivered":5,"returned":0,"lost":0,"carried":15}`
   })
 }

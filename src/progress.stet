@@ -12,6 +12,7 @@ pub data SideTotals { finished: Int = 0, held: Int = 0, free: Int = 0 }
 pub data FlyerTotals {
   received: Int,
   on_hand: Int,
+  scrapped: Int,
   issued: Int,
   delivered: Int,
   returned: Int,
@@ -62,6 +63,7 @@ pub fn summarize(state: State) -> Progress {
   flyers = FlyerTotals {
     received: state.stock.received,
     on_hand: state.stock.on_hand,
+    scrapped: state.stock.scrapped,
     issued: walkers.sum(walker => walker.flyers.issued),
     delivered: walkers.sum(walker => walker.flyers.delivered),
     returned: walkers.sum(walker => walker.flyers.returned),
@@ -99,7 +101,7 @@ pub fn of_mailing(state: State, number: Int) -> MailingProgress? {
 }
 
 pub fn of_current_mailing(state: State) -> MailingProgress {
-  Mailing { number, name, new_flyer } = state.mailing
+  Mailing { number, name, new_flyer, .. } = state.mailing
   (mailboxes, _) = coverage_totals(state)
   cents_earned = state.routes.sum_by(it => it.mailing, number)
   MailingProgress { number, name, new_flyer, closed_at: none, mailboxes, cents_earned }

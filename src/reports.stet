@@ -82,8 +82,12 @@ fn mark_side(edit side: Side, report: Report) {
 }
 
 // Someone who did the work and reports it late is still paid, unless the side has been given to
-// someone else in the same mailing.
+// someone else in the same mailing. An old flyer's deliveries would come out of a bag of new ones.
 fn check_takes_report(state: State, route: Route, visit: Visit) {
+  if route.mailing < state.mailing.flyer_since {
+    fail error.conflict("this route's flyer has been replaced", code: "old_flyer")
+  }
+
   if route.mailing != state.mailing.number { return }
   if route.status is not :open and state.is_held(visit.block, visit.side) { fail rerouted() }
 }

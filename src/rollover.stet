@@ -4,12 +4,13 @@ import json { Json }
 import ./mailings { ClosedMailing, Mailing }
 import ./routes { Status }
 import ./state { State }
+import ./stock
 import ./streets { Block, Name }
 
 pub type BlockIds = List<Text> where 1 <= it.size <= 5_000, "must have 1 to 5,000 ids"
 
 // What the owner asks of the next mailing. With no `blocks`, it has the whole map.
-pub data NextMailing is Json { name: Name, blocks: BlockIds? = none }
+pub data NextMailing is Json { name: Name, blocks: BlockIds? = none, new_flyer: Bool = false }
 
 pub fn start(edit state: State, next: NextMailing, now: Moment) {
   ids: List<Text> = if next.blocks is some(listed) { listed } else { [] }
@@ -24,10 +25,18 @@ pub fn start(edit state: State, next: NextMailing, now: Moment) {
     fail error.conflict("a route is still open", code: "route_open")
   }
 
-  Mailing { number, name, new_flyer } = copy state.mailing
+  if next.new_flyer { stock.scrap(edit state) }
+
+  Mailing { number, name, new_flyer, flyer_since } = copy state.mailing
   mailboxes = clear_map(edit state)
   state.closed_mailings.insert(number, ClosedMailing { name, new_flyer, closed_at: now, mailboxes })
-  state.mailing = Mailing { number: number + 1, name: next.name, new_flyer: false }
+  state.mailing = Mailing {
+    number: number + 1,
+    name: next.name,
+    new_flyer: next.new_flyer,
+    flyer_since: if next.new_flyer { number + 1 } else { flyer_since },
+  }
+
   state.listed.clear()
   for id in ids { state.listed.put(id, ()) }
 }

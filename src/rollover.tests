@@ -3,8 +3,8 @@ import tasks
 import time
 import server/scenarios { Reply, TestClient, kill, wait }
 import ./scenes {
-  ask_for_route, enter_block, refusal, report, route_path, sides_of, start_mailing, two_block_board,
-  with_server,
+  account_path, ask_for_route, enter_block, refusal, report, route_path, sides_of, start_mailing,
+  two_block_board, with_server,
 }
 import ./streets { Survey }
 
@@ -303,5 +303,80 @@ test "a list has 1 to 5,000 ids, all on the map" {
     }
 
     expect start_mailing(owner, listing(List<Text>.filled(5_000, "ab"))).int_at("number") == 2
+  })
+}
+
+const new_flyer = `{"name":"Easter","new_flyer":true}`
+
+test "a start's refusals come in order, and change nothing" {
+  with_server(() => {
+    (owner, ann, _) = two_block_board()
+    for reply in [ann.get("/mailings"), ann.get("/mailings/1"), start_mailing(ann)] {
+      expect reply.status() == 403
+    }
+
+    _ = ask(ann)
+    for form in [`{}`, `{"name":" "}`, listing([])] {
+      expect start_mailing(owner, form).status() == 400
+    }
+
+    expect refusal(start_mailing(owner, listing(["zz"]))) == "400 no_such_block"
+    expect refusal(start_mailing(owner, new_flyer)) == "409 route_open"
+
+    _ = owner.post("{account_path(ann)}/dismiss", "")
+    board = owner.get("/board")
+    refused = start_mailing(owner, new_flyer)
+    expect refusal(refused) == "409 still_carried"
+    expect refused.text_at("message") == "ann still carries the old flyer"
+    expect owner.get("/mailings/2").status() == 404
+    expect owner.get("/board").body == board.body and board.int_at("flyers.on_hand") == 85
+
+    keyed = owner.with_header("idempotency-key", "easter")
+    for _ in 0..2 { expect start_mailing(keyed).int_at("number") == 2 }
+    expect owner.get("/mailings/3").status() == 404
+  })
+}
+
+test "a new flyer scraps the stock, and ends the reports of all earlier routes" {
+  with_server(() => {
+    (owner, ann, _) = two_block_board()
+    first = ask(ann)
+    _ = report(ann, first, "ab left")
+    end(ann, first)
+    _ = owner.post("{account_path(ann)}/returns", `{"flyers":9}`)
+    expect start_mailing(owner, new_flyer).json_at("new_flyer") == "true"
+    board = owner.get("/board")
+    expect ["received", "on_hand", "scrapped", "delivered"].map(
+      name => board.int_at("flyers.{name}")
+    ) == [100, 0, 94, 6]
+    expect refusal(ask(ann)) == "409 out_of_flyers"
+
+    expect owner.post("/stock", `{"flyers":50}`).body == `{"received":150,"on_hand":50}`
+    second = ended_route(ann)
+    expect second.int_at("flyers") == 15
+    reporter = if each(true, false) { ann } else { owner }
+    expect refusal(report(reporter, first, "ab right")) == "409 old_flyer"
+
+    expect start_mailing(owner).json_at("new_flyer") == "false"
+    expect owner.get("/mailings/2").json_at("new_flyer") == "true"
+    expect refusal(report(reporter, first, "ab right")) == "409 old_flyer"
+    expect report(reporter, second, "ab right").status() == 200
+  })
+}
+
+test "a walker hears of an old flyer after that it's too late, and before that the side moved on" {
+  with_server(() => {
+    (owner, ann, _) = two_block_board()
+    (first, second) = (ended_route(ann), ended_route(ann))
+    _ = report(ann, second, "ab left")
+    _ = ann.post("{account_path(ann)}/losses", `{"flyers":9}`)
+    _ = start_mailing(owner)
+    expect start_mailing(owner, new_flyer).status() == 201
+
+    expect refusal(report(ann, second, "ab left")) == "409 already_reported"
+    expect refusal(report(ann, first, "ab left")) == "409 old_flyer"
+    wait(50h)
+    expect refusal(report(ann, first, "ab left")) == "409 too_late"
+    expect refusal(report(owner, first, "ab left")) == "409 old_flyer"
   })
 }

@@ -1,5 +1,4 @@
 // The stored data, and the rules that every change to it has to follow.
-import json { Json }
 import server/saved_state { Tx }
 import server/store
 import ./coverage
@@ -97,7 +96,8 @@ pub data Walker {
 }
 
 // `received` is every flyer that the bakery has had, and `on_hand` is those that are there now.
-pub data Stock is Json { received: Int = 0, on_hand: Size = 0 }
+// `scrapped` is those that were on hand when a new flyer took their place.
+pub data Stock { received: Int = 0, on_hand: Size = 0, scrapped: Size = 0 }
 
 pub type State {
   pub corners: store.Table<Text, Corner> = store.Table(),
@@ -215,10 +215,11 @@ pub State is saved_state.Stored {
     // The flyers, the coverage and the pay agree with each other.
     handed_out =
       walkers.total_change(before.walkers, walker => walker.flyers.issued - walker.flyers.returned)
+    scrapped = stock.scrapped - before.stock.scrapped
     stock_adds_up = i128(stock.received) - i128(before.stock.received)
-      == i128(stock.on_hand) - i128(before.stock.on_hand) + handed_out
+      == i128(stock.on_hand) - i128(before.stock.on_hand) + scrapped + handed_out
     kept_stock_adds_up =
-      tx.keeps_rule("every flyer is in stock or in a walker's ledger", stock_adds_up)
+      tx.keeps_rule("every flyer is in stock, scrapped or in a walker's ledger", stock_adds_up)
     proved require kept_stock_adds_up
 
     keeps_deal = routes.all_changes(before.routes, (_, was, now) => match (was, now) {
@@ -406,6 +407,27 @@ pub State is saved_state.Stored {
     )
 
     tx.guard_rule("a new route serves only the mailing's blocks", stays_inside)
+
+    // An old print never goes out again.
+    changes_print_rightly = if is_start and mailing.new_flyer {
+      mailing.flyer_since == mailing.number
+        and scrapped == before.stock.on_hand
+        and walkers.all().values().all(walker => walker.flyers.carried == 0)
+        and stock.on_hand == 0
+    } else {
+      mailing.flyer_since == before.mailing.flyer_since and scrapped == 0
+    }
+
+    kept_print = tx.keeps_rule(
+      "a new flyer scraps all of the old one, and nothing else does",
+      changes_print_rightly,
+    )
+    proved require kept_print
+
+    same_print =
+      coverage.all_new_reports(before, after, (route, _, _) => route.mailing >= mailing.flyer_since)
+    kept_old_flyer = tx.keeps_rule("a route with an old flyer takes no report", same_print)
+    proved require kept_old_flyer
 
     // Nothing gets in an open route's way.
     starts_idle = not is_start or routes.count_by(it => it.status, Status.open.name) == 0

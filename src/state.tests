@@ -109,9 +109,10 @@ test "a walker changes only their own account" {
     == "a walker changes only their own account"
 }
 
-test "every flyer is in stock or in a walker's ledger" {
-  rule = "every flyer is in stock or in a walker's ledger"
+test "every flyer is in stock, scrapped or in a walker's ledger" {
+  rule = "every flyer is in stock, scrapped or in a walker's ledger"
   expect broken_rule("owner", state => state.stock.on_hand -= 1) == rule
+  expect broken_rule("owner", state => state.stock.scrapped += 1) == rule
   expect broken_rule("owner", state => state.walkers.remove("ann")) == rule
 }
 
@@ -550,4 +551,39 @@ test "a new route serves only the mailing's blocks" {
   expect broken_from(before, "ann", state => state.routes.put("r", passing)) is none
   expect broken_from(before, "ann", state => state.routes.put("r", serving))
     == "a new route serves only the mailing's blocks"
+}
+
+fn start_with_new_flyer(edit state: State) {
+  rollover.start(edit state, NextMailing { name: "Easter", new_flyer: true }, Moment.epoch())
+}
+
+test "a new flyer scraps all of the old one, and nothing else does" {
+  rule = "a new flyer scraps all of the old one, and nothing else does"
+  var before = small_board()
+  _ = stock.record_loss(edit before, "ann", 10)
+  expect broken_from(before, "owner", start_with_new_flyer) is none
+  expect broken_from(before, "owner", state => {
+    start_with_new_flyer(edit state)
+    if each(true, false) { state.stock = before.stock } else { state.mailing.flyer_since = 1 }
+  }) == rule
+
+  // Here Ann still carries hers.
+  scrapped = Stock { received: 100, on_hand: 0, scrapped: 90 }
+  expect broken_rule("owner", state => state.stock = scrapped) == rule
+  expect broken_rule("owner", state => {
+    start_next(edit state)
+    state.stock = scrapped
+    state.mailing = Mailing { ..state.mailing, new_flyer: true, flyer_since: 2 }
+  }) == rule
+}
+
+test "a route with an old flyer takes no report" {
+  var before = with_route(:ended)
+  start_next(edit before)
+  before.mailing.flyer_since = 2
+  expect broken_from(before, "owner", state => {
+    state.mailing.flyer_since = 1
+    report_first_side(edit state)
+    state.mailing.flyer_since = 2
+  }) == "a route with an old flyer takes no report"
 }

@@ -26,3 +26,16 @@ pub fn record_loss(edit state: State, walker_id: Str, flyers: Size) -> Walker {
   state.walkers.put(walker_id, walker)
   walker
 }
+
+// Takes the old print out of use. That's only possible once none of it is in a bag.
+pub fn scrap(edit state: State) {
+  if state.walkers.all().values().first_where(each => each.flyers.carried > 0) is some(walker) {
+    refusal = error.conflict("a walker still carries the old flyer", code: "still_carried")
+    fail error.with_sentence(refusal, `{walker} still carries the old flyer`, [
+      ("walker", walker.name),
+    ])
+  }
+
+  state.stock.scrapped += state.stock.on_hand
+  state.stock.on_hand = 0
+}

@@ -24,11 +24,12 @@ fn show_progress(_: Staff<Text>, request: Request) -> Progress {
 
 type StockChange = Int where -1_000_000 <= it <= 1_000_000
 data StockForm is Json { flyers: StockChange }
+data StockView is Json { received: Int, on_hand: Int }
 
 fn add_stock(owner: Staff<Text>, request: Request, form: StockForm) -> Response {
   database.write(request, owner, (state, _) => {
     stock.receive(edit state, form.flyers)
-    http.json_of(200, state.stock)
+    http.json_of(200, StockView { received: state.stock.received, on_hand: state.stock.on_hand })
   })
 }
 

@@ -39,7 +39,7 @@ test "the board adds up the coverage, the flyers and the pay" {
     expect board.json_at("mailboxes") == `{"total":20,"delivered":7,"locked":1,"waiting":12}`
     expect board.json_at("sides") == `{"finished":1,"held":2,"free":1}`
     expect board.json_at("flyers")
-      == `{"received":100,"on_hand":82,"issued":20,"delivered":7,"returned":2,"lost":1,"carried":10}`
+      == `{"received":100,"on_hand":82,"scrapped":0,"issued":20,"delivered":7,"returned":2,"lost":1,"carried":10}`
     expect board.json_at("cents") == `{"earned":70,"paid":25,"owed":45}`
   })
 }

@@ -1,5 +1,6 @@
 // The endpoints for mailings, which are all the owner's.
 import error
+import json
 import server/http { Created, Reply, Request, Response, Staff }
 import server/verbs { Verbs }
 import /src/progress { MailingProgress }
@@ -14,7 +15,9 @@ pub fn add_routes(edit router: http.Router<Text>) {
   // On the largest map, a list of blocks is over the usual limit on a body, and closing a mailing
   // can take longer than the usual limit on time.
   limits = http.Options { max_body: 2 << 20, cpu: 10s }
-  router.with(limits, group => group.write("POST /mailings", start_next))
+  router.with(limits, group => {
+    group.with_errors(name_walker, inner => inner.write("POST /mailings", start_next))
+  })
 }
 
 // The newest come first. Their numbers have no gaps, so a cursor is just a number. As in the other
@@ -41,4 +44,14 @@ fn start_next(owner: Staff<Text>, request: Request, next: NextMailing) -> Respon
     rollover.start(edit state, next, tx.now)
     Created(progress.of_current_mailing(state)).respond()
   })
+}
+
+// A refusal's own message is logged, so a walker's name is put in only here.
+fn name_walker(_: Request, refusal: error.Error) -> Response {
+  (sentence, [("walker", name)]) = refusal.sentence() else fail refusal
+  message = sentence.replace(`{walker}`, name)
+  http.json(
+    refusal.status,
+    json.object().put("error", refusal.code).put("message", message).finish(),
+  )
 }
