@@ -10,6 +10,7 @@ pub data Survey is Json { street: Text, from: Text, to: Text, metres: Int, left:
 pub data Terms is Json { cents_per_flyer: Int, seconds_per_km: Int, seconds_per_mailbox: Int }
 pub data Asking is Json { corner: Text, minutes: Int, bag: Int }
 pub data Visit is Json { block: Text, side: Hand, locked: List<Int> = [], missed: List<Int> = [] }
+pub data NextMailing is Json { name: Text, blocks: List<Text>? = none, new_flyer: Bool = false }
 
 pub data Step is Json {
   block: Text,
@@ -38,6 +39,8 @@ pub data Route {
   expires: Moment,
   blocks: List<Text>,
   tasks: List<Task>,
+  mailing: Int,
+  has_old_flyer: Bool = false,
   status: Status = :open,
   delivered: Int = 0,
 }
@@ -54,6 +57,9 @@ pub data Account {
 
 pub fn Account.carried(self) -> Int { @issued - @delivered - @returned - @lost }
 
+// A copy of the whole map, and of the mailing's mailboxes.
+pub data ClosedMailing { blocks: Map<Text, Survey>, mailboxes: List<Mailbox> }
+
 pub data Board {
   terms: Terms,
   accounts: List<Account>,
@@ -61,10 +67,35 @@ pub data Board {
   blocks: Map<Text, Survey> = Map(),
   mailboxes: List<Mailbox> = [],
   routes: List<Route> = [],
+  scrapped: Int = 0,
+  listed: List<Text>? = none,
+  closed: List<ClosedMailing> = [],
 }
 
 pub fn Board.on_hand(self) -> Int {
-  @received - @accounts.sum(account => account.issued - account.returned)
+  @received - @scrapped - @accounts.sum(account => account.issued - account.returned)
+}
+
+pub fn Board.mailing(self) -> Int { @closed.size + 1 }
+pub fn Board.is_in_mailing(self, block: Str) -> Bool { @listed?.has(block) else true }
+
+pub fn Board.mailboxes_of(self, mailing: Int) -> List<Mailbox> {
+  @closed.get(mailing - 1)?.mailboxes else @mailboxes.filter(box => @is_in_mailing(box.block))
+}
+
+pub fn Board.start_mailing(edit self, next: NextMailing) -> Text {
+  if next.blocks is some(ids) and ids.any(id => not @blocks.has(id)) { return "no_such_block" }
+  if @routes.any(route => route.status is :open) { return "route_open" }
+  if next.new_flyer {
+    if @accounts.any(account => account.carried() > 0) { return "still_carried" }
+    @scrapped += @on_hand()
+    for edit route in @routes { route.has_old_flyer = true }
+  }
+
+  @closed.push(ClosedMailing { blocks: @blocks, mailboxes: @mailboxes_of(@mailing()) })
+  for edit box in @mailboxes { box.mark = :waiting }
+  @listed = next.blocks
+  "ok"
 }
 
 pub fn Board.numbers(self, block: Str, side: Hand, mark: Mark) -> List<Int> {
@@ -141,7 +172,7 @@ pub fn Board.answer_to(self, walker: Int, asking: Asking) -> Text {
   if @accounts[walker].carried() + @on_hand() == 0 { return "out_of_flyers" }
 
   away = @metres_from(asking.corner)
-  for box in @mailboxes {
+  for box in @mailboxes_of(@mailing()) {
     if box.mark is not :waiting or @is_held(box.block, box.side) { continue }
     block = @blocks.get(box.block) else panic("a mailbox is on a block")
     metres =
@@ -208,7 +239,15 @@ pub fn Board.take_route(
   @accounts[walker].issued += top_up
   expires = now + 1m * asking.minutes + 1h
   blocks = steps.map(step => step.block)
-  @routes.push(Route { id, walker, rate: @terms.cents_per_flyer, expires, blocks, tasks })
+  @routes.push(Route {
+    id,
+    walker,
+    rate: @terms.cents_per_flyer,
+    expires,
+    blocks,
+    tasks,
+    mailing: @mailing(),
+  })
 }
 
 // How a route was closed makes no difference to whether its work counts.
@@ -220,13 +259,16 @@ pub fn Board.report(edit self, index: Int, visit: Visit, is_owner: Bool, now: Mo
   task = route.tasks[at]
   if task.is_done { return "already_reported" }
   if not is_owner and now - route.expires >= 48h { return "too_late" }
+  if route.has_old_flyer { return "old_flyer" }
 
   visited = task.numbers.filter(number => not visit.missed.has(number))
-  if route.status is not :open and @has_moved_on(task, visited) { return "rerouted" }
+  if route.status is not :open and @has_moved_on(route.mailing, task, visited) { return "rerouted" }
   flyers = visited.count(number => not visit.locked.has(number))
   if flyers > @accounts[route.walker].carried() { return "not_carried" }
 
-  for edit box in @mailboxes {
+  is_current = route.mailing == @mailing()
+  edit mailboxes = if is_current { @mailboxes } else { @closed[route.mailing - 1].mailboxes }
+  for edit box in mailboxes {
     if box.block != visit.block or box.side != visit.side or not visited.has(box.number) {
       continue
     }
@@ -247,12 +289,18 @@ pub fn Board.report(edit self, index: Int, visit: Visit, is_owner: Bool, now: Mo
   "ok"
 }
 
-fn Board.has_moved_on(self, task: Task, visited: [Int]) -> Bool {
-  block = @blocks.get(task.block) else return true
-  waiting = @numbers(task.block, task.side, :waiting)
+fn Board.has_moved_on(self, mailing: Int, task: Task, visited: [Int]) -> Bool {
+  blocks = @closed.get(mailing - 1)?.blocks else @blocks
+  block = blocks.get(task.block) else return true
+  mailboxes = @mailboxes_of(mailing)
   (block.from, block.to) != task.ends
-    or @is_held(task.block, task.side)
-    or visited.any(number => not waiting.has(number))
+    or mailing == @mailing() and @is_held(task.block, task.side)
+    or visited.any(number => not mailboxes.has(Mailbox {
+      block: task.block,
+      side: task.side,
+      number,
+      mark: :waiting,
+    }))
 }
 
 pub fn Board.end(edit self, index: Int) -> Text {

@@ -3,7 +3,7 @@
 import json
 import random
 import server/scenarios { Reply, TestClient, kill, start, wait }
-import ./model { Account, Asking, Board, Hand, Step, Survey, Terms, Visit }
+import ./model { Account, Asking, Board, Hand, Mark, NextMailing, Step, Survey, Terms, Visit }
 import ./older_data { with_saved_ring }
 import ./scenes { account_path, hired, log_in, log_in_owner }
 
@@ -27,14 +27,21 @@ test "the server agrees with a plain board, and all that's left can still be del
   seed: u32,
 ) {
   set_time_limit(5m)
-  with_saved_ring(() => { _ = play(seed) })
+  for starts_mailings in [false, true] {
+    with_saved_ring(() => { _ = play(seed, starts_mailings) })
+  }
 }
 
 // Without this, a change to the draws could leave the test above with nothing hard to compare.
 test "drawn runs meet each answer that rerouting can give" {
   set_time_limit(5m)
   var seen = Set<Text>()
-  for seed in 0..6 { with_saved_ring(() => seen.add_all(play(u32(seed)))) }
+  for seed in 0..6 {
+    for starts_mailings in [false, true] {
+      with_saved_ring(() => seen.add_all(play(u32(seed), starts_mailings)))
+    }
+  }
+
   wanted: List<Text> = [
     "ask no_work",
     "ask out_of_flyers",
@@ -54,15 +61,24 @@ test "drawn runs meet each answer that rerouting can give" {
     "survey same_corner",
     "survey already_visited",
     "remove ok",
+    "start ok",
+    "start no_such_block",
+    "start route_open",
+    "start still_carried",
+    "report for a closed mailing ok",
+    "report for a closed mailing rerouted",
+    "report for a closed mailing too_late",
+    "report for a closed mailing old_flyer",
   ]
 
   expect wanted.filter(answer => not seen.has(answer)) == []
 }
 
-fn play(seed: u32) -> Set<Text> {
+// A run that starts no mailings gets further through its only one.
+fn play(seed: u32, starts_mailings: Bool) -> Set<Text> {
   var run = Run(seed)
   for _ in 0..steps_in_a_run {
-    run.take_step()
+    run.take_step(starts_mailings)
     run.compare()
   }
 
@@ -95,9 +111,9 @@ fn Run.new(seed: u32) -> Run {
   run
 }
 
-fn Run.take_step(edit self) {
+fn Run.take_step(edit self, starts_mailings: Bool) {
   walker = @rng.below(names.size)
-  match @rng.below(24) {
+  match @rng.below(if starts_mailings { 25 } else { 24 }) {
     0..=4 => {
       corner = @any_corner()
       _ = @ask(walker, Asking { corner, minutes: 1 + @rng.below(30), bag: 1 + @rng.below(30) })
@@ -109,7 +125,8 @@ fn Run.take_step(edit self) {
     17..=20 => @change_map()
     21 => @change_account(walker)
     22 => @add_stock(@rng.below(50) - 15)
-    else => @change_board(walker)
+    23 => @change_board(walker)
+    else => @start_any_mailing()
   }
 }
 
@@ -196,13 +213,42 @@ fn Run.report(edit self, index: Int, visit: Visit, is_owner: Bool = false) {
   route = @board.routes[index]
   client = if is_owner { @owner } else { @walkers[route.walker] }
   reply = client.post("/routes/{route.id}/reports", json.encode(visit))
-  @agree("report {route.status.name}", reply, @board.report(index, visit, is_owner, Clock.now()))
+  kind = if route.mailing == @board.mailing() { route.status.name } else { "for a closed mailing" }
+  @agree("report {kind}", reply, @board.report(index, visit, is_owner, Clock.now()))
 }
 
-fn Run.end_any(edit self) {
-  index = @any_route() else return
+fn Run.end_any(edit self) { @end(@any_route() else return) }
+
+fn Run.end(edit self, index: Int) {
   route = @board.routes[index]
   @agree("end", @walkers[route.walker].post("/routes/{route.id}/end", ""), @board.end(index))
+}
+
+// Most starts would be refused, so this usually clears the way first.
+fn Run.start_any_mailing(edit self) {
+  var next = NextMailing { name: "Easter", new_flyer: @rng.below(3) == 0 }
+  if @rng.below(2) == 0 {
+    next.blocks = List.filled_by(1 + @rng.below(6), _ => block_ids[@rng.below(block_ids.size)])
+  }
+
+  if @rng.below(4) > 0 {
+    for index, route in copy @board.routes {
+      if route.status is :open { @end(index) }
+    }
+  }
+
+  if next.new_flyer and @rng.below(2) == 0 {
+    for walker, account in copy @board.accounts {
+      if account.carried() > 0 { @hand_back(walker, account.carried()) }
+    }
+  }
+
+  @agree("start", @owner.post("/mailings", json.encode(next)), @board.start_mailing(next))
+}
+
+fn Run.hand_back(edit self, walker: Int, flyers: Int) {
+  reply = @owner.post("{account_path(@walkers[walker])}/returns", amount("flyers", flyers))
+  @agree("return", reply, @board.hand_back(walker, flyers))
 }
 
 fn Run.add_stock(edit self, flyers: Int) {
@@ -217,7 +263,7 @@ fn Run.change_account(edit self, walker: Int) {
   (flyers, cents) = (amount("flyers", count), amount("cents", count))
   match @rng.below(3) {
     0 => @agree("loss", @walkers[walker].post("{path}/losses", flyers), @board.lose(walker, count))
-    1 => @agree("return", @owner.post("{path}/returns", flyers), @board.hand_back(walker, count))
+    1 => @hand_back(walker, count)
     else => @agree("payment", @owner.post("{path}/payments", cents), @board.pay(walker, count))
   }
 }
@@ -281,6 +327,7 @@ fn Run.compare(edit self) {
 
   @compare_map()
   @compare_routes()
+  @compare_mailings()
   for walker, account in @board.accounts { compare_account(@walkers[walker].get("/me"), account) }
 }
 
@@ -289,12 +336,14 @@ fn Run.compare_map(self) {
   expect blocks.int_at("items.size") == @board.blocks.size
   var held = 0, free = 0
   for index, id in @board.blocks.keys().sorted() {
+    expect blocks.json_at("items.{index}.in_mailing") == "{@board.is_in_mailing(id)}"
     for side in Hand.all {
-      waiting = @board.numbers(id, side, :waiting).size
+      unvisited = @board.numbers(id, side, :waiting).size
+      waiting = if @board.is_in_mailing(id) { unvisited } else { 0 }
       delivered = @board.numbers(id, side, :delivered).size
       locked = @board.numbers(id, side, :locked)
       counts = json.object()
-        .put("mailboxes", waiting + delivered + locked.size)
+        .put("mailboxes", unvisited + delivered + locked.size)
         .put("delivered", delivered)
       expect blocks.json_at("items.{index}.{side.name}")
         == counts.put("waiting", waiting).put("locked", locked).finish()
@@ -306,15 +355,46 @@ fn Run.compare_map(self) {
   totals = @owner.get("/board")
   expect (totals.int_at("sides.held"), totals.int_at("sides.free")) == (held, free)
   expect totals.int_at("flyers.on_hand") == @board.on_hand()
+  expect totals.int_at("flyers.scrapped") == @board.scrapped
+  fates = ["on_hand", "scrapped", "delivered", "lost", "carried"]
+  expect fates.sum(name => totals.int_at("flyers.{name}")) == @board.received
+}
+
+fn Run.compare_mailings(self) {
+  listed = @owner.get("/mailings?limit=200")
+  expect listed.int_at("items.size") == @board.mailing()
+  var delivered = 0, earned = 0
+  for number in 1..=@board.mailing() {
+    item = "items.{@board.mailing() - number}"
+    mailboxes = @board.mailboxes_of(number)
+    expect listed.int_at("{item}.mailboxes.total") == mailboxes.size
+    for mark in Mark.all {
+      expect listed.int_at("{item}.mailboxes.{mark.name}")
+        == mailboxes.count(box => box.mark == mark)
+    }
+
+    routes = @board.routes.filter(route => route.mailing == number)
+    cents = listed.int_at("{item}.cents_earned")
+    expect cents == routes.sum(route => route.delivered * route.rate)
+    delivered += listed.int_at("{item}.mailboxes.delivered")
+    earned += cents
+  }
+
+  expect delivered == @board.accounts.sum(account => account.delivered)
+  expect earned == @board.accounts.sum(account => account.earned)
 }
 
 fn Run.compare_routes(self) {
   listed = json.try_decode<List<Listed>>(@owner.get("/routes?limit=200").json_at("items"))
-  expect listed == @board.routes.reversed()
-    .map(route => Listed { id: route.id, status: route.status.name, delivered: route.delivered })
+  expect listed == @board.routes.reversed().map(route => Listed {
+    id: route.id,
+    status: route.status.name,
+    delivered: route.delivered,
+    mailing: route.mailing,
+  })
 }
 
-data Listed is json.Json { id: Text, status: Text, delivered: Int }
+data Listed is json.Json { id: Text, status: Text, delivered: Int, mailing: Int }
 
 fn compare_account(shown: Reply, account: Account) {
   flyers = ["issued", "delivered", "returned", "lost", "carried"].map(
