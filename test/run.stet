@@ -1,6 +1,6 @@
 // Runs the built server, for what a simulation can't show: real sockets and files, and speed. It
 // enters the largest map, has a crowd of walkers work at once, and checks the board against what
-// they did, before and after a kill.
+// they did, before and after a kill. Then it runs one mailing after another.
 import error
 import exec
 import json { Json }
@@ -18,6 +18,9 @@ data Visit is Json { block: Text, side: Text }
 data Flyers { issued: Int, delivered: Int, carried: Int }
 data Cents { earned: Int }
 data Board is Json { flyers: Flyers, cents: Cents }
+data Mailboxes { total: Int, delivered: Int, locked: Int, waiting: Int }
+data Mailing is Json { number: Int, mailboxes: Mailboxes, cents_earned: Int }
+data Mailings is Json { items: List<Mailing> }
 
 const quota = 5_000
 const width = 50
@@ -63,6 +66,9 @@ fn up_to_quota(work: concurrent fn(Int) fails error.Error) {
   _ = tasks.map_index(20, first => for number in first..quota by 20 { work(number) })
 }
 
+// The longest that an id may be.
+fn map_id(number: Int) -> Text { number.zero_pad(40) }
+
 // A grid whose rows wrap around. Half of the corners have no blocks.
 fn enter_map(owner: web.Client, mailboxes: concurrent fn(Int) -> (Int, Int)) {
   up_to_quota(number => {
@@ -70,13 +76,13 @@ fn enter_map(owner: web.Client, mailboxes: concurrent fn(Int) -> (Int, Int)) {
     to = if number % 2 == 0 { from + 1 } else { from + width }
     (left, right) = mailboxes(number)
     metres = 60 + number * 37 % 80
-    survey = Survey { street: "Mill Lane", from: "{from}", to: "{to}", metres, left, right }
-    put(owner, "/blocks/{number}", json.encode(survey))
+    survey = Survey { street: "Mill Lane", from: map_id(from), to: map_id(to), metres, left, right }
+    put(owner, "/blocks/{map_id(number)}", json.encode(survey))
   })
 }
 
 fn ask(walker: web.Client, minutes: Int, bag: Int) -> Route {
-  corner = "{center}"
+  corner = map_id(center)
   asking = json.object().put("corner", corner).put("minutes", minutes).put("bag", bag).finish()
   route = walker.post_json<Route>("/routes", asking)
   if route.minutes > minutes or route.flyers > bag { panic("the route is too big") }
@@ -158,6 +164,31 @@ fn check_board(owner: web.Client, served: [Text]) {
   if flyers.issued != flyers.delivered + flyers.carried { panic("flyers are missing") }
 }
 
+// Starts a mailing that lists every block, and twenty with no list.
+fn time_starts(owner: web.Client) {
+  listing =
+    json.object().put("name", "Listed").put("blocks", List.filled_by(quota, map_id)).finish()
+  began = Clock.monotonic()
+  for number in 2..=22 {
+    started =
+      owner.post_json<Mailing>("/mailings", if number == 2 { listing } else { `{"name":"All"}` })
+    if started.number != number or started.mailboxes.waiting != 10_000_000 {
+      panic("the mailing didn't start afresh")
+    }
+  }
+
+  Console.print("starting 21 mailings: {Clock.monotonic() - began}")
+}
+
+fn checked_mailings(owner: web.Client, served: [Text]) -> List<Mailing> {
+  mailings = owner.get_json<Mailings>("/mailings").items
+  if mailings.size != 22 or mailings[21].mailboxes.delivered != served.size {
+    panic("the first mailing's work was lost")
+  }
+
+  mailings
+}
+
 fn main() {
   var server = start()
   owner = enter("/login", "olga", "olga password")
@@ -168,7 +199,7 @@ fn main() {
   })
 
   _ = owner.post("/stock", :json(`{"flyers":1000000}`))
-  up_to_quota(number => put(owner, "/corners/{number}", `{"name":"A corner"}`))
+  up_to_quota(number => put(owner, "/corners/{map_id(number)}", `{"name":"A corner"}`))
 
   // Scattered mailboxes are the most work to plan.
   put(owner, "/terms", fastest_terms)
@@ -192,5 +223,17 @@ fn main() {
   _ = exec.stop(server, :kill, 0s)
   server = start()
   check_board(owner, served)
+
+  late = ask(walkers[1], 720, 5_000)
+  end(walkers[1], late)
+  time_starts(owner)
+  for step in late.steps { served.append(report(walkers[1], late, step)) }
+  mailings = checked_mailings(owner, served)
+
+  _ = exec.stop(server, :kill, 0s)
+  server = start()
+  check_board(owner, served)
+  if checked_mailings(owner, served) != mailings { panic("a mailing's totals changed") }
+  time_longest_route(walkers[1], "mailing 22")
   if exec.stop(server, :term, 10s) is not :exited(0) { panic("the server didn't stop cleanly") }
 }
