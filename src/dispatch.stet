@@ -110,7 +110,15 @@ fn sides_to_avoid(state: State) -> Set<(Text, Hand)> {
   claim every side: (Text, Hand) { result.has(side) == is_off_limits(state, side.0, side.1) }
 
   var sides = held_sides(state)
-  for id in state.blocks.all().keys() {
+  spec held = sides
+  ids = state.blocks.all().keys()
+  prove every id: Text { ids.has(id) == (state.blocks.row(id) is not none) }
+  for done, id in ids {
+    invariant every side: (Text, Hand) {
+      sides.has(side)
+        == (held.has(side) or ids[..done].has(side.0) and not state.is_in_mailing(side.0))
+    }
+
     if state.is_in_mailing(id) { continue }
     sides.add((id, :left))
     sides.add((id, :right))

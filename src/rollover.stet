@@ -2,6 +2,7 @@
 import error
 import json { Json }
 import ./mailings { ClosedMailing, Mailing }
+import ./progress
 import ./routes { Status }
 import ./state { State }
 import ./stock
@@ -13,6 +14,24 @@ pub type BlockIds = List<Text> where 1 <= it.size <= 5_000, "must have 1 to 5,00
 pub data NextMailing is Json { name: Name, blocks: BlockIds? = none, new_flyer: Bool = false }
 
 pub fn start(edit state: State, next: NextMailing, now: Moment) {
+  // The map carries on, with every mailbox waiting.
+  claim if succeeds {
+    every id: Text { is_cleared((old state).blocks.row(id), state.blocks.row(id)) }
+  }
+
+  claim if succeeds {
+    every id: Text { state.is_in_mailing(id) == (next.blocks?.has(id) else true) }
+  }
+
+  // Nobody loses pay: a late report will find its block just as it would have before.
+  claim if succeeds {
+    every route_id: Text, id: Text {
+      if may_yet_report(old state, route_id, id) and (old state).blocks.row(id) is some(block) {
+        state.block_in((old state).mailing.number, id) == block
+      }
+    }
+  }
+
   ids: List<Text> = if next.blocks is some(listed) { listed } else { [] }
   if not ids.all(id => state.blocks.has(id)) {
     fail error.with_field(
@@ -28,7 +47,8 @@ pub fn start(edit state: State, next: NextMailing, now: Moment) {
   if next.new_flyer { stock.scrap(edit state) }
 
   Mailing { number, name, new_flyer, flyer_since } = copy state.mailing
-  mailboxes = clear_map(edit state)
+  mailboxes = progress.of_current_mailing(state).mailboxes.total
+  clear_map(edit state)
   state.closed_mailings.insert(number, ClosedMailing { name, new_flyer, closed_at: now, mailboxes })
   state.mailing = Mailing {
     number: number + 1,
@@ -37,36 +57,77 @@ pub fn start(edit state: State, next: NextMailing, now: Moment) {
     flyer_since: if next.new_flyer { number + 1 } else { flyer_since },
   }
 
-  state.listed.clear()
-  for id in ids { state.listed.put(id, ()) }
+  set_list(edit state, ids)
+}
+
+spec fn is_cleared(was: Block?, now: Block?) -> Bool {
+  block = now else return was is none
+  was?.survey() == block.survey() and block.is_all_waiting()
+}
+
+spec fn may_yet_report(state: State, route_id: Text, block: Text) -> Bool {
+  state.routes.row(route_id) is some(route)
+    and route.mailing == state.mailing.number
+    and route.has_unreported(block)
 }
 
 // Moves the visits from the map to the closing mailing, which also keeps the blocks that its late
-// reports will be judged by. Returns how many mailboxes it has.
-fn clear_map(edit state: State) -> Int {
-  unreported = unreported_blocks(state)
-  var mailboxes = 0
-  for id in state.blocks.all().keys() {
-    block = state.blocks.get(id) else panic("no block is removed here")
-    if state.is_in_mailing(id) { mailboxes += block.mailboxes() }
-    is_visited = block.is_visited()
-    if is_visited { state.blocks.put(id, Block(block.survey())) }
-    if is_visited or unreported.has(id) {
-      state.closed_blocks.insert((state.mailing.number, id), block)
+// reports will be judged by.
+fn clear_map(edit state: State) {
+  claim every id: Text { is_cleared((old state).blocks.row(id), state.blocks.row(id)) }
+  claim every route_id: Text, id: Text {
+    if may_yet_report(old state, route_id, id) and (old state).blocks.row(id) is some(block) {
+      state.closed_blocks.row((state.mailing.number, id)) == block
     }
   }
 
-  mailboxes
+  unreported = unreported_blocks(state)
+  number = state.mailing.number
+  entries = state.blocks.all().to_list()
+  for done, (id, block) in entries {
+    invariant every i in done..entries.size {
+      identical(state.blocks.row(entries[i].0), some(entries[i].1))
+    }
+
+    invariant every i in 0..done { is_cleared(entries[i].1, state.blocks.row(entries[i].0)) }
+    invariant every other: Text {
+      if (old state).blocks.row(other) is none { state.blocks.row(other) is none }
+    }
+
+    invariant every i in 0..done {
+      if unreported.has(entries[i].0) {
+        state.closed_blocks.row((number, entries[i].0)) == entries[i].1
+      }
+    }
+
+    is_visited = block.is_visited()
+    if is_visited { state.blocks.put(id, block.cleared()) }
+    if is_visited or unreported.has(id) { state.closed_blocks.insert((number, id), block) }
+  }
+}
+
+fn set_list(edit state: State, ids: [Text]) {
+  claim every id: Text { state.is_in_mailing(id) == (ids.is_empty() or ids.has(id)) }
+
+  state.listed.clear()
+  for done, id in ids {
+    invariant (state.listed.size() == 0) == (done == 0)
+    invariant every other: Text { state.listed.has(other) == ids[..done].has(other) }
+
+    state.listed.put(id, ())
+  }
 }
 
 // The blocks with a side that a route of the current mailing was given, and hasn't reported.
 fn unreported_blocks(state: State) -> Set<Text> {
+  claim every route_id: Text, id: Text {
+    if may_yet_report(state, route_id, id) { result.has(id) }
+  }
+
   var ids = Set<Text>()
-  for row in state.routes.all_with_key(it => it.mailing, state.mailing.number) {
-    route = row.value()
-    for index, step in route.walk.steps {
-      if step.drop is not none and not route.reports.has(index) { ids.add(step.block) }
-    }
+  for route_id in state.routes.all_with_key(it => it.mailing, state.mailing.number).keys() {
+    route = state.routes.get(route_id) else panic("a route is never removed")
+    ids.extend(route.unreported_blocks())
   }
 
   ids

@@ -84,6 +84,23 @@ pub fn Route.held_sides(self) -> List<(Text, Hand)> {
   sides
 }
 
+pub spec fn Route.has_unreported(self, block: Str) -> Bool {
+  any index, step in @walk.steps {
+    step.block == block and step.drop is not none and not @reports.has(index)
+  }
+}
+
+pub fn Route.unreported_blocks(self) -> List<Text> {
+  claim every block: Text { result.has(block) == @has_unreported(block) }
+
+  var blocks = List<Text>()
+  for index, step in @walk.steps {
+    if step.drop is not none and not @reports.has(index) { blocks.push(step.block) }
+  }
+
+  blocks
+}
+
 // Returns the index of the step that serves this side, and its drop.
 pub fn Route.find_drop(self, block: Str, side: Hand) -> (Size, Drop)? {
   index = try @walk.steps.find_where(step => step.block == block and step.drop?.side == side)

@@ -49,6 +49,10 @@ pub RouteIndexes is store.Indexes<Text, Route> {
       @status.has(name) == ((old @status).has(name) or name == route.status.name)
     }
 
+    claim every number: Int {
+      @mailing.has(number) == ((old @mailing).has(number) or number == route.mailing)
+    }
+
     claim every block: Text, hand: Hand {
       @holds.has((block, hand.name))
         == ((old @holds).has((block, hand.name)) or route.holds(block, hand))

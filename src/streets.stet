@@ -125,8 +125,11 @@ pub fn Block.side(self, hand: Hand) -> edit Side {
 
 pub fn Block.count(self, wanted: Mailbox) -> Int { @left.count(wanted) + @right.count(wanted) }
 
-pub fn Block.mailboxes(self) -> Int { @left.mailboxes.size + @right.mailboxes.size }
-pub fn Block.is_visited(self) -> Bool { @count(:delivered) + @count(:locked) > 0 }
+pub fn Block.is_visited(self) -> Bool {
+  claim result == not @is_all_waiting()
+
+  @count(:delivered) + @count(:locked) > 0
+}
 
 // What the owner enters for a block.
 pub data Survey is Json {
@@ -146,6 +149,18 @@ pub fn Block.survey(self) -> Survey {
 pub fn Block.new(survey: Survey) -> Block {
   Survey { street, from, to, metres, left, right } = survey
   Block { street, from, to, metres, left: Side(left), right: Side(right) }
+}
+
+pub spec fn Block.is_all_waiting(self) -> Bool {
+  @left.mailboxes.all(mailbox => mailbox is :waiting)
+    and @right.mailboxes.all(mailbox => mailbox is :waiting)
+}
+
+// The block with every mailbox waiting again.
+pub fn Block.cleared(self) -> Block {
+  claim result.survey() == @survey(), result.count(:delivered) == 0, result.is_all_waiting()
+
+  Block(@survey())
 }
 
 // Returns the block as it's now described, with what's known of its mailboxes. Returns none if that
