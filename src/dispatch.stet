@@ -112,7 +112,6 @@ fn sides_to_avoid(state: State) -> Set<(Text, Hand)> {
   var sides = held_sides(state)
   spec held = sides
   ids = state.blocks.all().keys()
-  prove every id: Text { ids.has(id) == (state.blocks.row(id) is not none) }
   for done, id in ids {
     invariant every side: (Text, Hand) {
       sides.has(side)

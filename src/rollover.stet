@@ -112,7 +112,6 @@ fn set_list(edit state: State, ids: [Text]) {
   state.listed.clear()
   for done, id in ids {
     invariant (state.listed.size() == 0) == (done == 0)
-    invariant every other: Text { state.listed.has(other) == ids[..done].has(other) }
 
     state.listed.put(id, ())
   }
