@@ -35,7 +35,10 @@ test "nobody else can tell that Ann had a route" {
       for side in ["ab left", "bc left"] { _ = report(outsider, hidden, side) }
     }
 
-    worlds.also_get(["/routes?limit=1", "/routes?limit=2", "/routes?status=ended&limit=1"])
+    worlds.also_get([
+      "/routes?limit=1", "/routes?limit=2", "/routes?status=ended&limit=1",
+      "/routes?mailing=1&limit=1",
+    ])
   })
 }
 

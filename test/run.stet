@@ -26,6 +26,8 @@ const quota = 5_000
 const width = 50
 const center = width * width / 2 + width / 2
 
+const longest_name = "🥐".repeat(100)
+
 // At this pace, the time doesn't limit a route.
 const fastest_terms = `{"cents_per_flyer":10,"seconds_per_km":1,"seconds_per_mailbox":0}`
 
@@ -76,7 +78,15 @@ fn enter_map(owner: web.Client, mailboxes: concurrent fn(Int) -> (Int, Int)) {
     to = if number % 2 == 0 { from + 1 } else { from + width }
     (left, right) = mailboxes(number)
     metres = 60 + number * 37 % 80
-    survey = Survey { street: "Mill Lane", from: map_id(from), to: map_id(to), metres, left, right }
+    survey = Survey {
+      street: longest_name,
+      from: map_id(from),
+      to: map_id(to),
+      metres,
+      left,
+      right,
+    }
+
     put(owner, "/blocks/{map_id(number)}", json.encode(survey))
   })
 }
@@ -189,6 +199,25 @@ fn checked_mailings(owner: web.Client, served: [Text]) -> List<Mailing> {
   mailings
 }
 
+// A start saves each visited block twice, so it does the most when every block has had a visit.
+fn time_largest_start(owner: web.Client, walkers: [web.Client]) {
+  enter_map(owner, _ => (1, 0))
+  var visited = 0, turn = 0
+  while visited < quota {
+    walker = walkers[turn % walkers.size]
+    route = ask(walker, 720, 50)
+    end(walker, route)  // Late reports are quicker, since there are no holds to index.
+    _ = tasks.map(route.steps, step => report(walker, route, step))
+    visited += route.flyers
+    turn += 1
+  }
+
+  enter_map(owner, _ => (1_000, 1_000))
+  began = Clock.monotonic()
+  _ = owner.post("/mailings", :json(`{"name":"Again"}`))
+  Console.print("closing a mailing that visited every block: {Clock.monotonic() - began}")
+}
+
 fn main() {
   var server = start()
   owner = enter("/login", "olga", "olga password")
@@ -235,5 +264,6 @@ fn main() {
   check_board(owner, served)
   if checked_mailings(owner, served) != mailings { panic("a mailing's totals changed") }
   time_longest_route(walkers[1], "mailing 22")
+  time_largest_start(owner, walkers[1..])  // The first one's session ended with their password.
   if exec.stop(server, :term, 10s) is not :exited(0) { panic("the server didn't stop cleanly") }
 }
