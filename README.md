@@ -1,7 +1,8 @@
 # Flyer Walks
 A leaflet delivery board, as an HTTP service with a JSON API. The owner enters the streets, and each
 walker gets a loop of street sides that fits their bag and time. Their reports update the coverage,
-the pay and the flyers, and whatever they leave goes to the next walker.
+the pay and the flyers, and whatever they leave goes to the next walker. When one mailing is done, she
+starts the next on the same map.
 
 ## Running it
     stet build
@@ -29,6 +30,7 @@ call $ann GET /routes/$route
 call $ann POST /routes/$route/reports '{"block":"mill-1","side":"left","locked":[3]}'
 call $ann POST /routes/$route/end
 call $owner GET /board
+call $owner POST /mailings '{"name":"Easter"}'
 ```
 
 ## Endpoints
@@ -38,18 +40,20 @@ call $owner GET /board
 | `POST /password` `{old_password, new_password}` | signed in | Changes the caller's password, ends their sessions, and answers as `/login` does |
 | `PUT /corners/:id` `{name}`; `DELETE` | owner | Enters, corrects or removes a corner |
 | `PUT /blocks/:id` `{street, from, to, metres, left, right}`; `DELETE` | owner | The same for a block, with each side's number of mailboxes |
-| `GET /corners`, `/blocks`, `/blocks/:id` | team | The map and its coverage. `/blocks?has=` takes `waiting`, `locked` or `delivered` |
+| `GET /corners`, `/blocks`, `/blocks/:id` | team | The map, and its coverage in the current mailing. `/blocks?has=` takes `waiting`, `locked` or `delivered` |
 | `POST /blocks/:id/retry` | owner | Puts its locked gates back on the board |
 | `PUT /terms` `{cents_per_flyer, seconds_per_km, seconds_per_mailbox}` | owner | Sets the pay and the pace, which is 800 and 20 if left out. The team can `GET` it |
 | `POST /stock` `{flyers}` | owner | Adds printed flyers. A negative number corrects the count |
-| `GET /board` | owner | Totals of mailboxes, sides, flyers and pay |
+| `GET /board` | owner | The current `mailing`'s mailboxes and sides, and the flyers and pay of all mailings |
+| `POST /mailings` `{name, blocks, new_flyer}` | owner | Closes the current mailing for good, and starts the next |
+| `GET /mailings`, `/mailings/:number` | owner | Each mailing's mailboxes and earnings, newest first |
 | `POST /walkers` `{name}`; `GET /walkers`; `POST /walkers/:id/dismiss` | owner | Hires someone who has joined, lists walkers, or dismisses one |
 | `POST /walkers/:id/password` `{password}` | owner | Sets a walker's password, and ends their sessions. She can then sign in as them, until they change it |
 | `GET /me`, `/walkers/:id` | own | A walker's flyers and pay |
 | `POST /walkers/:id/losses` `{flyers}` | own | Reports flyers lost |
 | `POST /walkers/:id/returns` `{flyers}`, `/walkers/:id/payments` `{cents}` | owner | Records flyers handed back, or money paid |
 | `POST /routes` `{corner, minutes, bag}` | hired walker | Plans a loop, holds its sides and issues its flyers |
-| `GET /routes`, `/routes/:id` | own | `/routes?status=` takes `open`, `finished`, `ended` or `expired` |
+| `GET /routes`, `/routes/:id` | own | `/routes?status=` takes `open`, `finished`, `ended` or `expired`, and `?mailing=` takes a number |
 | `POST /routes/:id/reports` `{block, side, locked, missed}` | own | Reports a side. Mailboxes that neither list has were delivered |
 | `POST /routes/:id/end` | own | Stops early, and frees the sides that weren't reported |
 
@@ -65,7 +69,14 @@ report have a route's totals and status, but not its steps.
 
 A route that has ended or expired can still be reported, at its own rate, unless the side has moved
 on (409 `rerouted`). Its walker has until 48 hours after its `expires_at` (409 `too_late`), and the
-owner has no deadline.
+owner has no deadline. The report counts toward the route's own `mailing`, even a closed one.
+
+A board begins as mailing 1, "First mailing". Starting the next needs just a `name`, and no open
+route (409 `route_open`). `blocks` limits it to 1 to 5,000 ids on the map (400 `no_such_block`). The
+other blocks show `in_mailing` false and nothing waiting, and routes only walk along them.
+`new_flyer: true` needs every bag to be empty (409 `still_carried`). It moves the stock on hand to
+`flyers.scrapped`, and no earlier route can be reported after that (409 `old_flyer`), so get late
+reports in before you take the flyers back.
 
 A list is `{items, next}`, and takes `?limit=` and `?from=NEXT`. A refusal is `{error, message}`. A
 write that's repeated with the same `Idempotency-Key` header is done only once.
@@ -77,17 +88,23 @@ a route's expiry, but says nothing of what was saved before the rule was added.
 **Proved, for every endpoint:**
 - No side is held by two routes. A route holds a side while it's open and has yet to report it.
 - Each walker's flyers issued equal those delivered, returned, lost and carried, and every flyer
-  that the bakery received is in stock or in one of those counts.
-- The flyers counted as delivered equal those in the reports, and the mailboxes marked as delivered.
-  Such a mailbox stays that way.
+  that the bakery received is on hand, scrapped, delivered, lost or carried.
+- The flyers counted as delivered equal those in the reports, and the mailboxes marked as delivered
+  in all mailings together. Such a mailbox stays that way in its mailing.
 - A report lists just the mailboxes that its route was given on that side. Those that it calls
-  delivered or locked were waiting, and are marked so, and nothing else marks a mailbox.
-- A report is saved only for an open route, or for a closed one whose side nobody holds, and only
-  while the block has the corners that the route was planned with, the same way around.
+  delivered or locked were waiting in the route's mailing, and are marked so there. Nothing else
+  marks a mailbox, or changes what's saved of a closed mailing.
+- A report is saved only for an open route, or for a closed one whose side nobody holds in its
+  mailing, and only while that mailing has the block with the corners that the route was planned
+  with, the same way around.
+- Only the owner starts a mailing, and never while a route is open. It gets the next number, and
+  its name and its list of blocks are fixed while it runs.
+- A mailing with a new flyer starts with none on hand or in any bag, and no earlier route is ever
+  reported again. Just the stock that was on hand is scrapped, and nothing else scraps a flyer.
 - From 48 hours after a route's `expires_at`, by the server's clock, only the owner adds a report to
   it or changes what it has earned. Only she reports for a dismissed walker.
-- A route keeps its walker, walk and rate, a closed route stays closed, and a report stays as it was
-  made. A route doesn't finish with a side unreported, or expire before its `expires_at`.
+- A route keeps its walker, mailing, walk and rate, a closed route stays closed, and a report stays
+  as it was made. A route doesn't finish with a side unreported, or expire before its `expires_at`.
 - A block isn't corrected or removed while an open route goes along it.
 - No block is given the same corner at both ends, unless it had just those corners already.
 - A walker has earned, for each flyer delivered on their routes, the rate that was on offer when the
@@ -102,8 +119,11 @@ a route's expiry, but says nothing of what was saved before the rule was added.
 - The check for the team admits just the owner and hired walkers. That each endpoint makes the check
   is only tested.
 - A saved report has just the locked and missed mailboxes that its request named.
-- The sides that the planner is told to avoid are exactly those that are held, so ending, expiry and
-  a report each lift the hold.
+- The sides that the planner is told to avoid are exactly those that are held or outside the
+  mailing, so ending, expiry and a report each lift the hold.
+- A start leaves the map as it was, with every mailbox waiting, and the new mailing has just the
+  blocks that were listed, or all if none were. The closing mailing keeps, just as it was on the map,
+  each block that one of its routes has yet to report.
 - Adding or changing another walker's route or account makes no difference to a walker's reads, or to
   their refusals. For `GET /routes`, it's proved only that none of another's routes is made into an
   item. These proofs are of the functions that the handlers call, and say nothing of timing.
@@ -113,15 +133,18 @@ a route's expiry, but says nothing of what was saved before the rule was added.
   skips this check, that `POST /routes` gives it the corner, minutes and bag in the request and the
   owner's pace, and that a route's view has the steps that were checked. The bag counts as smaller if
   stock is short. That the planner's loops always pass the check is only tested.
-- A new route follows real blocks, and has only mailboxes that are waiting, each of them once.
+- A new route follows real blocks, and has only mailboxes that are waiting and in the mailing, each
+  of them once.
 - No walker has two open routes. A block runs between real corners, and the map is within its quota.
 
 **Only tested:**
 - That valid requests are accepted, that a walker gets a route whenever a free mailbox is in reach,
   that a route expires an hour after its time or ends when its walker is dismissed, that a payment,
   return, loss or change of stock has the amount in its request, and that the replies show what's
-  stored. Drawn runs of map changes, routes, reports, waits and restarts are compared with a plain
-  model, and each has to end with no mailbox left waiting.
+  stored. Drawn runs of map changes, routes, reports, mailings, waits and restarts are compared with
+  a plain model, and each has to end with no mailbox left waiting.
+- That the totals shown for each mailing are right, and add up to the walkers'. The order of a
+  start's refusals, and that data from before there were mailings opens as mailing 1.
 - That a late report is accepted whenever NOTES.md says so, and the order of its refusals.
 - That a block which was saved with one corner at both ends is still routed and corrected.
 - That a new password meets the rules of `/join`, that only the owner sets a walker's, and that she
@@ -134,8 +157,8 @@ a route's expiry, but says nothing of what was saved before the rule was added.
 - That the handlers, the pages of `GET /routes` and the replies to writes give away nothing of
   another walker's account or routes, beyond which sides are free and how the map is covered.
 - Walkers who act at once, crashes, disk faults and retries.
-- The largest map, on the built server. The slowest route that we found took 0.5 s to plan, and other
-  writes wait for that.
+- The largest map, on the built server. The slowest route that we found took 0.5 s to plan, and closing
+  a mailing that visited every block took 0.6 s. Other writes wait for those.
 
 Each row is about 300 loops, with room for a quarter to three quarters of the work. The least and
 the shortest are among loops that deliver as many flyers, and split at most one side.
