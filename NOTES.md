@@ -1,8 +1,9 @@
 # Notes
 
 ## Open questions
-- Do repeats count toward the 5,000 ids of a mailing's `blocks`? Today they do, so a list of 5,001
-  gets 400 even if some are the same.
+- What should become of old flyers that turn up after a mailing has started with a new one? Found
+  flyers count toward the next route, which would break rule 15. So today that find gets 409
+  `old_flyer`, and they stay `lost`. They could be counted as `scrapped` instead.
 
 ## Rules that must always hold
 1. My route is one unbroken walk along real blocks, and brings me back to my corner within the time
@@ -15,7 +16,7 @@
 6. I earn the agreed rate once for each flyer that I deliver, and nobody is paid more than they've
    earned.
 7. Only the owner changes the map, the stock or the pay, or starts a mailing, and no other walker can
-   see my routes or my account, or report on my work.
+   see my routes or my account, or report my work, my losses or my finds.
 8. A mailbox is marked only by a report of a route that was given it, and just as that report says.
 9. A closed route stays closed, and a report stays as it was made.
 10. A flyer that's reported late is paid once, at its route's rate, and no late report touches a side
@@ -27,12 +28,14 @@
     scrapped, delivered, lost or carried.
 15. Once a mailing starts with a new flyer, the old print never goes out again. Short of that, a new
     mailing costs nobody their pay.
+16. I never find more flyers than I've lost, and a find earns nothing by itself.
 
 ## Other rules
 - Anyone may join, but sees nothing until they're hired.
 - One mailing runs at a time, and starting the next closes it for good. Every mailbox of the new one
   is waiting, locked gates included. The map, team, terms and accounts carry on.
 - A start is refused with any 400 first, then 409 `route_open`, and then 409 `still_carried`.
+- Repeats count toward the 5,000 ids of a mailing's `blocks`, as the owner has settled.
 - A listed block that's removed drops out of the mailing until it's entered again. A mailing with no
   list also has the blocks that are entered later.
 - A new flyer needs every bag to be empty, even a dismissed walker's, and scraps the stock on hand.
@@ -51,7 +54,14 @@
 - Flyers are issued with the route. A walker's leftover flyers count toward it, and the stock
   supplies the rest. If stock is short, the route is smaller. A walker who runs short along the way
   ends it and asks again.
-- Reports are taken on trust. They, losses, returns and payments are final.
+- Reports, losses and finds are taken on trust. Reports, returns and payments are final.
+- A find moves 1 to 1,000,000 flyers from a walker's `lost` back to their `carried`, with or without
+  an open route, and changes no other total. They're then like any others in the bag. It may be part
+  of one loss or cover several, and one for more than `lost` gets 409 `not_lost`.
+- Only flyers that were lost since the latest new flyer can be found. A find for more gets 409
+  `old_flyer`, which comes after `not_lost`.
+- Losses that were saved before there were finds have no date. If a new flyer had already started,
+  they count as the old print, up to as many as the walker's routes of old prints left undelivered.
 - A side is reported once for each route. That frees it at once, so its missed mailboxes can go to
   anyone. A report can't deliver more flyers than the walker carries.
 - A locked gate waits for the owner's retry, and a late report may lock it again.
@@ -65,7 +75,7 @@
   walker's report gets 409 `too_late`, which comes after `already_reported` and before `rerouted`.
   The owner has no deadline.
 - Dismissing a walker ends their open route. They can still see their account and routes, report a
-  loss and be paid. Only the owner can report a side for them.
+  loss or a find, and be paid. Only the owner can report a side for them.
 - A block can't be given the same corner at both ends. One that's already saved that way is still
   routed, and can be corrected with its corners unchanged.
 - A block can't be corrected or removed while an open route goes along it. Mailboxes are added or
