@@ -48,3 +48,19 @@ pub fn Ledger.take_out(edit self, flyers: Size, fate: Fate) {
     :lost => @lost += flyers
   }
 }
+
+// Puts lost flyers back in the bag.
+pub fn Ledger.find(edit self, flyers: Size) {
+  claim fails == (flyers > old @lost)
+  claim if fails { self == old self }
+  claim if succeeds {
+    self == Ledger { ..old self, lost: old @lost - flyers, carried: old @carried + flyers }
+  }
+
+  if flyers > @lost {
+    fail error.conflict("the walker has lost only {@lost} flyers", code: "not_lost")
+  }
+
+  @lost -= flyers
+  @carried += flyers
+}

@@ -32,7 +32,8 @@ fn set_up_walker(name: Str) -> Customer {
   route = ask_for_route(walker, bag: 10)
   sides = sides_of(route) catch _ { panic("a route has steps") }
   _ = report(walker, route, sides[0], locked: [1, 2, 3])
-  _ = walker.post("{account_path(walker)}/losses", `{"flyers":1}`)
+  _ = walker.post("{account_path(walker)}/losses", `{"flyers":2}`)
+  _ = walker.post("{account_path(walker)}/finds", `{"flyers":1}`)
   _ = owner.post("{account_path(walker)}/returns", `{"flyers":1}`)
   _ = owner.post("{account_path(walker)}/payments", `{"cents":1}`)
 

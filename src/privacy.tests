@@ -42,7 +42,7 @@ test "nobody else can tell that Ann had a route" {
   })
 }
 
-test "nobody else can tell what Ann has lost, returned or been paid" {
+test "nobody else can tell what Ann has lost, found, returned or been paid" {
   set_time_limit(5m)
   two_worlds.run(with_server, worlds => {
     owner = open_board()
@@ -54,10 +54,14 @@ test "nobody else can tell what Ann has lost, returned or been paid" {
     _ = worlds.secretly(owner: ann, outsiders: outsiders, () => {
       expect owner.post("{account}/payments", `{"cents":30}`).status() == 200
       expect owner.post("{account}/returns", `{"flyers":2}`).status() == 200
-      ann.post("{account}/losses", `{"flyers":2}`)
+      expect ann.post("{account}/losses", `{"flyers":3}`).status() == 200
+      ann.post("{account}/finds", `{"flyers":1}`)
     })
 
-    for outsider in outsiders { _ = outsider.post("{account}/losses", `{"flyers":3}`) }
+    for outsider in outsiders {
+      _ = outsider.post("{account}/losses", `{"flyers":3}`)
+      _ = outsider.post("{account}/finds", `{"flyers":1}`)
+    }
   })
 }
 

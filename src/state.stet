@@ -226,6 +226,15 @@ pub State is saved_state.Stored {
       tx.keeps_rule("every flyer is in stock, scrapped or in a walker's ledger", stock_adds_up)
     proved require kept_stock_adds_up
 
+    only_refills = walkers.all_changes(before.walkers, (_, was, now) => {
+      (a, b) = (was else return true, now else return true)
+      found = a.flyers.lost - b.flyers.lost
+      found <= 0 or b.flyers.carried == a.flyers.carried + found and b.wages == a.wages
+    })
+
+    kept_finds = tx.keeps_rule("a find goes into the bag, and earns nothing", only_refills)
+    proved require kept_finds
+
     keeps_deal = routes.all_changes(before.routes, (_, was, now) => match (was, now) {
       (some(a), some(b)) => a.walker == b.walker and a.cents_per_flyer == b.cents_per_flyer
       (none, some(added)) => added.cents_per_flyer == before.terms?.cents_per_flyer

@@ -109,6 +109,28 @@ test "a walker changes only their own account" {
     == "a walker changes only their own account"
 }
 
+fn with_loss() -> State {
+  var state = small_board()
+  _ = stock.record_loss(edit state, "ann", 10)
+  state
+}
+
+fn find_one(edit state: State) { _ = stock.record_find(edit state, "ann", 1) }
+
+test "no walker reports a find for another" {
+  expect broken_from(with_loss(), each("ann", "owner"), find_one) is none
+  expect broken_from(with_loss(), "bo", find_one) == "a walker changes only their own account"
+}
+
+test "a find goes into the bag, and earns nothing" {
+  expect broken_from(with_loss(), "ann", state => {
+    find_one(edit state)
+    _ = state.walkers.update("ann", ann => {
+      if each(true, false) { ann.wages.earn(10) } else { ann.flyers.take_out(1, :delivered) }
+    })
+  }) == "a find goes into the bag, and earns nothing"
+}
+
 test "every flyer is in stock, scrapped or in a walker's ledger" {
   rule = "every flyer is in stock, scrapped or in a walker's ledger"
   expect broken_rule("owner", state => state.stock.on_hand -= 1) == rule

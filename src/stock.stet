@@ -1,4 +1,4 @@
-// Flyers going into and out of the bakery's stock, and going missing.
+// Flyers going into and out of the bakery's stock, going missing and turning up.
 import error
 import ./state { State, Walker }
 
@@ -23,6 +23,13 @@ pub fn take_back(edit state: State, walker_id: Str, flyers: Size) -> Walker {
 pub fn record_loss(edit state: State, walker_id: Str, flyers: Size) -> Walker {
   var walker = error.found(state.walkers.get(walker_id))
   walker.flyers.take_out(flyers, :lost)
+  state.walkers.put(walker_id, walker)
+  walker
+}
+
+pub fn record_find(edit state: State, walker_id: Str, flyers: Size) -> Walker {
+  var walker = error.found(state.walkers.get(walker_id))
+  walker.flyers.find(flyers)
   state.walkers.put(walker_id, walker)
   walker
 }

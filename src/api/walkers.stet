@@ -18,6 +18,7 @@ pub fn add_routes(edit router: http.Router<Text>) {
   router.write("POST /walkers/:id/dismiss", dismiss)
   router.write("POST /walkers/:id/returns", take_back)
   router.write("POST /walkers/:id/losses", record_loss)
+  router.write("POST /walkers/:id/finds", record_find)
   router.write("POST /walkers/:id/payments", record_payment)
 }
 
@@ -84,6 +85,13 @@ fn record_loss(caller: SignedIn<Text>, request: Request, id: Str, form: FlyersFo
   database.write(request, caller, (state, tx) => {
     _ = access.walker(state, access.writer_for(tx), id)
     http.json_of(200, view(id, stock.record_loss(edit state, id, form.flyers)))
+  })
+}
+
+fn record_find(caller: SignedIn<Text>, request: Request, id: Str, form: FlyersForm) -> Response {
+  database.write(request, caller, (state, tx) => {
+    _ = access.walker(state, access.writer_for(tx), id)
+    http.json_of(200, view(id, stock.record_find(edit state, id, form.flyers)))
   })
 }
 

@@ -1,0 +1,135 @@
+import json
+import tasks
+import server/scenarios { Reply, TestClient, anonymous, kill, start }
+import ./scenes {
+  account_path, ask_for_route, flyers_of, refusal, report, route_path, sign_up, two_block_board,
+  with_server,
+}
+
+with scenarios
+
+// `account` and `route` are Ann's.
+data Scene { owner: TestClient, ann: TestClient, bob: TestClient, account: Text, route: Reply }
+
+// Ann has an open route and carries 15 flyers, and 85 are on hand.
+fn Scene.new() -> Scene {
+  (owner, ann, bob) = two_block_board()
+  Scene { owner, ann, bob, account: account_path(ann), route: ask_for_route(ann, minutes: 30) }
+}
+
+fn form(flyers: Int) -> Text { json.object().put("flyers", flyers).finish() }
+
+fn lose(walker: TestClient, flyers: Int) {
+  expect walker.post("{account_path(walker)}/losses", form(flyers)).status() == 200
+}
+
+fn find(walker: TestClient, flyers: Int) -> Reply {
+  walker.post("{account_path(walker)}/finds", form(flyers))
+}
+
+fn end(walker: TestClient, route: Reply) {
+  expect walker.post("{route_path(route)}/end", "").status() == 200
+}
+
+test "a find moves flyers from lost to carried, and changes nothing else" {
+  with_server(() => {
+    Scene { owner, ann, route, .. } = Scene()
+    blocks = owner.get("/blocks")
+    lose(ann, 10)
+    found = find(ann, 4)
+    expect found.status() == 200
+    expect found.json_at("flyers")
+      == `{"issued":15,"delivered":0,"returned":0,"lost":6,"carried":9}`
+    expect found.json_at("cents") == `{"earned":0,"paid":0,"owed":0}`
+    if each(false, true) {
+      kill()
+      start([])
+    }
+
+    expect ann.get("/me").body == found.body
+    expect owner.get("/board").json_at("flyers")
+      == `{"received":100,"on_hand":85,"scrapped":0,`
+        + `"issued":15,"delivered":0,"returned":0,"lost":6,"carried":9}`
+    expect ann.get(route_path(route)).body == route.body
+    expect owner.get("/blocks").body == blocks.body
+  })
+}
+
+test "found flyers can be delivered for pay" {
+  with_server(() => {
+    Scene { ann, route, .. } = Scene()
+    lose(ann, 15)
+    expect refusal(report(ann, route, "ab left")) == "409 not_carried"
+    expect find(ann, 6).status() == 200
+    expect report(ann, route, "ab left").status() == 200
+    expect flyers_of(ann) == `{"issued":15,"delivered":6,"returned":0,"lost":9,"carried":0}`
+    expect ann.get("/me").int_at("cents.earned") == 60
+  })
+}
+
+test "a find can cover several losses, and counts toward the next route" {
+  with_server(() => {
+    Scene { owner, ann, route, .. } = Scene()
+    for flyers in [7, 8] { lose(ann, flyers) }
+    end(ann, route)
+    expect find(ann, 15).status() == 200
+    expect ask_for_route(ann, minutes: 30).int_at("flyers") == 15
+    expect ann.get("/me").int_at("flyers.issued") == 15
+    expect owner.get("/board").int_at("flyers.on_hand") == 85
+  })
+}
+
+test "a refused find changes nothing, and a repeated one counts once" {
+  with_server(() => {
+    Scene { ann, bob, account, .. } = Scene()
+    lose(ann, 5)
+    for flyers in [6, 1_000_000] { expect refusal(find(ann, flyers)) == "409 not_lost" }
+    for body in [form(0), form(-1), form(1_000_001), `{"flyers":1.5}`, `{}`] {
+      expect ann.post("{account}/finds", body).status() == 400
+    }
+
+    for other in [bob, sign_up("di")] {
+      expect other.post("{account}/finds", form(1)).status() == 404
+    }
+
+    expect anonymous().post("{account}/finds", form(1)).status() == 401
+    expect refusal(find(bob, 1)) == "409 not_lost"
+    expect flyers_of(ann) == `{"issued":15,"delivered":0,"returned":0,"lost":5,"carried":10}`
+
+    keyed = ann.with_header("idempotency-key", "bus")
+    for _ in 0..2 {
+      expect keyed.post("{account}/finds", form(3)).status() == 200
+    }
+
+    expect flyers_of(ann) == `{"issued":15,"delivered":0,"returned":0,"lost":2,"carried":13}`
+    expect refusal(find(ann, 3)) == "409 not_lost"
+  })
+}
+
+test "a dismissed walker and the owner can both report a find, which can then be returned" {
+  with_server(() => {
+    Scene { owner, ann, account, .. } = Scene()
+    lose(ann, 15)
+    expect owner.post("{account}/dismiss", "").status() == 200
+    expect find(ann, 10).status() == 200
+    expect owner.post("/walkers/nobody/finds", form(5)).status() == 404
+    expect owner.post("{account}/finds", form(5)).status() == 200
+    expect owner.post("{account}/returns", form(15)).status() == 200
+    expect flyers_of(ann) == `{"issued":15,"delivered":0,"returned":15,"lost":0,"carried":0}`
+    expect owner.get("/board").int_at("flyers.on_hand") == 100
+  })
+}
+
+test "a bag that its walker and the owner report at once is found once" {
+  with_server(() => {
+    Scene { owner, ann, account, .. } = Scene()
+    lose(ann, 10)
+    replies = simulate(
+      only: [],
+      () => tasks.map([ann, owner], client => client.post("{account}/finds", form(10))),
+    )
+
+    expect replies.map(reply => reply.status()).sorted() == [200, 409]
+    expect flyers_of(ann) == `{"issued":15,"delivered":0,"returned":0,"lost":0,"carried":15}`
+  })
+}
