@@ -97,6 +97,9 @@ pub data Walker {
   is_hired: Bool = true,
   flyers: Ledger = Ledger(),
   wages: Wages = Wages(),
+
+  // How many of their lost flyers are of an old print.
+  old_losses: Size = 0,
 }
 
 // `received` is every flyer that the bakery has had, and `on_hand` is those that are there now.
@@ -436,6 +439,20 @@ pub State is saved_state.Stored {
       changes_print_rightly,
     )
     proved require kept_print
+
+    writes_off = not (is_start and mailing.new_flyer)
+      or walkers.all().values().all(walker => walker.old_losses == walker.flyers.lost)
+    kept_write_off = tx.keeps_rule("a new flyer makes every loss an old one", writes_off)
+    proved require kept_write_off
+
+    stays_lost = walkers.all_changes(before.walkers, (_, was, now) => {
+      (a, b) = (was else return true, now else return false)
+      is_start and mailing.new_flyer
+        or b.old_losses == a.old_losses and b.flyers.lost >= min(a.flyers.lost, a.old_losses)
+    })
+
+    kept_old_losses = tx.keeps_rule("lost flyers of an old print stay lost", stays_lost)
+    proved require kept_old_losses
 
     same_print =
       coverage.all_new_reports(before, after, (route, _, _) => route.mailing >= mailing.flyer_since)

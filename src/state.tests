@@ -599,6 +599,23 @@ test "a new flyer scraps all of the old one, and nothing else does" {
   }) == rule
 }
 
+test "a new flyer makes every loss an old one" {
+  expect broken_from(with_loss(), "owner", state => {
+    start_with_new_flyer(edit state)
+    _ = state.walkers.update("ann", ann => ann.old_losses = each(9, 11))
+  }) == "a new flyer makes every loss an old one"
+}
+
+test "lost flyers of an old print stay lost" {
+  var before = with_loss()
+  start_with_new_flyer(edit before)
+  expect broken_from(before, "owner", state => {
+    _ = state.walkers.update("ann", ann => {
+      if each(true, false) { ann.flyers.find(1) } else { ann.old_losses = 9 }
+    })
+  }) == "lost flyers of an old print stay lost"
+}
+
 test "a route with an old flyer takes no report" {
   var before = with_route(:ended)
   start_next(edit before)

@@ -27,9 +27,17 @@ pub fn record_loss(edit state: State, walker_id: Str, flyers: Size) -> Walker {
   walker
 }
 
+// A found flyer can go out on the next route, so it has to be of the current print.
 pub fn record_find(edit state: State, walker_id: Str, flyers: Size) -> Walker {
   var walker = error.found(state.walkers.get(walker_id))
   walker.flyers.find(flyers)
+  if walker.flyers.lost < walker.old_losses {
+    fail error.conflict(
+      "{walker.old_losses} of the lost flyers count as an old print",
+      code: "old_flyer",
+    )
+  }
+
   state.walkers.put(walker_id, walker)
   walker
 }
@@ -45,4 +53,7 @@ pub fn scrap(edit state: State) {
 
   state.stock.scrapped += state.stock.on_hand
   state.stock.on_hand = 0
+  for (id, walker) in state.walkers.all().to_list() {
+    state.walkers.put(id, Walker { ..walker, old_losses: walker.flyers.lost })
+  }
 }

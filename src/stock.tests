@@ -2,8 +2,8 @@ import json
 import tasks
 import server/scenarios { Reply, TestClient, anonymous, kill, start }
 import ./scenes {
-  account_path, ask_for_route, flyers_of, refusal, report, route_path, sign_up, two_block_board,
-  with_server,
+  account_path, ask_for_route, flyers_of, refusal, report, route_path, sign_up, start_mailing,
+  two_block_board, with_server,
 }
 
 with scenarios
@@ -131,5 +131,81 @@ test "a bag that its walker and the owner report at once is found once" {
 
     expect replies.map(reply => reply.status()).sorted() == [200, 409]
     expect flyers_of(ann) == `{"issued":15,"delivered":0,"returned":0,"lost":0,"carried":15}`
+  })
+}
+
+const new_flyer = `{"name":"Easter","new_flyer":true}`
+
+fn change_print(owner: TestClient) {
+  expect start_mailing(owner, new_flyer).status() == 201
+  expect owner.post("/stock", form(50)).status() == 200
+}
+
+test "a loss can be found in a later mailing that has the same flyer" {
+  with_server(() => {
+    Scene { owner, ann, route, .. } = Scene()
+    lose(ann, 15)
+    end(ann, route)
+    expect start_mailing(owner).status() == 201
+    expect find(ann, 15).int_at("flyers.carried") == 15
+  })
+}
+
+test "nobody can find flyers that were lost before a new flyer" {
+  with_server(() => {
+    Scene { owner, ann, account, route, .. } = Scene()
+    lose(ann, 15)
+    end(ann, route)
+    change_print(owner)
+    if each(false, true) {
+      expect start_mailing(owner).status() == 201
+      kill()
+      start([])
+    }
+
+    for client in [ann, owner] {
+      expect refusal(client.post("{account}/finds", form(1))) == "409 old_flyer"
+    }
+
+    expect refusal(find(ann, 16)) == "409 not_lost"
+    expect flyers_of(ann) == `{"issued":15,"delivered":0,"returned":0,"lost":15,"carried":0}`
+  })
+}
+
+test "a walker who lost both prints can find just the new one, until it's replaced too" {
+  with_server(() => {
+    Scene { owner, ann, route, .. } = Scene()
+    lose(ann, 15)
+    end(ann, route)
+    change_print(owner)
+    end(ann, ask_for_route(ann))
+    lose(ann, 4)
+    expect refusal(find(ann, 5)) == "409 old_flyer"
+    expect find(ann, 4).int_at("flyers.carried") == 15
+
+    lose(ann, 15)
+    change_print(owner)
+    expect refusal(find(ann, 1)) == "409 old_flyer"
+  })
+}
+
+test "of a find and a new flyer that come at once, just one is accepted" {
+  with_server(() => {
+    Scene { owner, ann, account, route, .. } = Scene()
+    lose(ann, 15)
+    end(ann, route)
+    (found, started) = simulate(
+      only: [],
+      () => tasks.all(
+        () => ann.post("{account}/finds", form(15)),
+        () => start_mailing(owner, new_flyer),
+      ),
+    )
+
+    if found.status() == 200 {
+      expect refusal(started) == "409 still_carried"
+    } else {
+      expect refusal(found) == "409 old_flyer" and started.status() == 201
+    }
   })
 }
