@@ -1,14 +1,17 @@
 // Runs the server on data that it would no longer save.
+import error
 import server/rules
 import server/saved_state { Tx }
 import server/scenarios { run_command, start }
 import server/store
+import ./flyers { Ledger }
 import ./loops { Drop, Loop, Outing, Step }
 import ./main
-import ./pay { CentsPerFlyer, Terms }
-import ./routes { Delivered, Report, Status }
-import ./state { Walker }
+import ./pay { CentsPerFlyer, Terms, Wages }
+import ./routes { Delivered, Report, Route, Status }
+import ./state { State, Walker }
 import ./scenes { log_in_owner, owner_settings, start_mailing }
+import ./stock
 import ./streets { Block, Corner, Survey }
 
 data OlderRoute {
@@ -21,13 +24,20 @@ data OlderRoute {
   delivered: Delivered = 0,
 }
 
+data OlderWalker {
+  name: Text,
+  is_hired: Bool = true,
+  flyers: Ledger = Ledger(),
+  wages: Wages = Wages(),
+}
+
 data OlderStock { received: Int = 0, on_hand: Size = 0 }
 
-// The data as it was before there were mailings, without today's rules.
+// The data as it was before there were mailings or finds, without today's rules.
 type OlderState {
   corners: store.Table<Text, Corner> = store.Table(),
   blocks: store.Table<Text, Block> = store.Table(),
-  walkers: store.Table<Text, Walker> = store.Table(),
+  walkers: store.Table<Text, OlderWalker> = store.Table(),
   routes: store.Table<Text, OlderRoute> = store.Table(),
   stock: OlderStock = OlderStock {},
 }
@@ -74,7 +84,7 @@ fn save_work() {
       state.blocks.put("ab", ab)
       state.stock = OlderStock { received: 100, on_hand: 95 }
 
-      var ann = Walker { name: "ann" }
+      var ann = OlderWalker { name: "ann" }
       ann.flyers.issue(5)
       ann.flyers.take_out(2, :delivered)
       ann.wages.earn(20)
@@ -89,6 +99,27 @@ fn save_work() {
   }
 }
 
+// Ann has lost 10 of her 15 flyers.
+fn save_loss() {
+  with saved_state.Store = database.open() {
+    database.change(rules.no_caller(), (state, _) => {
+      state.stock = OlderStock { received: 100, on_hand: 85 }
+      var ann = OlderWalker { name: "ann" }
+      ann.flyers.issue(15)
+      ann.flyers.take_out(10, :lost)
+      state.walkers.put("ann", ann)
+    })
+  }
+}
+
+fn save(what: Str) {
+  match what {
+    "ring" => save_ring()
+    "loss" => save_loss()
+    else => save_work()
+  }
+}
+
 // The map starts with the block aa, which runs from corner a to corner a. It's 100 metres long,
 // with three mailboxes on its left and two on its right.
 pub fn with_saved_ring(scene: fn()) { with_saved("ring", scene) }
@@ -99,7 +130,7 @@ fn with_saved(what: Str, scene: fn()) {
     autostart: false,
     settings: owner_settings,
     other_programs: name => {
-      (if name == "ring" { save_ring() } else { save_work() }) catch _ { return 1 }
+      save(name) catch _ { return 1 }
       0
     },
     () => {
@@ -130,4 +161,53 @@ test "data from before there were mailings is the first mailing" with scenarios 
     first = owner.get("/mailings/1")
     expect first.int_at("mailboxes.delivered") == 4 and first.int_at("cents_earned") == 40
   })
+}
+
+test "a loss from before there were finds can be found" with scenarios {
+  with_saved("loss", () => {
+    owner = log_in_owner()
+    expect owner.get("/board").json_at("flyers")
+      == `{"received":100,"on_hand":85,"scrapped":0,`
+        + `"issued":15,"delivered":0,"returned":0,"lost":10,"carried":5}`
+    expect owner.post("/walkers/ann/finds", `{"flyers":10}`).json_at("flyers")
+      == `{"issued":15,"delivered":0,"returned":0,"lost":0,"carried":15}`
+  })
+}
+
+// Mailing 2 had a new flyer, and mailing 3 is running. Ann has had a route in each of `mailings`,
+// and on each she delivered two flyers and lost three.
+fn with_undated_losses(mailings: [Int]) -> State {
+  var state = State {}, ann = Walker { name: "ann" }
+  state.mailing.number = 3
+  state.mailing.flyer_since = 2
+  OlderRoute { walk, cents_per_flyer, issued_at, .. } = route_along_ab(Moment.epoch())
+  route = Route { walker: "bo", walk, cents_per_flyer, issued_at, status: :ended }
+  state.routes.put("another's", route)
+  for index, mailing in mailings {
+    state.routes.put("r{index}", Route { ..route, walker: "ann", delivered: 2, mailing })
+    ann.flyers.issue(5)
+    ann.flyers.take_out(2, :delivered)
+    ann.flyers.take_out(3, :lost)
+  }
+
+  state.walkers.put("ann", ann)
+  state
+}
+
+test "undated losses are of the old print, as far as its routes left flyers undelivered" {
+  (first, second, findable) = each((1, 1, 0), (1, 2, 3), (2, 3, 6))
+  var state = with_undated_losses([first, second])
+  for _ in 0..findable { _ = stock.record_find(edit state, "ann", 1) }
+  if findable < 6 {
+    expect stock.record_find(edit state, "ann", 1) fails error.Error { code: "old_flyer", .. }
+  }
+}
+
+test "a loss that follows undated ones can be found, however much old routes left undelivered" {
+  var state = with_undated_losses([1])
+  _ = state.routes.update("another's", route => route.walker = "ann")
+  _ = state.walkers.update("ann", ann => ann.flyers.issue(4))
+  _ = stock.record_loss(edit state, "ann", 4)
+  expect stock.record_find(edit state, "ann", 5) fails error.Error { code: "old_flyer", .. }
+  expect stock.record_find(edit state, "ann", 4).flyers.lost == 3
 }

@@ -98,8 +98,9 @@ pub data Walker {
   flyers: Ledger = Ledger(),
   wages: Wages = Wages(),
 
-  // How many of their lost flyers are of an old print.
-  old_losses: Size = 0,
+  // How many of their lost flyers are of an old print. That's first counted at a loss, a find or a
+  // new flyer.
+  old_losses: Size? = none,
 }
 
 // `received` is every flyer that the bakery has had, and `on_hand` is those that are there now.
@@ -447,8 +448,9 @@ pub State is saved_state.Stored {
 
     stays_lost = walkers.all_changes(before.walkers, (_, was, now) => {
       (a, b) = (was else return true, now else return false)
-      is_start and mailing.new_flyer
-        or b.old_losses == a.old_losses and b.flyers.lost >= min(a.flyers.lost, a.old_losses)
+      if is_start and mailing.new_flyer { return true }
+      count = (a.old_losses else b.old_losses) else return b.flyers.lost == a.flyers.lost
+      b.old_losses == count and b.flyers.lost >= min(a.flyers.lost, count)
     })
 
     kept_old_losses = tx.keeps_rule("lost flyers of an old print stay lost", stays_lost)

@@ -611,8 +611,17 @@ test "lost flyers of an old print stay lost" {
   start_with_new_flyer(edit before)
   expect broken_from(before, "owner", state => {
     _ = state.walkers.update("ann", ann => {
-      if each(true, false) { ann.flyers.find(1) } else { ann.old_losses = 9 }
+      if each(true, false) { ann.flyers.find(1) } else { ann.old_losses = each(some(9), none) }
     })
+  }) == "lost flyers of an old print stay lost"
+}
+
+test "nothing is found until a walker's old losses have been counted" {
+  var before = with_loss()
+  _ = before.walkers.update("ann", ann => ann.old_losses = none)
+  expect broken_from(before, "ann", find_one) is none
+  expect broken_from(before, "ann", state => {
+    _ = state.walkers.update("ann", ann => ann.flyers.find(1))
   }) == "lost flyers of an old print stay lost"
 }
 

@@ -20,8 +20,26 @@ pub fn take_back(edit state: State, walker_id: Str, flyers: Size) -> Walker {
   walker
 }
 
+// Losses that were saved before there were finds have no date. So that no old print is found, they
+// count as old up to as many as the walker's routes of old prints left undelivered.
+fn count_old_losses(state: State, walker_id: Str, walker: Walker) -> Size {
+  if walker.old_losses is some(count) { return count }
+  if walker.flyers.lost == 0 or state.mailing.flyer_since == 1 { return 0 }
+
+  var undelivered = 0
+  for row in state.routes.all_with_key(it => it.walker, walker_id) {
+    route = row.value()
+    if route.mailing >= state.mailing.flyer_since { continue }
+    undelivered += route.walk.flyers() - route.delivered
+    if undelivered >= walker.flyers.lost { return walker.flyers.lost }
+  }
+
+  undelivered
+}
+
 pub fn record_loss(edit state: State, walker_id: Str, flyers: Size) -> Walker {
   var walker = error.found(state.walkers.get(walker_id))
+  walker.old_losses = count_old_losses(state, walker_id, walker)
   walker.flyers.take_out(flyers, :lost)
   state.walkers.put(walker_id, walker)
   walker
@@ -30,14 +48,13 @@ pub fn record_loss(edit state: State, walker_id: Str, flyers: Size) -> Walker {
 // A found flyer can go out on the next route, so it has to be of the current print.
 pub fn record_find(edit state: State, walker_id: Str, flyers: Size) -> Walker {
   var walker = error.found(state.walkers.get(walker_id))
+  old_losses = count_old_losses(state, walker_id, walker)
   walker.flyers.find(flyers)
-  if walker.flyers.lost < walker.old_losses {
-    fail error.conflict(
-      "{walker.old_losses} of the lost flyers count as an old print",
-      code: "old_flyer",
-    )
+  if walker.flyers.lost < old_losses {
+    fail error.conflict("{old_losses} of the lost flyers count as an old print", code: "old_flyer")
   }
 
+  walker.old_losses = old_losses
   state.walkers.put(walker_id, walker)
   walker
 }
