@@ -51,6 +51,7 @@ pub data Account {
   delivered: Int = 0,
   returned: Int = 0,
   lost: Int = 0,
+  findable: Int = 0,  // the lost flyers that are of the current print
   earned: Int = 0,
   paid: Int = 0,
 }
@@ -90,6 +91,7 @@ pub fn Board.start_mailing(edit self, next: NextMailing) -> Text {
     if @accounts.any(account => account.carried() > 0) { return "still_carried" }
     @scrapped += @on_hand()
     for edit route in @routes { route.has_old_flyer = true }
+    for edit account in @accounts { account.findable = 0 }
   }
 
   @closed.push(ClosedMailing { blocks: @blocks, mailboxes: @mailboxes_of(@mailing()) })
@@ -331,6 +333,15 @@ pub fn Board.add_stock(edit self, flyers: Int) -> Text {
 pub fn Board.lose(edit self, walker: Int, flyers: Int) -> Text {
   if flyers > @accounts[walker].carried() { return "not_carried" }
   @accounts[walker].lost += flyers
+  @accounts[walker].findable += flyers
+  "ok"
+}
+
+pub fn Board.find(edit self, walker: Int, flyers: Int) -> Text {
+  if flyers > @accounts[walker].lost { return "not_lost" }
+  if flyers > @accounts[walker].findable { return "old_flyer" }
+  @accounts[walker].lost -= flyers
+  @accounts[walker].findable -= flyers
   "ok"
 }
 

@@ -12,7 +12,7 @@ with scenarios
 const names: List<Text> = ["ann", "bo", "cy"]
 const corners: List<Text> = ["a", "b", "c", "d", "e"]
 const block_ids: List<Text> = ["aa", "k1", "k2", "k3", "k4", "k5", "k6", "k7", "k8", "k9"]
-const steps_in_a_run = 180
+const steps_in_a_run = 195
 
 // `seen` has each kind of request with each answer that it has had, as in "ask no_work".
 type Run {
@@ -56,6 +56,9 @@ test "drawn runs meet each answer that rerouting can give" {
     "report expired too_late",
     "report expired ok",
     "report expired rerouted",
+    "find ok",
+    "find not_lost",
+    "find old_flyer",
     "retry ok",
     "survey in_use",
     "survey same_corner",
@@ -113,7 +116,7 @@ fn Run.new(seed: u32) -> Run {
 
 fn Run.take_step(edit self, starts_mailings: Bool) {
   walker = @rng.below(names.size)
-  match @rng.below(if starts_mailings { 25 } else { 24 }) {
+  match @rng.below(if starts_mailings { 27 } else { 26 }) {
     0..=4 => {
       corner = @any_corner()
       _ = @ask(walker, Asking { corner, minutes: 1 + @rng.below(30), bag: 1 + @rng.below(30) })
@@ -126,6 +129,8 @@ fn Run.take_step(edit self, starts_mailings: Bool) {
     21 => @change_account(walker)
     22 => @add_stock(@rng.below(50) - 15)
     23 => @change_board(walker)
+    24 => @lose(walker, 1 + @rng.below(6))
+    25 => @find_any(walker)
     else => @start_any_mailing()
   }
 }
@@ -239,11 +244,27 @@ fn Run.start_any_mailing(edit self) {
 
   if next.new_flyer and @rng.below(2) == 0 {
     for walker, account in copy @board.accounts {
-      if account.carried() > 0 { @hand_back(walker, account.carried()) }
+      flyers = account.carried()
+      if flyers == 0 { continue }
+      if @rng.below(2) == 0 { @lose(walker, flyers) } else { @hand_back(walker, flyers) }
     }
   }
 
   @agree("start", @owner.post("/mailings", json.encode(next)), @board.start_mailing(next))
+}
+
+fn Run.lose(edit self, walker: Int, flyers: Int) {
+  client = @walkers[walker]
+  reply = client.post("{account_path(client)}/losses", amount("flyers", flyers))
+  @agree("loss", reply, @board.lose(walker, flyers))
+}
+
+// This may be for one more than was lost.
+fn Run.find_any(edit self, walker: Int) {
+  flyers = 1 + @rng.below(@board.accounts[walker].lost + 1)
+  client = if @rng.below(3) == 0 { @owner } else { @walkers[walker] }
+  reply = client.post("{account_path(@walkers[walker])}/finds", amount("flyers", flyers))
+  @agree("find", reply, @board.find(walker, flyers))
 }
 
 fn Run.hand_back(edit self, walker: Int, flyers: Int) {
@@ -260,9 +281,9 @@ fn amount(unit: Str, count: Int) -> Text { json.object().put(unit, count).finish
 fn Run.change_account(edit self, walker: Int) {
   path = account_path(@walkers[walker])
   count = 1 + @rng.below(12)
-  (flyers, cents) = (amount("flyers", count), amount("cents", count))
+  cents = amount("cents", count)
   match @rng.below(3) {
-    0 => @agree("loss", @walkers[walker].post("{path}/losses", flyers), @board.lose(walker, count))
+    0 => @lose(walker, count)
     1 => @hand_back(walker, count)
     else => @agree("payment", @owner.post("{path}/payments", cents), @board.pay(walker, count))
   }
