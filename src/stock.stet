@@ -47,6 +47,16 @@ pub fn record_loss(edit state: State, walker_id: Str, flyers: Size) -> Walker {
 
 // A found flyer can go out on the next route, so it has to be of the current print.
 pub fn record_find(edit state: State, walker_id: Str, flyers: Size) -> Walker {
+  claim if succeeds {
+    (old state).walkers.row(walker_id) is some(was)
+      and state.walkers.row(walker_id) is some(now)
+      and flyers <= was.flyers.lost
+      and now.flyers.lost == was.flyers.lost - flyers
+      and now.flyers.carried == was.flyers.carried + flyers
+      and now.flyers.delivered == was.flyers.delivered
+      and now.flyers.returned == was.flyers.returned
+  }
+
   var walker = error.found(state.walkers.get(walker_id))
   old_losses = count_old_losses(state, walker_id, walker)
   walker.flyers.find(flyers)
@@ -70,7 +80,28 @@ pub fn scrap(edit state: State) {
 
   state.stock.scrapped += state.stock.on_hand
   state.stock.on_hand = 0
-  for (id, walker) in state.walkers.all().to_list() {
-    state.walkers.put(id, Walker { ..walker, old_losses: walker.flyers.lost })
+  mark_losses_old(edit state)
+}
+
+fn mark_losses_old(edit state: State) {
+  claim every id: Text {
+    state.walkers.row(id)?.flyers == (old state).walkers.row(id)?.flyers
   }
+
+  claim every id: Text { has_only_old_losses(state, id) }
+
+  ids = state.walkers.all().keys()
+  for done, id in ids {
+    invariant every other: Text {
+      state.walkers.row(other)?.flyers == (old state).walkers.row(other)?.flyers
+    }
+
+    invariant every i in 0..done { has_only_old_losses(state, ids[i]) }
+
+    _ = state.walkers.update(id, walker => walker.old_losses = walker.flyers.lost)
+  }
+}
+
+spec fn has_only_old_losses(state: State, id: Text) -> Bool {
+  if state.walkers.row(id) is some(walker) { walker.old_losses == walker.flyers.lost }
 }
