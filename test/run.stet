@@ -154,6 +154,14 @@ fn work(walker: web.Client) -> List<Text> {
   served
 }
 
+// `check_board` fails if any of these stay lost.
+fn lose_and_find(walker: web.Client, flyers: Int) {
+  id = walker.get_json<Account>("/me").id
+  form = json.object().put("flyers", flyers).finish()
+  _ = walker.post("/walkers/{id}/losses", :json(form))
+  _ = walker.post("/walkers/{id}/finds", :json(form))
+}
+
 // Scenes don't use real hashes, so this does.
 fn use_longest_passwords(owner: web.Client, walker: web.Client) {
   Account { id, name } = walker.get_json<Account>("/me")
@@ -255,6 +263,7 @@ fn main() {
 
   late = ask(walkers[1], 720, 5_000)
   end(walkers[1], late)
+  lose_and_find(walkers[1], late.flyers)
   time_starts(owner)
   for step in late.steps { served.append(report(walkers[1], late, step)) }
   mailings = checked_mailings(owner, served)
