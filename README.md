@@ -51,6 +51,7 @@ call $owner POST /mailings '{"name":"Easter"}'
 | `POST /walkers/:id/password` `{password}` | owner | Sets a walker's password, and ends their sessions. She can then sign in as them, until they change it |
 | `GET /me`, `/walkers/:id` | own | A walker's flyers and pay |
 | `POST /walkers/:id/losses` `{flyers}` | own | Reports flyers lost |
+| `POST /walkers/:id/finds` `{flyers}` | own | Puts lost flyers back in the walker's bag |
 | `POST /walkers/:id/returns` `{flyers}`, `/walkers/:id/payments` `{cents}` | owner | Records flyers handed back, or money paid |
 | `POST /routes` `{corner, minutes, bag}` | hired walker | Plans a loop, holds its sides and issues its flyers |
 | `GET /routes`, `/routes/:id` | own | `/routes?status=` takes `open`, `finished`, `ended` or `expired`, and `?mailing=` takes a number |
@@ -78,6 +79,10 @@ other blocks show `in_mailing` false and nothing waiting, and routes only walk a
 `flyers.scrapped`, and no earlier route can be reported after that (409 `old_flyer`), so get late
 reports in before you take the flyers back.
 
+A find moves flyers from a walker's `lost` back to their `carried`, up to as many as they've lost
+(409 `not_lost`). Those that were lost before a new flyer can't be found (409 `old_flyer`), or the
+old print would go out again. So report finds, and take those flyers back, before you start one.
+
 A list is `{items, next}`, and takes `?limit=` and `?from=NEXT`. A refusal is `{error, message}`. A
 write that's repeated with the same `Idempotency-Key` header is done only once.
 
@@ -101,6 +106,9 @@ a route's expiry, but says nothing of what was saved before the rule was added.
   its name and its list of blocks are fixed while it runs.
 - A mailing with a new flyer starts with none on hand or in any bag, and no earlier route is ever
   reported again. Just the stock that was on hand is scrapped, and nothing else scraps a flyer.
+- The flyers that a walker has lost when a new flyer starts stay lost for good.
+- A walker's `lost` is never below 0. A change that lowers it puts just that many flyers in their bag,
+  and leaves their pay as it was.
 - From 48 hours after a route's `expires_at`, by the server's clock, only the owner adds a report to
   it or changes what it has earned. Only she reports for a dismissed walker.
 - A route keeps its walker, mailing, walk and rate, a closed route stays closed, and a report stays
@@ -119,6 +127,8 @@ a route's expiry, but says nothing of what was saved before the rule was added.
 - The check for the team admits just the owner and hired walkers. That each endpoint makes the check
   is only tested.
 - A saved report has just the locked and missed mailboxes that its request named.
+- A find moves the number that it's given from `lost` to `carried`, and leaves the walker's other
+  flyers alone.
 - The sides that the planner is told to avoid are exactly those that are held or outside the
   mailing, so ending, expiry and a report each lift the hold.
 - A start leaves the map as it was, with every mailbox waiting, and the new mailing has just the
@@ -140,9 +150,11 @@ a route's expiry, but says nothing of what was saved before the rule was added.
 **Only tested:**
 - That valid requests are accepted, that a walker gets a route whenever a free mailbox is in reach,
   that a route expires an hour after its time or ends when its walker is dismissed, that a payment,
-  return, loss or change of stock has the amount in its request, and that the replies show what's
-  stored. Drawn runs of map changes, routes, reports, mailings, waits and restarts are compared with
-  a plain model, and each has to end with no mailbox left waiting.
+  return, loss, find or change of stock has the amount in its request, and that the replies show
+  what's stored. Drawn runs of map changes, routes, reports, finds, mailings, waits and restarts are
+  compared with a plain model, and each has to end with no mailbox left waiting.
+- That a find changes no route or mailbox, and the order of its refusals. Which losses count as an
+  old print, in data that had a new flyer before there were finds.
 - That the totals shown for each mailing are right, and add up to the walkers'. The order of a
   start's refusals, and that data from before there were mailings opens as mailing 1.
 - That a late report is accepted whenever NOTES.md says so, and the order of its refusals.
