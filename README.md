@@ -84,7 +84,7 @@ A find moves flyers from a walker's `lost` back to their `carried`, up to as man
 old print would go out again. So report finds, and take those flyers back, before you start one.
 
 A list is `{items, next}`, and takes `?limit=` and `?from=NEXT`. A refusal is `{error, message}`. A
-write that's repeated with the same `Idempotency-Key` header is done only once.
+write that's repeated within 24 hours with the same `Idempotency-Key` header is done only once.
 
 ## What's proved, checked and tested
 The proofs trust Stet's store and its sign-in. A rule for every endpoint covers each change, including
@@ -106,9 +106,10 @@ a route's expiry, but says nothing of what was saved before the rule was added.
   its name and its list of blocks are fixed while it runs.
 - A mailing with a new flyer starts with none on hand or in any bag, and no earlier route is ever
   reported again. Just the stock that was on hand is scrapped, and nothing else scraps a flyer.
-- The flyers that a walker has lost when a new flyer starts stay lost for good.
-- A walker's `lost` is never below 0. A change that lowers it puts just that many flyers in their bag,
-  and leaves their pay as it was.
+- A walker never finds more flyers than they've lost. Found flyers go into their bag, and a find
+  leaves their pay as it was.
+- Once a new flyer starts, a walker's `lost` never falls below what it was then. The board only
+  counts flyers, so if they've lost some of each print, it can't tell which ones turned up.
 - From 48 hours after a route's `expires_at`, by the server's clock, only the owner adds a report to
   it or changes what it has earned. Only she reports for a dismissed walker.
 - A route keeps its walker, mailing, walk and rate, a closed route stays closed, and a report stays
@@ -124,19 +125,18 @@ a route's expiry, but says nothing of what was saved before the rule was added.
 **Proved, for today's endpoints:**
 - Only a hired walker gets a route. They then carry just the flyers that it needs, or what they
   already had if that's more.
-- The check for the team admits just the owner and hired walkers. That each endpoint makes the check
-  is only tested.
+- The check for the team admits just the owner and hired walkers.
 - A saved report has just the locked and missed mailboxes that its request named.
 - A find moves the number that it's given from `lost` to `carried`, and leaves the walker's other
   flyers alone.
-- The sides that the planner is told to avoid are exactly those that are held or outside the
-  mailing, so ending, expiry and a report each lift the hold.
-- A start leaves the map as it was, with every mailbox waiting, and the new mailing has just the
-  blocks that were listed, or all if none were. The closing mailing keeps, just as it was on the map,
-  each block that one of its routes has yet to report.
-- Adding or changing another walker's route or account makes no difference to a walker's reads, or to
-  their refusals. For `GET /routes`, it's proved only that none of another's routes is made into an
-  item. These proofs are of the functions that the handlers call, and say nothing of timing.
+- The planner is barred from just the sides that are held or outside the mailing. So a side is free
+  again once it's reported, or its route ends or expires.
+- Starting a mailing leaves the map as it was, with every mailbox waiting. The new mailing has just
+  the blocks that were listed, or all if none were. The closed one keeps a copy of each block on the
+  map that may still get a late report.
+- What a walker reads doesn't depend on another walker's route or account, even when the read is
+  refused. Others' reports do show on the shared map. For `GET /routes`, it's proved only that nobody
+  else's route is listed. Nothing is proved about how long a reply takes.
 
 **Checked on every call, which saves nothing if the check fails:**
 - A route is unbroken, returns to its start, and fits the bag and the time. It's proved that no route
@@ -148,15 +148,18 @@ a route's expiry, but says nothing of what was saved before the rule was added.
 - No walker has two open routes. A block runs between real corners, and the map is within its quota.
 
 **Only tested:**
+- That the proved code is given what a request asked for, except for a new route or a report. That
+  covers the amount of a payment, return, loss, find or change of stock, the rate and the pace, a
+  block's details, and a mailing's `blocks` and `new_flyer`.
+- That each endpoint for the team checks its caller, and that the replies show what's stored.
 - That valid requests are accepted, that a walker gets a route whenever a free mailbox is in reach,
-  that a route expires an hour after its time or ends when its walker is dismissed, that a payment,
-  return, loss, find or change of stock has the amount in its request, and that the replies show
-  what's stored. Drawn runs of map changes, routes, reports, finds, mailings, waits and restarts are
-  compared with a plain model, and each has to end with no mailbox left waiting.
+  and that a route expires an hour after its time or ends when its walker is dismissed. Random runs of
+  map changes, routes, reports, finds, mailings, waits and restarts are compared with a plain model,
+  and each has to end with no mailbox left waiting.
 - That a find changes no route or mailbox, and the order of its refusals. Which losses count as an
   old print, in data that had a new flyer before there were finds.
-- That the totals shown for each mailing are right, and add up to the walkers'. The order of a
-  start's refusals, and that data from before there were mailings opens as mailing 1.
+- That the totals shown for each mailing are right, and add up to the walkers'. The order of the
+  refusals of `POST /mailings`, and that data from before there were mailings opens as mailing 1.
 - That a late report is accepted whenever NOTES.md says so, and the order of its refusals.
 - That a block which was saved with one corner at both ends is still routed and corrected.
 - That a new password meets the rules of `/join`, that only the owner sets a walker's, and that she
