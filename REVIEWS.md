@@ -17,6 +17,7 @@ All on the built server, but for the repeat in item 6, which was on a simulated 
 - Eight maps at the quota, among them a chain, a star, a ring and 5,000 blocks between two corners.
   The longest route had 8,660 steps, and no request that was timed took over 0.6 s.
 - 2,935 routes on small maps, each compared with a trip to one block and back.
+- A route left to expire in real time, with the server up and with it down, and then reported late.
 
 ### For the owner to decide
 Each of these could hurt someone. All but the last are as NOTES.md or README.md says.
