@@ -1,6 +1,8 @@
-import server/scenarios
+import json
+import server/scenarios { kill, start }
 import /src/scenes {
-  account_path, ask_for_route, hired, log_in_owner, open_board, refusal, report, with_server,
+  account_path, ask_for_route, hired, log_in_owner, open_board, refusal, report, two_block_board,
+  with_server,
 }
 
 with scenarios
@@ -22,6 +24,42 @@ test "walkers can read the owner's terms" {
     expect owner.put("/terms", `{"cents_per_flyer":12}`).status() == 200
     expect ann.get("/terms").body
       == `{"cents_per_flyer":12,"seconds_per_km":800,"seconds_per_mailbox":20}`
+  })
+}
+
+fn terms(cents: Int, per_km: Int, per_mailbox: Int) -> Text {
+  json.object()
+    .put("cents_per_flyer", cents)
+    .put("seconds_per_km", per_km)
+    .put("seconds_per_mailbox", per_mailbox)
+    .finish()
+}
+
+test "a pace figure that's left out stays as it was" {
+  with_server(() => {
+    (owner, ann, _) = two_block_board()
+    expect owner.get("/terms").body == terms(10, 800, 20)
+    expect owner.put("/terms", terms(10, 1_200, 60)).status() == 200
+    kill()
+    start([])
+
+    expect owner.put("/terms", `{"cents_per_flyer":12}`).body == terms(12, 1_200, 60)
+    expect owner.get("/terms").body == terms(12, 1_200, 60)
+    route = ask_for_route(ann, minutes: 10)
+    expect ["flyers", "metres", "cents_per_flyer"].map(name => route.int_at(name)) == [6, 200, 12]
+
+    expect owner.put("/terms", `{"cents_per_flyer":12,"seconds_per_mailbox":0}`).body
+      == terms(12, 1_200, 0)
+    for form in [
+      `{"seconds_per_km":900}`,
+      `{"cents_per_flyer":9,"seconds_per_km":null}`,
+      `{"cents_per_flyer":9,"seconds_per_mailbox":null}`,
+      `{"cents_per_flyer":9,"seconds_per_km":0}`,
+    ] {
+      expect owner.put("/terms", form).status() == 400
+    }
+
+    expect owner.get("/terms").body == terms(12, 1_200, 0)
   })
 }
 
