@@ -8,6 +8,12 @@ pub type Status = open | finished | ended | expired
 
 pub data Survey is Json { street: Text, from: Text, to: Text, metres: Int, left: Int, right: Int }
 pub data Terms is Json { cents_per_flyer: Int, seconds_per_km: Int, seconds_per_mailbox: Int }
+pub data Offer is Json {
+  cents_per_flyer: Int,
+  seconds_per_km: Int? = none,
+  seconds_per_mailbox: Int? = none,
+}
+
 pub data Asking is Json { corner: Text, minutes: Int, bag: Int }
 pub data Visit is Json { block: Text, side: Hand, locked: List<Int> = [], missed: List<Int> = [] }
 pub data NextMailing is Json { name: Text, blocks: List<Text>? = none, new_flyer: Bool = false }
@@ -62,8 +68,8 @@ pub fn Account.carried(self) -> Int { @issued - @delivered - @returned - @lost }
 pub data ClosedMailing { blocks: Map<Text, Survey>, mailboxes: List<Mailbox> }
 
 pub data Board {
-  terms: Terms,
   accounts: List<Account>,
+  terms: Terms = Terms { cents_per_flyer: 0, seconds_per_km: 800, seconds_per_mailbox: 20 },
   received: Int = 0,
   blocks: Map<Text, Survey> = Map(),
   mailboxes: List<Mailbox> = [],
@@ -322,6 +328,13 @@ pub fn Board.dismiss(edit self, walker: Int) {
   for edit route in @routes {
     if route.status is :open and route.walker == walker { route.status = :ended }
   }
+}
+
+pub fn Board.set_terms(edit self, offer: Offer) -> Text {
+  @terms.cents_per_flyer = offer.cents_per_flyer
+  if offer.seconds_per_km is some(seconds) { @terms.seconds_per_km = seconds }
+  if offer.seconds_per_mailbox is some(seconds) { @terms.seconds_per_mailbox = seconds }
+  "ok"
 }
 
 pub fn Board.add_stock(edit self, flyers: Int) -> Text {

@@ -3,7 +3,7 @@
 import json
 import random
 import server/scenarios { Reply, TestClient, kill, start, wait }
-import ./model { Account, Asking, Board, Hand, Mark, NextMailing, Step, Survey, Terms, Visit }
+import ./model { Account, Asking, Board, Hand, Mark, NextMailing, Offer, Step, Survey, Visit }
 import ./older_data { with_saved_ring }
 import ./scenes { account_path, hired, log_in, log_in_owner }
 
@@ -96,10 +96,7 @@ fn Run.new(seed: u32) -> Run {
     expect owner.put("/corners/{id}", `{"name":"A corner"}`).status() == 200
   }
 
-  terms = Terms { cents_per_flyer: 10, seconds_per_km: 800, seconds_per_mailbox: 20 }
-  expect owner.put("/terms", json.encode(terms)).status() == 200
-
-  board = Board { terms, accounts: names.map(_ => Account {}) }
+  board = Board { accounts: names.map(_ => Account {}) }
   var run = Run {
     rng: random.new(seed),
     owner,
@@ -107,6 +104,7 @@ fn Run.new(seed: u32) -> Run {
     board,
   }
 
+  run.set_any_terms()
   run.add_stock(40)
   ring = Survey { street: "Mill Lane", from: "a", to: "a", metres: 100, left: 3, right: 2 }
   run.board.save_block("aa", ring)
@@ -289,17 +287,16 @@ fn Run.change_account(edit self, walker: Int) {
   }
 }
 
+fn Run.set_any_terms(edit self) {
+  var offer = Offer { cents_per_flyer: @rng.below(20) }
+  if @rng.below(2) == 0 { offer.seconds_per_km = 400 + @rng.below(800) }
+  if @rng.below(2) == 0 { offer.seconds_per_mailbox = 15 * @rng.below(4) }
+  @agree("terms", @owner.put("/terms", json.encode(offer)), @board.set_terms(offer))
+}
+
 fn Run.change_board(edit self, walker: Int) {
   match @rng.below(4) {
-    0 => {
-      @board.terms = Terms {
-        cents_per_flyer: @rng.below(20),
-        seconds_per_km: 400 + @rng.below(800),
-        seconds_per_mailbox: 15 * @rng.below(4),
-      }
-
-      @agree("terms", @owner.put("/terms", json.encode(@board.terms)), "ok")
-    }
+    0 => @set_any_terms()
     1 => {
       @board.dismiss(walker)
       @agree("dismiss", @owner.post("{account_path(@walkers[walker])}/dismiss", ""), "ok")
@@ -346,6 +343,7 @@ fn Run.compare(edit self) {
 
   @board.expire(Clock.now())
 
+  expect @owner.get("/terms").body == json.encode(@board.terms)
   @compare_map()
   @compare_routes()
   @compare_mailings()
