@@ -29,6 +29,7 @@
 15. Once a mailing starts with a new flyer, the old print never goes out again. Short of that, a new
     mailing costs nobody their pay.
 16. I never find more flyers than I've lost, and a find earns nothing by itself.
+17. The owner's pace changes only when she gives a new one.
 
 ## Other rules
 - Anyone may join, but sees nothing until they're hired.
@@ -41,6 +42,7 @@
 - A new flyer needs every bag to be empty, even a dismissed walker's, and scraps the stock on hand.
   From then on, reports of all earlier routes get 409 `old_flyer`, after `too_late` and before
   `rerouted`.
+- `PUT /terms` always needs `cents_per_flyer`, and a null for a pace figure gets 400.
 - Pay is for delivered flyers only, so a locked gate and empty walking earn nothing.
 - The table in README.md is little enough empty walking.
 - A route's time is its metres and mailboxes at the owner's pace. Crossing a street takes no time,

@@ -42,7 +42,7 @@ call $owner POST /mailings '{"name":"Easter"}'
 | `PUT /blocks/:id` `{street, from, to, metres, left, right}`; `DELETE` | owner | The same for a block, with each side's number of mailboxes |
 | `GET /corners`, `/blocks`, `/blocks/:id` | team | The map, and its coverage in the current mailing. `/blocks?has=` takes `waiting`, `locked` or `delivered` |
 | `POST /blocks/:id/retry` | owner | Puts its locked gates back on the board |
-| `PUT /terms` `{cents_per_flyer, seconds_per_km, seconds_per_mailbox}` | owner | Sets the pay and the pace, which is 800 and 20 if left out. The team can `GET` it |
+| `PUT /terms` `{cents_per_flyer, seconds_per_km, seconds_per_mailbox}` | owner | Sets the pay and the pace. A pace figure that's left out stays as it was, and starts as 800 or 20. The team can `GET` it |
 | `POST /stock` `{flyers}` | owner | Adds printed flyers. A negative number corrects the count |
 | `GET /board` | owner | The current `mailing`'s mailboxes and sides, and the flyers and pay of all mailings |
 | `POST /mailings` `{name, blocks, new_flyer}` | owner | Closes the current mailing for good, and starts the next |
@@ -151,6 +151,7 @@ a route's expiry, but says nothing of what was saved before the rule was added.
 - That the proved code is given what a request asked for, except for a new route or a report. That
   covers the amount of a payment, return, loss, find or change of stock, the rate and the pace, a
   block's details, and a mailing's `blocks` and `new_flyer`.
+- That the pace changes only when the owner gives a new one.
 - That each endpoint for the team checks its caller, and that the replies show what's stored.
 - That valid requests are accepted, that a walker gets a route whenever a free mailbox is in reach,
   and that a route expires an hour after its time or ends when its walker is dismissed. Random runs of

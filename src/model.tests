@@ -8,6 +8,7 @@ pub type Status = open | finished | ended | expired
 
 pub data Survey is Json { street: Text, from: Text, to: Text, metres: Int, left: Int, right: Int }
 pub data Terms is Json { cents_per_flyer: Int, seconds_per_km: Int, seconds_per_mailbox: Int }
+
 pub data Offer is Json {
   cents_per_flyer: Int,
   seconds_per_km: Int? = none,

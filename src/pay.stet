@@ -6,7 +6,7 @@ import ./loops { Pace, SecondsPerKm, SecondsPerMailbox }
 
 pub type CentsPerFlyer = Int where 0 <= it <= 10_000
 
-// A route keeps the terms that it was issued under.
+// A route keeps the terms that it was issued under. The defaults are for the owner's first terms.
 pub data Terms is Json {
   cents_per_flyer: CentsPerFlyer,
   seconds_per_km: SecondsPerKm = 800,

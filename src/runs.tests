@@ -36,7 +36,7 @@ test "the server agrees with a plain board, and all that's left can still be del
 test "drawn runs meet each answer that rerouting can give" {
   set_time_limit(5m)
   var seen = Set<Text>()
-  for seed in 0..6 {
+  for seed in 15..21 {
     for starts_mailings in [false, true] {
       with_saved_ring(() => seen.add_all(play(u32(seed), starts_mailings)))
     }

@@ -4,7 +4,8 @@ import json { Json }
 import server/http { Request, Response, SignedIn, Staff }
 import server/verbs { Verbs }
 import /src/access { Viewer }
-import /src/pay { Terms }
+import /src/loops { SecondsPerKm, SecondsPerMailbox }
+import /src/pay { CentsPerFlyer, Terms }
 import /src/progress { Progress }
 import /src/state { State, database }
 import /src/stock
@@ -13,8 +14,6 @@ pub fn add_routes(edit router: http.Router<Text>) {
   router.read("GET /board", show_progress)
   router.write("POST /stock", add_stock)
   router.read("GET /terms", show_terms)
-
-  // allow(mass-assignment): every one of the terms is the owner's to set
   router.write("PUT /terms", set_terms)
 }
 
@@ -42,8 +41,24 @@ pub fn terms_for(state: State, viewer: Viewer) -> Terms {
   error.found(state.terms)
 }
 
-fn set_terms(owner: Staff<Text>, request: Request, terms: Terms) -> Response {
+data TermsForm {
+  cents_per_flyer: CentsPerFlyer,
+  seconds_per_km: SecondsPerKm?,
+  seconds_per_mailbox: SecondsPerMailbox?,
+}
+
+TermsForm is Json { null_is_none = false }
+
+fn set_terms(owner: Staff<Text>, request: Request, form: TermsForm) -> Response {
+  TermsForm { cents_per_flyer, seconds_per_km, seconds_per_mailbox } = form
   database.write(request, owner, (state, _) => {
+    current = state.terms else Terms { cents_per_flyer }
+    terms = Terms {
+      cents_per_flyer,
+      seconds_per_km: seconds_per_km else current.seconds_per_km,
+      seconds_per_mailbox: seconds_per_mailbox else current.seconds_per_mailbox,
+    }
+
     state.terms = terms
     http.json_of(200, terms)
   })
