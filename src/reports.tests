@@ -1,9 +1,9 @@
 import tasks
 import time
-import server/scenarios { TestClient, day, wait }
+import server/scenarios { TestClient, day, kill, move_clock, start, wait }
 import ./scenes {
-  account_path, ask_for_route, enter_block, flyers_of, hired, one_block_board, open_board, refusal,
-  report, route_path, sides_of, with_server,
+  account_path, ask_for_route, ended_route, enter_block, flyers_of, hired, one_block_board,
+  open_board, refusal, report, route_path, sides_of, start_mailing, two_block_board, with_server,
 }
 
 with scenarios
@@ -185,5 +185,74 @@ test "a walker hears that a report is too late before that its side has moved on
       expect refusal(report(ann, route, side)) == "409 too_late"
       expect refusal(report(owner, route, side)) == "409 rerouted"
     }
+  })
+}
+
+fn earned(walker: TestClient) -> Int { walker.get("/me").int_at("cents.earned") }
+
+test "once a later route has been given a side, only the owner reports it on an earlier one" {
+  with_server(() => {
+    (owner, ann, bob) = two_block_board()
+    (anns, bobs) = (ended_route(ann), ended_route(bob))
+    expect bobs.int_at("flyers") == 15
+    expect refusal(report(ann, anns, "ab left")) == "409 rerouted"
+    expect report(bob, bobs, "ab left").status() == 200
+    expect refusal(report(owner, anns, "ab left")) == "409 rerouted"
+    expect report(owner, anns, "ab right").status() == 200 and earned(ann) == 40
+
+    expect start_mailing(owner).status() == 201
+    kill()
+    start([])
+    expect refusal(report(ann, anns, "bc left")) == "409 rerouted"
+    expect report(bob, bobs, "bc left").status() == 200 and earned(bob) == 90
+  })
+}
+
+test "a walker's own later route counts too, but not one of another mailing" {
+  with_server(() => {
+    (owner, ann, bob) = two_block_board()
+    _ = owner.put("/terms", `{"cents_per_flyer":1000}`)
+    first = ask_for_route(ann, minutes: 30)
+    expect owner.post("{route_path(first)}/end", "").status() == 200
+    _ = owner.put("/terms", `{"cents_per_flyer":10}`)
+    second = ended_route(ann)
+    expect refusal(report(ann, first, "ab left")) == "409 rerouted"
+    expect report(ann, second, "ab left").status() == 200
+
+    expect start_mailing(owner).status() == 201
+    expect ended_route(bob).int_at("flyers") == 15
+    expect report(ann, second, "ab right").status() == 200 and earned(ann) == 100
+  })
+}
+
+test "a later route takes over just the sides that it serves, even in part or to no effect" {
+  with_server(() => {
+    (_, ann, bob) = two_block_board()
+    anns = ended_route(ann)
+    bobs = ask_for_route(bob, bag: 1)
+    [side] = sides_of(bobs) else panic("one flyer is for one side")
+    if each(true, false) {
+      wait(3h)
+    } else {
+      expect report(bob, bobs, side, missed: [1]).text_at("status") == "finished"
+    }
+
+    expect refusal(report(ann, anns, side, missed: [1])) == "409 rerouted"
+    for other in sides_of(anns).filter(each => each != side) {
+      expect report(ann, anns, other).status() == 200
+    }
+  })
+}
+
+test "the later route is the one that was issued later, even if the clock was set back" {
+  with_server(() => {
+    (_, ann, bob) = two_block_board()
+    anns = ended_route(ann)
+    kill()
+    move_clock(-1h)
+    start([])
+    bobs = ended_route(bob)
+    expect refusal(report(ann, anns, "ab left")) == "409 rerouted"
+    expect report(bob, bobs, "ab left").status() == 200
   })
 }

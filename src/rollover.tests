@@ -3,8 +3,8 @@ import tasks
 import time
 import server/scenarios { Reply, TestClient, kill, wait }
 import ./scenes {
-  account_path, ask_for_route, enter_block, refusal, report, route_path, sides_of, start_mailing,
-  two_block_board, with_server,
+  account_path, ask_for_route, ended_route, enter_block, refusal, report, route_path, sides_of,
+  start_mailing, two_block_board, with_server,
 }
 import ./streets { Survey }
 
@@ -112,12 +112,6 @@ test "whatever fails, a start that's retried makes one mailing, and keeps the la
     expect totals(owner.get("/mailings/1")) == (5, 1, 9, 50)
     expect totals(owner.get("/mailings/2")) == (0, 0, 15, 0)
   })
-}
-
-fn ended_route(walker: TestClient) -> Reply {
-  route = ask(walker)
-  end(walker, route)
-  route
 }
 
 test "a late report counts toward its own mailing, at its own rate, until the usual deadline" {

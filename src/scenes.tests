@@ -82,6 +82,13 @@ pub fn ask_for_route(walker: TestClient, minutes: Int = 60, bag: Int = 50) -> Re
   )
 }
 
+// Asks for a route of half an hour, and ends it with nothing reported.
+pub fn ended_route(walker: TestClient, bag: Int = 50) -> Reply {
+  route = ask_for_route(walker, minutes: 30, bag: bag)
+  expect walker.post("{route_path(route)}/end", "").status() == 200
+  route
+}
+
 pub fn start_mailing(owner: TestClient, form: Str = `{"name":"Easter"}`) -> Reply {
   owner.post("/mailings", form)
 }
