@@ -44,6 +44,18 @@ pub fn may_report(state: State, route: Route, index: Size) -> Bool {
   step.is_numbered_as(block) and (route.status is :open or not is_taken)
 }
 
+// Whether each report that was added is on the last route of its mailing to be given that side.
+pub fn reports_are_on_latest_routes(before: State, after: State) -> Bool {
+  after.routes.all_changes(before.routes, (id, was, now) => {
+    (route, reported) = (was else return true, now else return true)
+    reported.all_reports_since(route, (index, _) => {
+      step = route.walk.steps.get(index) else return false
+      drop = step.drop else return false
+      not before.is_served_after(id, route.mailing, step.block, drop.side)
+    })
+  })
+}
+
 // Whether the step's side has changed just as the report says.
 pub fn is_on_map(before: State, after: State, route: Route, index: Size, report: Report) -> Bool {
   step = route.walk.steps.get(index) else return false

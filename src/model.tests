@@ -269,6 +269,7 @@ pub fn Board.report(edit self, index: Int, visit: Visit, is_owner: Bool, now: Mo
   if task.is_done { return "already_reported" }
   if not is_owner and now - route.expires >= 48h { return "too_late" }
   if route.has_old_flyer { return "old_flyer" }
+  if not is_owner and @was_given_again(index, task) { return "rerouted" }
 
   visited = task.numbers.filter(number => not visit.missed.has(number))
   if route.status is not :open and @has_moved_on(route.mailing, task, visited) { return "rerouted" }
@@ -296,6 +297,13 @@ pub fn Board.report(edit self, index: Int, visit: Visit, is_owner: Bool, now: Mo
   }
 
   "ok"
+}
+
+fn Board.was_given_again(self, index: Int, task: Task) -> Bool {
+  @routes[index + 1..].any(later => {
+    later.mailing == @routes[index].mailing
+      and later.tasks.any(each => each.block == task.block and each.side == task.side)
+  })
 }
 
 fn Board.has_moved_on(self, mailing: Int, task: Task, visited: [Int]) -> Bool {

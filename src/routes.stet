@@ -44,6 +44,11 @@ pub spec fn Route.holds(self, block: Str, hand: Hand) -> Bool {
   }
 }
 
+// Whether the route was given this side, whatever has become of it since.
+pub spec fn Route.serves(self, block: Str, hand: Hand) -> Bool {
+  any step in @walk.steps { step.block == block and step.drop?.side == hand }
+}
+
 pub spec fn Route.crosses(self, block: Str) -> Bool {
   @status is :open and any step in @walk.steps { step.block == block }
 }

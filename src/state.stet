@@ -34,7 +34,8 @@ pub ClosedBlockIndexes is store.Indexes<(Int, Text), Block> {
 pub data RouteIndexes {
   walker: store.Index<Text>,
   status: store.Index<Text>,
-  mailing: store.Index<Int>,  // with the cents that each route has earned
+  mailing: store.Index<Int>,               // with the cents that each route has earned
+  serves: store.Index<(Int, Text, Text)>,  // by mailing, block and hand
 
   // These have only the routes that are open.
   open_for: store.Index<Text>,       // by walker
@@ -53,6 +54,12 @@ pub RouteIndexes is store.Indexes<Text, Route> {
       @mailing.has(number) == ((old @mailing).has(number) or number == route.mailing)
     }
 
+    claim every number: Int, block: Text, hand: Hand {
+      @serves.has((number, block, hand.name))
+        == ((old @serves).has((number, block, hand.name))
+          or number == route.mailing and route.serves(block, hand))
+    }
+
     claim every block: Text, hand: Hand {
       @holds.has((block, hand.name))
         == ((old @holds).has((block, hand.name)) or route.holds(block, hand))
@@ -65,6 +72,18 @@ pub RouteIndexes is store.Indexes<Text, Route> {
     @walker.add(route.walker)
     @status.add(route.status.name)
     @mailing.add_amount(route.mailing, route.delivered * route.cents_per_flyer)
+    for done, step in route.walk.steps {
+      invariant every number: Int, block: Text, hand: Hand {
+        @serves.has((number, block, hand.name))
+          == ((old @serves).has((number, block, hand.name))
+            or number == route.mailing and any i in 0..done {
+              route.walk.steps[i].block == block and route.walk.steps[i].drop?.side == hand
+            })
+      }
+
+      if step.drop is some(drop) { @serves.add((route.mailing, step.block, drop.side.name)) }
+    }
+
     if route.status is not :open { return }
 
     // The store refuses any change that gives a unique key to two routes, and won't open on rows
@@ -154,6 +173,19 @@ pub fn State.is_held(self, block: Str, hand: Hand) -> Bool {
 
 pub spec fn State.is_held_by(self, route_id: Text, block: Str, hand: Hand) -> Bool {
   @routes.row(route_id) is some(route) and route.holds(block, hand)
+}
+
+// Whether a route that was issued after `route_id` was given this side in this mailing. The store's
+// ids are in the order that they were made, even if the clock is set back.
+pub fn State.is_served_after(self, route_id: Str, mailing: Int, block: Str, hand: Hand) -> Bool {
+  claim result == any id: Text {
+    id > route_id
+      and @routes.row(id) is some(later)
+      and later.mailing == mailing
+      and later.serves(block, hand)
+  }
+
+  @routes.all_with_key(it => it.serves, (mailing, block, hand.name)).keys().any(id => id > route_id)
 }
 
 spec fn State.holds_each_side_once(self) -> Bool {
@@ -345,6 +377,12 @@ pub State is saved_state.Stored {
     kept_theirs =
       tx.keeps_rule("a side is reported only while it's still the route's", still_theirs)
     proved require kept_theirs
+
+    kept_latest = tx.keeps_rule(
+      "only the owner reports a side that a later route was given",
+      is_owner or coverage.reports_are_on_latest_routes(before, after),
+    )
+    proved require kept_latest
 
     still_hired = coverage.all_new_reports(before, after, (route, _, _) => {
       before.walkers.get(route.walker)?.is_hired == true

@@ -400,6 +400,23 @@ test "a side is reported only while it's still the route's" {
   }
 }
 
+test "only the owner reports a side that a later route was given" {
+  (walker, status) = (each("ann", "bo"), each(Status.ended, Status.expired, Status.finished))
+  other = Route { ..route_for(walker, first_step), status }
+  other_side = Step { ..first_step, drop: Drop { ..first_drop, side: :right } }
+  rule = "only the owner reports a side that a later route was given"
+  (id, route, broken) = each<(Text, Route, Text?)>(
+    ("s", other, some(rule)),
+    ("q", other, none),
+    ("s", Route { ..other, mailing: 2 }, none),
+    ("s", Route { ..route_for(walker, other_side), status }, none),
+  )
+
+  var before = with_route(:ended)
+  before.routes.put(id, route)
+  expect broken_by_report(before, report_of([1, 2]), [:delivered, :delivered]) == broken
+}
+
 fn report_first_side(edit state: State) {
   tx = saved_state.fake_tx("ann", Moment.epoch())
   _ = reports.record(edit state, tx, "r", Visit { block: "ab", side: :left })
