@@ -30,6 +30,7 @@
     mailing costs nobody their pay.
 16. I never find more flyers than I've lost, and a find earns nothing by itself.
 17. The owner's pace changes only when she gives a new one.
+18. No walker can claim a side that a later route of its mailing was given.
 
 ## Other rules
 - Anyone may join, but sees nothing until they're hired.
@@ -73,6 +74,8 @@
   id and those corners, the same way around. For a closed mailing, that goes by the map and coverage
   that it closed with, and its late reports since. Later holds, deliveries, retries and map changes
   make no difference.
+- A side is known by its block's id and its hand. So it counts as given to a later route even if the
+  block was corrected, turned around or entered again in between. Just walking along it doesn't count.
 - A route's deadline is 48 hours after its `expires_at`, even if it was ended sooner. From then its
   walker's report gets 409 `too_late`, which comes after `already_reported` and before `rerouted`.
   The owner has no deadline.

@@ -72,6 +72,13 @@ A route that has ended or expired can still be reported, at its own rate, unless
 on (409 `rerouted`). Its walker has until 48 hours after its `expires_at` (409 `too_late`), and the
 owner has no deadline. The report counts toward the route's own `mailing`, even a closed one.
 
+Once a later route of the same mailing has been given a side, even part of it, only the owner can
+report that side on an earlier route. Its walker gets 409 `rerouted`, whoever had the later route and
+whatever became of it. Routes that were saved before this rule count too. The limit is that the board
+can't know who really walked the side: it takes the word of whoever had it last. If the earlier walker
+did the work, the owner has to report it for them, while no open route holds the side, and before
+anyone else reports those mailboxes.
+
 A board begins as mailing 1, "First mailing". Starting the next needs just a `name`, and no open
 route (409 `route_open`). `blocks` limits it to 1 to 5,000 ids on the map (400 `no_such_block`). The
 other blocks show `in_mailing` false and nothing waiting, and routes only walk along them.
@@ -102,6 +109,8 @@ a route's expiry, but says nothing of what was saved before the rule was added.
 - A report is saved only for an open route, or for a closed one whose side nobody holds in its
   mailing, and only while that mailing has the block with the corners that the route was planned
   with, the same way around.
+- Only the owner reports a side on a route once a later route of its mailing has been given that
+  side. "Later" goes by the routes' ids, which the store is trusted to make in order.
 - Only the owner starts a mailing, and never while a route is open. It gets the next number, and
   its name and its list of blocks are fixed while it runs.
 - A mailing with a new flyer starts with none on hand or in any bag, and no earlier route is ever

@@ -5,6 +5,7 @@ import server/http
 import server/saved_state { Tx }
 import ./routes { Route }
 import ./state { State, Walker, owner_role }
+import ./streets { Hand }
 
 pub check Viewer { pub readonly id: Text, pub readonly is_owner: Bool }
 
@@ -71,4 +72,17 @@ pub fn check_in_time(viewer: Viewer, reported: Route, now: Moment) {
   if not viewer.is_owner and now >= reported.deadline() {
     fail error.conflict("only the owner can report this route now", code: "too_late")
   }
+}
+
+// The board can't know who walked a side that two routes were given. So it takes the word of the
+// walker who had it last, or the owner's.
+pub fn may_claim_side(
+  state: State,
+  viewer: Viewer,
+  route_id: Str,
+  mailing: Int,
+  block: Str,
+  hand: Hand,
+) -> Bool {
+  viewer.is_owner or not state.is_served_after(route_id, mailing, block, hand)
 }

@@ -163,7 +163,7 @@ test "a late report can lock a gate that the owner has retried" {
     _ = report(bo, ask_for_route(bo), "ab left", locked: [3])
     expect owner.post("/blocks/ab/retry", "").json_at("left.locked") == "[]"
 
-    expect report(ann, late, "ab left", locked: [3], missed: [1, 2, 4, 5]).status() == 200
+    expect report(owner, late, "ab left", locked: [3], missed: [1, 2, 4, 5]).status() == 200
     expect owner.get("/blocks/ab").json_at("left.locked") == "[3]"
   })
 }

@@ -46,8 +46,13 @@ pub fn record(edit state: State, tx: Tx, route_id: Str, visit: Visit) -> Route {
     fail error.conflict("that side has been reported", code: "already_reported")
   }
 
-  access.check_in_time(access.writer_for(tx), route, tx.now)
+  writer = access.writer_for(tx)
+  access.check_in_time(writer, route, tx.now)
   check_takes_report(state, route, visit)
+  if not access.may_claim_side(state, writer, route_id, route.mailing, visit.block, visit.side) {
+    fail rerouted()
+  }
+
   report = sort_mailboxes(drop.mailboxes, visit)
   flyers = report.delivered.size
 
@@ -81,8 +86,8 @@ fn mark_side(edit side: Side, report: Report) {
   side.mark(report.locked, :locked)
 }
 
-// Someone who did the work and reports it late is still paid, unless the side has been given to
-// someone else in the same mailing. An old flyer's deliveries would come out of a bag of new ones.
+// Not even the owner reports a side that another route of the same mailing holds. An old flyer's
+// deliveries would come out of a bag of new ones.
 fn check_takes_report(state: State, route: Route, visit: Visit) {
   if route.mailing < state.mailing.flyer_since {
     fail error.conflict("this route's flyer has been replaced", code: "old_flyer")

@@ -150,8 +150,8 @@ test "a closed mailing judges a late report by its own coverage, even of a remov
     expect totals(owner.get("/mailings/2")) == (0, 0, 5, 0)
     expect totals(owner.get("/mailings/1")) == (6, 0, 9, 60)
 
-    expect refusal(report(ann, anns, "ab left")) == "409 rerouted"
-    expect report(ann, anns, "ab right").status() == 200
+    expect refusal(report(owner, anns, "ab left")) == "409 rerouted"
+    expect report(owner, anns, "ab right").status() == 200
     expect refusal(report(bob, bobs, "ab right")) == "409 rerouted"
     expect totals(owner.get("/mailings/1")) == (10, 0, 5, 100)
     expect owner.get("/blocks/ab").status() == 404
@@ -202,8 +202,8 @@ test "a gate that was locked when its mailing closed stays locked there" {
     _ = report(bob, ended_route(bob), "bc right", locked: [1], missed: [2])
     _ = start_mailing(owner)
     expect owner.post("/blocks/bc/retry", "").status() == 200
-    expect refusal(report(ann, late, "bc right")) == "409 rerouted"
-    expect report(ann, late, "bc right", missed: [1]).int_at("delivered") == 1
+    expect refusal(report(owner, late, "bc right")) == "409 rerouted"
+    expect report(owner, late, "bc right", missed: [1]).int_at("delivered") == 1
   })
 }
 
@@ -214,7 +214,7 @@ test "two late reports of a side that come along with a start are paid once, in 
     replies = simulate(
       only: [],
       () => tasks.all(
-        () => report(ann, anns, "ab left"),
+        () => report(owner, anns, "ab left"),
         () => start_mailing(owner),
         () => report(bob, bobs, "ab left"),
       ),
