@@ -256,3 +256,67 @@ test "the later route is the one that was issued later, even if the clock was se
     expect report(bob, bobs, "ab left").status() == 200
   })
 }
+
+fn on_hand(owner: TestClient) -> Int { owner.get("/board").int_at("flyers.on_hand") }
+
+test "the owner's report issues what the walker is short of, if the stock covers it" {
+  with_server(() => {
+    (owner, ann, _) = two_block_board()
+    first = ended_route(ann)
+    expect start_mailing(owner).status() == 201
+    second = ask_for_route(ann, minutes: 30)
+    for side in sides_of(second) { expect report(ann, second, side).status() == 200 }
+    expect on_hand(owner) == 85
+
+    expect refusal(report(ann, first, "ab left")) == "409 not_carried"
+    expect report(owner, first, "ab left").status() == 200
+    expect flyers_of(ann) == `{"issued":21,"delivered":21,"returned":0,"lost":0,"carried":0}`
+    expect earned(ann) == 210 and on_hand(owner) == 79
+    expect owner.get("/mailings/1").int_at("cents_earned") == 60
+
+    expect owner.post("/stock", `{"flyers":-76}`).status() == 200
+    expect refusal(report(owner, first, "ab right")) == "409 not_carried"
+    expect on_hand(owner) == 3
+    expect report(owner, first, "ab right", missed: [4]).status() == 200
+    expect ann.get("/me").int_at("flyers.issued") == 24
+    expect earned(ann) == 240 and on_hand(owner) == 0
+  })
+}
+
+test "a shortfall on an open route is issued once, and not for a report that's refused" {
+  with_server(() => {
+    (owner, ann, _) = two_block_board()
+    route = ask_for_route(ann, minutes: 30)
+    expect ann.post("{account_path(ann)}/losses", `{"flyers":13}`).status() == 200
+    expect refusal(report(ann, route, "ab left")) == "409 not_carried"
+    expect refusal(report(owner, route, "ab left", locked: [7])) == "400 not_on_route"
+
+    keyed = owner.with_header("idempotency-key", "left")
+    for _ in 0..2 { expect report(keyed, route, "ab left").status() == 200 }
+    expect refusal(report(owner, route, "ab left")) == "409 already_reported"
+    expect flyers_of(ann) == `{"issued":19,"delivered":6,"returned":0,"lost":13,"carried":0}`
+    expect on_hand(owner) == 81
+  })
+}
+
+test "a shortfall and a new route that come at once don't both get the last flyers" {
+  with_server(() => {
+    (owner, ann, bob) = two_block_board()
+    late = ended_route(ann, bag: 10)
+    expect ann.post("{account_path(ann)}/losses", `{"flyers":10}`).status() == 200
+    expect start_mailing(owner).status() == 201
+    expect owner.post("/stock", `{"flyers":-84}`).int_at("on_hand") == 6
+    (reported, asked) = simulate(
+      only: [],
+      () => tasks.all(() => report(owner, late, "ab left"), () => ask_for_route(bob)),
+    )
+
+    if reported.status() == 200 {
+      expect refusal(asked) == "409 out_of_flyers" and earned(ann) == 60
+    } else {
+      expect refusal(reported) == "409 not_carried" and asked.int_at("flyers") == 6
+    }
+
+    expect on_hand(owner) == 0
+  })
+}
