@@ -274,7 +274,9 @@ pub fn Board.report(edit self, index: Int, visit: Visit, is_owner: Bool, now: Mo
   visited = task.numbers.filter(number => not visit.missed.has(number))
   if route.status is not :open and @has_moved_on(route.mailing, task, visited) { return "rerouted" }
   flyers = visited.count(number => not visit.locked.has(number))
-  if flyers > @accounts[route.walker].carried() { return "not_carried" }
+  in_bag = @accounts[route.walker].carried()
+  if flyers > in_bag + (if is_owner { @on_hand() } else { 0 }) { return "not_carried" }
+  @accounts[route.walker].issued += max(flyers - in_bag, 0)
 
   is_current = route.mailing == @mailing()
   edit mailboxes = if is_current { @mailboxes } else { @closed[route.mailing - 1].mailboxes }

@@ -56,6 +56,9 @@ test "drawn runs meet each answer that rerouting can give" {
     "report expired too_late",
     "report expired ok",
     "report expired rerouted",
+    "owner's short report ok",
+    "owner's short report not_carried",
+    "walker's short report not_carried",
     "find ok",
     "find not_lost",
     "find old_flyer",
@@ -217,7 +220,12 @@ fn Run.report(edit self, index: Int, visit: Visit, is_owner: Bool = false) {
   client = if is_owner { @owner } else { @walkers[route.walker] }
   reply = client.post("/routes/{route.id}/reports", json.encode(visit))
   kind = if route.mailing == @board.mailing() { route.status.name } else { "for a closed mailing" }
-  @agree("report {kind}", reply, @board.report(index, visit, is_owner, Clock.now()))
+  stocked = @board.on_hand()
+  expected = @board.report(index, visit, is_owner, Clock.now())
+  @agree("report {kind}", reply, expected)
+  if expected == "not_carried" or @board.on_hand() != stocked {
+    @seen.add("{if is_owner { "owner" } else { "walker" }}'s short report {expected}")
+  }
 }
 
 fn Run.end_any(edit self) { @end(@any_route() else return) }

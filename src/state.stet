@@ -392,6 +392,20 @@ pub State is saved_state.Stored {
       tx.keeps_rule("only the owner reports for a dismissed walker", is_owner or still_hired)
     proved require kept_hired
 
+    is_unreported = coverage.all_new_reports(before, after, (_, _, _) => false)
+    kept_on_hand = tx.keeps_rule(
+      "only the owner's report takes flyers from the stock",
+      is_owner or is_unreported or stock.on_hand == before.stock.on_hand,
+    )
+    proved require kept_on_hand
+
+    only_shortfall = is_unreported or walkers.all_changes(before.walkers, (_, was, now) => {
+      now?.flyers.issued == was?.flyers.issued or now?.flyers.carried == 0
+    })
+
+    kept_shortfall = tx.keeps_rule("a report issues just what the bag is short of", only_shortfall)
+    proved require kept_shortfall
+
     // This doesn't call `Route.deadline`, or a slip there would change the rule too.
     in_time = after.all_route_edits(before, (was, now) => {
       tx.now < was.expires_at() + 48h

@@ -430,6 +430,23 @@ test "only the owner reports for a dismissed walker" {
     == "only the owner reports for a dismissed walker"
 }
 
+// Ann's bag is empty, and she's issued these flyers along with her report of two.
+fn broken_by_issue(user_id: Str, flyers: Size) -> Text? {
+  var before = with_route(:open)
+  _ = stock.record_loss(edit before, "ann", 10)
+  broken_from(before, user_id, state => {
+    state.stock.on_hand -= flyers
+    _ = state.walkers.update("ann", ann => ann.flyers.issue(flyers))
+    report_first_side(edit state)
+  })
+}
+
+test "only the owner's report takes flyers from the stock, and just what the bag is short of" {
+  expect broken_by_issue("owner", 2) is none
+  expect broken_by_issue("ann", 2) == "only the owner's report takes flyers from the stock"
+  expect broken_by_issue("owner", 3) == "a report issues just what the bag is short of"
+}
+
 // Ann's route is for an hour, so it expires after two.
 const deadline = Moment.epoch() + 50h
 
