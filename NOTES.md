@@ -31,6 +31,7 @@
 16. I never find more flyers than I've lost, and a find earns nothing by itself.
 17. The owner's pace changes only when she gives a new one.
 18. No walker can claim a side that a later route of its mailing was given.
+19. No report takes flyers from the stock unless the owner sends it.
 
 ## Other rules
 - Anyone may join, but sees nothing until they're hired.
@@ -66,7 +67,8 @@
 - Losses that were saved before there were finds have no date. If a new flyer had already started,
   they count as the old print, up to as many as the walker's routes of old prints left undelivered.
 - A side is reported once for each route. That frees it at once, so its missed mailboxes can go to
-  anyone. A report can't deliver more flyers than the walker carries.
+  anyone.
+- A report uses the flyers in the bag first, even those that the walker's open route counted on.
 - A locked gate waits for the owner's retry, and a late report may lock it again.
 - An open route expires an hour after the walker's stated time is up.
 - A side of an ended or expired route can still be reported and paid, unless another route holds that

@@ -79,6 +79,10 @@ can't know who really walked the side: it takes the word of whoever had it last.
 did the work, the owner has to report it for them, while no open route holds the side, and before
 anyone else reports those mailboxes.
 
+A report that delivers more flyers than the walker carries gets 409 `not_carried`. But if the owner
+sends it, on any route, the walker is issued just the shortfall from the stock on hand. It's still
+refused if the stock can't cover that, and a refused report issues nothing.
+
 A board begins as mailing 1, "First mailing". Starting the next needs just a `name`, and no open
 route (409 `route_open`). `blocks` limits it to 1 to 5,000 ids on the map (400 `no_such_block`). The
 other blocks show `in_mailing` false and nothing waiting, and routes only walk along them.
@@ -111,6 +115,8 @@ a route's expiry, but says nothing of what was saved before the rule was added.
   with, the same way around.
 - Only the owner reports a side on a route once a later route of its mailing has been given that
   side. "Later" goes by the routes' ids, which the store is trusted to make in order.
+- Only the owner's report takes flyers from the stock. One that issues any leaves the bag empty, so
+  it issues no more than the shortfall.
 - Only the owner starts a mailing, and never while a route is open. It gets the next number, and
   its name and its list of blocks are fixed while it runs.
 - A mailing with a new flyer starts with none on hand or in any bag, and no earlier route is ever
@@ -170,7 +176,8 @@ a route's expiry, but says nothing of what was saved before the rule was added.
   old print, in data that had a new flyer before there were finds.
 - That the totals shown for each mailing are right, and add up to the walkers'. The order of the
   refusals of `POST /mailings`, and that data from before there were mailings opens as mailing 1.
-- That a late report is accepted whenever NOTES.md says so, and the order of its refusals.
+- That a late report is accepted whenever NOTES.md says so, and the order of its refusals. That
+  the owner's report is accepted whenever the stock covers its shortfall.
 - That a block which was saved with one corner at both ends is still routed and corrected.
 - That a new password meets the rules of `/join`, that only the owner sets a walker's, and that she
   never sets an owner's. After a change, neither the old password nor an earlier token gets in, even

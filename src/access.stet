@@ -86,3 +86,9 @@ pub fn may_claim_side(
 ) -> Bool {
   viewer.is_owner or not state.is_served_after(route_id, mailing, block, hand)
 }
+
+// How many flyers a report may take from the stock, if the walker's bag is short. The owner knows
+// whether she handed over more than the board issued.
+pub fn stock_for_reports(state: State, viewer: Viewer) -> Size {
+  if viewer.is_owner { state.stock.on_hand } else { 0 }
+}

@@ -6,6 +6,7 @@ import ./loops { BagSize, Loop, Minutes, Outing }
 import ./planner/planner
 import ./routes { Route, Status }
 import ./state { State }
+import ./stock
 import ./streets { Hand, MapId }
 import ./pay { Terms }
 
@@ -32,6 +33,12 @@ pub fn issue_route(
   claim if succeeds { result.1.walk.is_round_trip_from(start) }
   claim if succeeds {
     state.terms is some(offer) and fits(result.1.walk, minutes, bag, offer)
+  }
+
+  claim if succeeds {
+    every id: Text, block: Text, hand: Hand {
+      not (result.1.holds(block, hand) and (old state).is_held_by(id, block, hand))
+    }
   }
 
   // The walker sets out with enough flyers for the route, and isn't handed any more.
@@ -62,9 +69,7 @@ pub fn issue_route(
   walk = planner.plan(state.blocks.all().to_list(), sides_to_avoid(state), outing)
     else fail error.conflict("no free mailbox is in reach in that time", code: "no_work")
 
-  top_up = max(walk.flyers() - walker.flyers.carried, 0)
-  walker.flyers.issue(top_up)
-  state.stock.on_hand -= top_up
+  stock.top_up(edit state.stock, edit walker.flyers, walk.flyers())
   state.walkers.put(tx.user_id, walker)
 
   id = tx.new_id()

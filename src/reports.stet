@@ -6,6 +6,7 @@ import ./access
 import ./coverage
 import ./routes { Report, Route }
 import ./state { State }
+import ./stock
 import ./streets { Hand, MailboxNumber, Side }
 
 // Every mailbox that the route has on this side got a flyer, apart from those that are listed.
@@ -62,6 +63,10 @@ pub fn record(edit state: State, tx: Tx, route_id: Str, visit: Visit) -> Route {
   state.put_block_in(route.mailing, visit.block, block)
 
   var walker = state.walkers.get(route.walker) else panic("a walker is never removed")
+  if flyers <= walker.flyers.carried + access.stock_for_reports(state, writer) {
+    stock.top_up(edit state.stock, edit walker.flyers, flyers)
+  }
+
   walker.flyers.take_out(flyers, :delivered)
   walker.wages.earn(flyers * route.cents_per_flyer)
   state.walkers.put(route.walker, walker)

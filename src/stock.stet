@@ -1,6 +1,7 @@
 // Flyers going into and out of the bakery's stock, going missing and turning up.
 import error
-import ./state { State, Walker }
+import ./flyers { Ledger }
+import ./state { State, Stock, Walker }
 
 // A negative number corrects a mistake, or writes off flyers that never left the bakery.
 pub fn receive(edit state: State, flyers: Int) {
@@ -10,6 +11,13 @@ pub fn receive(edit state: State, flyers: Int) {
 
   state.stock.received += flyers
   state.stock.on_hand += flyers
+}
+
+// Issues whatever the bag is short of `needed`. The caller checks that the stock has that many.
+pub fn top_up(edit stock: Stock, edit bag: Ledger, needed: Size) {
+  shortfall = max(needed - bag.carried, 0)
+  bag.issue(shortfall)
+  stock.on_hand -= shortfall
 }
 
 pub fn take_back(edit state: State, walker_id: Str, flyers: Size) -> Walker {
