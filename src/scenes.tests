@@ -1,11 +1,13 @@
 // Helpers for the tests that run the real server on a simulated network, disk and clock.
 import json
-import server/scenarios { Reply, TestClient, anonymous, as_user }
+import server/scenarios { Reply, TestClient, anonymous, as_user, start }
 import ./main
 
 pub const owner_settings = ["OWNER_NAME=olga", "OWNER_PASSWORD=olga password"]
 
 pub fn with_server(scene: fn()) { scenarios.run(main.main, settings: owner_settings, scene) }
+
+pub fn restart_as(name: Str) { start(["OWNER_NAME={name}", "OWNER_PASSWORD={name} password"]) }
 
 pub fn sign_up(name: Str) -> TestClient { enter("/join", name) }
 pub fn log_in(name: Str) -> TestClient { enter("/login", name) }
