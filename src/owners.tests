@@ -1,7 +1,15 @@
-import server/scenarios { anonymous, kill }
-import ./scenes { ask_for_route, log_in, refusal, report, restart_as, two_block_board, with_server }
+import json
+import random
+import server/scenarios { Reply, TestClient, anonymous, as_user, kill, power_loss, start }
+import ./scenes {
+  ask_for_route, log_in, log_in_owner, refusal, report, restart_as, two_block_board, with_server,
+}
 
 with scenarios
+
+fn enter(path: Str, name: Str) -> Reply {
+  anonymous().post(path, "name={name}&password={name}+password", :form)
+}
 
 test "a start that adds an owner shuts out the earlier one, and the board carries on" {
   with_server(() => {
@@ -20,8 +28,70 @@ test "a start that adds an owner shuts out the earlier one, and the board carrie
       kill()
       restart_as(name)
       expect [petra, olga, ann].map(client => client.get("/board").status()) == [200, 401, 403]
-      login = anonymous().post("/login", "name=olga&password=olga+password", :form)
-      expect refusal(login) == "403 shut_out"
+      expect refusal(enter("/login", "olga")) == "403 shut_out"
     }
+  })
+}
+
+// What each kind of account gets from `GET /board`.
+table Standing | status: Int {
+  member       | 403
+  owner        | 200
+  shut_out     | 401
+}
+
+data Account { standing: Standing, session: TestClient }
+
+test "whatever is started, and whoever joins or is hired, just the newest owner gets in" (
+  seed: u32,
+) {
+  with_server(() => {
+    var rng = random.new(seed), accounts = Map<Text, Account>()
+    accounts["olga"] = Account { standing: :owner, session: log_in_owner() }
+    for _ in 0..12 {
+      name = ["olga", "petra", "quinn", "rosa", "sam"][rng.below(5)]
+      is_new = not accounts.has(name)
+      match rng.below(6) {
+        0 => {
+          joined = enter("/join", name)
+          expect (joined.status() < 300) == is_new
+          if is_new {
+            accounts[name] = Account {
+              standing: :member,
+              session: as_user(name).with_login(joined),
+            }
+          }
+        }
+        1 => for _, account in accounts {
+          _ = account.session.post("/walkers", json.object().put("name", name).finish())
+        }
+        2 => start(["OWNER_NAME={name}", "OWNER_PASSWORD=short"])
+        else => {
+          power_loss()
+          restart_as(name)
+          if is_new {
+            for _, edit account in accounts {
+              if account.standing is :owner { account.standing = :shut_out }
+            }
+
+            accounts[name] = Account { standing: :owner, session: log_in(name) }
+          }
+        }
+      }
+
+      for known, account in accounts {
+        expect account.session.get("/board").status() == account.standing.status
+        expect (enter("/login", known).status() == 200) == (account.standing is not :shut_out)
+      }
+    }
+  })
+}
+
+test "whatever fails as an owner is added, just one of the two gets in" {
+  with_server(() => {
+    olga = log_in_owner()
+    simulate(() => restart_as("petra"))
+    is_added = enter("/login", "petra").status() == 200
+    expect olga.get("/board").status() == if is_added { 401 } else { 200 }
   })
 }
