@@ -32,6 +32,7 @@
 17. The owner's pace changes only when she gives a new one.
 18. No walker can claim a side that a later route of its mailing was given.
 19. No report takes flyers from the stock unless the owner sends it.
+20. Once a new owner is added, no earlier owner gets in.
 
 ## Other rules
 - Anyone may join, but sees nothing until they're hired.
@@ -95,6 +96,8 @@
   password has to meet the rules of `/join`: at least 8 characters and at most 4,096 bytes, and
   neither a common password nor the account's name. It may be the same as the old one. Someone who
   was never hired isn't a walker, so the owner gets 404 for them.
+- An owner who is shut out keeps her name, so nobody can join by it. If she was also a walker, that
+  account and any open route stay on the board, but she can't sign in to them.
 - Accounts and routes are never deleted.
 - The quotas are 5,000 corners, 5,000 blocks, 10,000 metres a block, 1,000 mailboxes a side, 720
   minutes and 5,000 flyers a route, 10,000 cents a flyer, and 50 routes for a walker in 24 hours.

@@ -33,6 +33,18 @@ call $owner GET /board
 call $owner POST /mailings '{"name":"Easter"}'
 ```
 
+### If the owner's account is stolen, or her password is lost
+1. Stop the server.
+2. Start it on the same data, with a new `OWNER_PASSWORD` and an `OWNER_NAME` that nobody has had,
+   whether as an owner or by joining. That adds a new owner, and shuts out every earlier one for good.
+   Their tokens get 401, and their logins 403 `shut_out`. The board and the walkers' sessions carry on.
+3. Log in by the new name, and check that `GET /board` works. If it doesn't, the name was taken or
+   the password was refused. Such a start adds nobody and shuts out nobody, so try another.
+4. Look over the walkers, terms, stock and payments, since what a thief did stays done. Dismiss anyone
+   whom they hired, and set a new password for any walker whose password they may have set.
+
+Data that an earlier version left with several owners keeps them all, until a start adds another.
+
 ## Endpoints
 | Request | Who | What it does |
 |-|-|-|
@@ -182,6 +194,8 @@ a route's expiry, but says nothing of what was saved before the rule was added.
 - That a new password meets the rules of `/join`, that only the owner sets a walker's, and that she
   never sets an owner's. After a change, neither the old password nor an earlier token gets in, even
   by a login at the same moment or after a restart.
+- That a start which adds an owner shuts out every earlier one, even if it crashes, and that no other
+  start shuts out anyone. package.stet bars the calls that would let one back in.
 - That empty walking is small. The planner is a heuristic, which is compared with an exhaustive
   search on maps of seven blocks. With room for every side of similar streets, its loops total
   within 1% of the shortest, and none is more than 25% longer. With less room it does worse, as the

@@ -12,3 +12,7 @@ limits src/main.stet
   only src/dispatch may use src/planner/planner.plan
   only src/api/walks may use src/dispatch.issue_route
   nobody may use saved_state.Tx.skip_proof
+
+  // Only a start makes an owner or shuts one out, and nothing lets her back in.
+  only src/owners may use members.add_admin_from_env_with, members.allowed_by_app
+  nobody may use members.add_admin_from_env, members.enable, members.set_role

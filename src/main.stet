@@ -2,8 +2,9 @@
 //
 // api/ has the endpoints, which ask access.stet who may do what, and then call mapping, team,
 // stock, dispatch, reports or rollover to make the change. planner/ builds the loops, and
-// state.stet has the data and its rules, with those about reports in coverage.stet. privacy.stet is
-// only a proof. NOTES.md lists what must always hold.
+// state.stet has the data and its rules, with those about reports in coverage.stet. owners.stet
+// adds the owner at a start, and privacy.stet is only a proof. NOTES.md lists what must always
+// hold.
 
 import cores
 import settings
@@ -19,6 +20,7 @@ import ./api/mailings
 import ./api/map
 import ./api/walkers
 import ./api/walks
+import ./owners
 import ./privacy
 import ./state { database, owner_role }
 
@@ -48,7 +50,7 @@ pub fn main() {
   // Closing a mailing that visited every block of the largest map writes about 66 MB.
   options = saved_state.Options { max_change_bytes: 128 << 20 }
   with saved_state.Store = database.open(options) {
-    members.add_admin_from_env("OWNER_NAME", "OWNER_PASSWORD", database, owner_role)
+    owners.add_from_env()
     cores.each(config.core_count(port), _ => {
       http.serve(
         host,

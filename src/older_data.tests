@@ -1,16 +1,17 @@
 // Runs the server on data that it would no longer save.
 import error
+import server/members
 import server/rules
 import server/saved_state { Tx }
-import server/scenarios { run_command, start }
+import server/scenarios { anonymous, run_command, start }
 import server/store
 import ./flyers { Ledger }
 import ./loops { Drop, Loop, Outing, Step }
 import ./main
 import ./pay { CentsPerFlyer, Terms, Wages }
 import ./routes { Delivered, Report, Route, Status }
-import ./state { State, Walker }
-import ./scenes { log_in_owner, owner_settings, start_mailing }
+import ./state { State, Walker, owner_role }
+import ./scenes { log_in, log_in_owner, owner_settings, refusal, restart_as, start_mailing }
 import ./stock
 import ./streets { Block, Corner, Survey }
 
@@ -45,6 +46,8 @@ type OlderState {
 OlderState is store.Tables
 
 OlderState is saved_state.Stored {
+  keeps_members = true
+
   fn rules(_before: OlderState, _after: OlderState, edit _tx: Tx) {}
 }
 
@@ -112,10 +115,18 @@ fn save_loss() {
   }
 }
 
+// A start used to add an owner beside the earlier ones.
+fn save_owner() {
+  with saved_state.Store = database.open() {
+    members.add_admin_from_env("OWNER_NAME", "OWNER_PASSWORD", database, owner_role)
+  }
+}
+
 fn save(what: Str) {
   match what {
     "ring" => save_ring()
     "loss" => save_loss()
+    "owner" => save_owner()
     else => save_work()
   }
 }
@@ -124,7 +135,32 @@ fn save(what: Str) {
 // with three mailboxes on its left and two on its right.
 pub fn with_saved_ring(scene: fn()) { with_saved("ring", scene) }
 
+// Olga and Petra are both owners, of the board that `save_work` saves.
+pub fn with_two_owners(scene: fn()) {
+  with_older_programs(() => {
+    run_older("work")
+    for name in ["olga", "petra"] {
+      run_older("owner", "OWNER_NAME={name} OWNER_PASSWORD='{name} password'")
+    }
+
+    restart_as("petra")
+    scene()
+  })
+}
+
 fn with_saved(what: Str, scene: fn()) {
+  with_older_programs(() => {
+    run_older(what)
+    start([])
+    scene()
+  })
+}
+
+fn run_older(program: Str, variables: Str = "") {
+  expect run_command(variables, program: program).exit_code == 0
+}
+
+fn with_older_programs(scene: fn()) {
   scenarios.run(
     main.main,
     autostart: false,
@@ -133,11 +169,7 @@ fn with_saved(what: Str, scene: fn()) {
       save(name) catch _ { return 1 }
       0
     },
-    () => {
-      expect run_command("", program: what).exit_code == 0
-      start([])
-      scene()
-    },
+    scene,
   )
 }
 
@@ -171,6 +203,23 @@ test "a loss from before there were finds can be found" with scenarios {
         + `"issued":15,"delivered":0,"returned":0,"lost":10,"carried":5}`
     expect owner.post("/walkers/ann/finds", `{"flyers":10}`).json_at("flyers")
       == `{"issued":15,"delivered":0,"returned":0,"lost":0,"carried":15}`
+  })
+}
+
+test "two owners from before both get in, until another is added" with scenarios {
+  with_two_owners(() => {
+    earlier = ["olga", "petra"].map(name => log_in(name))
+    board = earlier[0].get("/board")
+    expect board.json_at("cents") == `{"earned":20,"paid":15,"owed":5}`
+    expect earlier[1].get("/board").body == board.body
+
+    restart_as("quinn")
+    expect log_in("quinn").get("/board").body == board.body
+    expect earlier.map(owner => owner.get("/board").status()) == [401, 401]
+    for name in ["olga", "petra"] {
+      login = anonymous().post("/login", "name={name}&password={name}+password", :form)
+      expect refusal(login) == "403 shut_out"
+    }
   })
 }
 

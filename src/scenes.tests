@@ -7,7 +7,9 @@ pub const owner_settings = ["OWNER_NAME=olga", "OWNER_PASSWORD=olga password"]
 
 pub fn with_server(scene: fn()) { scenarios.run(main.main, settings: owner_settings, scene) }
 
-pub fn restart_as(name: Str) { start(["OWNER_NAME={name}", "OWNER_PASSWORD={name} password"]) }
+pub fn restart_as(name: Str) {
+  start(["OWNER_NAME={name}", "OWNER_PASSWORD={name} password"])
+}
 
 pub fn sign_up(name: Str) -> TestClient { enter("/join", name) }
 pub fn log_in(name: Str) -> TestClient { enter("/login", name) }

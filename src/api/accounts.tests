@@ -3,6 +3,7 @@ import tasks
 import server/scenarios {
   Reply, TestClient, anonymous, as_user, checkpoint, count_writes_containing, power_loss, start,
 }
+import /src/older_data { with_two_owners }
 import /src/scenes {
   account_path, change_password, hired, log_in_owner, one_block_board, refusal, report, route_path,
   sign_up, with_server,
@@ -93,9 +94,7 @@ test "the owner can't set the password of someone who was never hired" {
 }
 
 test "an owner's password is never set, even if she's hired as a walker" {
-  with_server(() => {
-    power_loss()
-    start(["OWNER_NAME=petra", "OWNER_PASSWORD=petra password"])
+  with_two_owners(() => {
     (owner, name) = (log_in_owner(), each("olga", "petra"))
     if each(true, false) {
       expect owner.post("/walkers", json.object().put("name", name).finish()).status() == 200
