@@ -1,20 +1,15 @@
 // Runs the built server, for what a simulation can't show: real sockets and files, and speed. It
 // enters the largest map, has a crowd of walkers work at once, and checks the board against what
 // they did, before and after a kill. Then it runs one mailing after another.
-import error
 import exec
 import json { Json }
-import settings
 import tasks
 import web
+import ./driver {
+  Route, Step, Survey, Visit, enter, hire, longest_name, map_id, put, quota, start, up_to_quota,
+}
 
-data Login is Json { name: Text, password: Text }
-data Session is Json { token: Text }
 data Account is Json { id: Text, name: Text }
-data Survey is Json { street: Text, from: Text, to: Text, metres: Int, left: Int, right: Int }
-data Step { block: Text, from: Text, to: Text, side: Text?, mailboxes: List<Int> = [] }
-data Route is Json { id: Text, minutes: Int, flyers: Int, steps: List<Step> }
-data Visit is Json { block: Text, side: Text }
 data Flyers { issued: Int, delivered: Int, carried: Int }
 data Cents { earned: Int }
 data Board is Json { flyers: Flyers, cents: Cents }
@@ -22,54 +17,11 @@ data Mailboxes { total: Int, delivered: Int, locked: Int, waiting: Int }
 data Mailing is Json { number: Int, mailboxes: Mailboxes, cents_earned: Int }
 data Mailings is Json { items: List<Mailing> }
 
-const quota = 5_000
 const width = 50
 const center = width * width / 2 + width / 2
 
-const longest_name = "🥐".repeat(100)
-
 // At this pace, the time doesn't limit a route.
 const fastest_terms = `{"cents_per_flyer":10,"seconds_per_km":1,"seconds_per_mailbox":0}`
-
-// Starts the server, and waits until it says that it's ready.
-fn start() -> exec.Child {
-  program = settings.program("PROGRAM") else panic("PROGRAM isn't set")
-  options = exec.Start {
-    output: :pipe,
-    error: :inherit,
-    settings: [
-      exec.EnvVar { name: "OWNER_NAME", value: "olga" },
-      exec.EnvVar { name: "OWNER_PASSWORD", value: "olga password" },
-    ],
-    overrides: exec.any_environment(),
-  }
-
-  :started(server) = exec.start(program, options) else panic("the server didn't start")
-  if Exec.stream(server, :output)?.next() is none { panic("the server didn't start") }
-  server
-}
-
-// Signs up or logs in, as `path` says.
-fn enter(path: Url, name: Str, password: Str) -> web.Client {
-  url = settings.url("URL") else panic("URL isn't set")
-  var client = web.Client { site: web.site(url) }
-  login = Login { name, password }
-  token = client.post_json<Session>(path, json.encode(login)).token
-  client.auth = web.bearer_from_secret(copy token, url)
-  client
-}
-
-fn put(client: web.Client, path: Url, body: Str) {
-  _ = client.request(path, web.Request { method: "PUT", body: :json(body) })
-}
-
-// Calls `work` with each number below the quota, 20 at a time.
-fn up_to_quota(work: concurrent fn(Int) fails error.Error) {
-  _ = tasks.map_index(20, first => for number in first..quota by 20 { work(number) })
-}
-
-// The longest that an id may be.
-fn map_id(number: Int) -> Text { number.zero_pad(40) }
 
 // A grid whose rows wrap around. Half of the corners have no blocks.
 fn enter_map(owner: web.Client, mailboxes: concurrent fn(Int) -> (Int, Int)) {
@@ -229,12 +181,7 @@ fn time_largest_start(owner: web.Client, walkers: [web.Client]) {
 fn main() {
   var server = start()
   owner = enter("/login", "olga", "olga password")
-  walkers = List.filled_by(8, number => {
-    walker = enter("/join", "walker{number}", "walker password")
-    _ = owner.post("/walkers", :json(json.object().put("name", "walker{number}").finish()))
-    walker
-  })
-
+  walkers = List.filled_by(8, number => hire(owner, "walker{number}"))
   _ = owner.post("/stock", :json(`{"flyers":1000000}`))
   up_to_quota(number => put(owner, "/corners/{map_id(number)}", `{"name":"A corner"}`))
 
