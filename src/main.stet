@@ -38,11 +38,19 @@ fn sign_in(request: http.SignInRequest) -> auth.SignIn<Text> {
   members.identify_caller(request, database.members())
 }
 
-pub fn main() {
+pub fn main() { serve(request_memory: http.Config {}.memory) }
+
+// A test gives each request less memory, to find one that needs too much.
+pub fn serve(request_memory: Size) {
   system.private_file_modes()  // so that this machine's other users can't read what it saves
   host = settings.host("HOST") else "127.0.0.1"
   port = settings.port("PORT") else 8080
-  http_config = http.Config { max_body: 65_536, staff_role: owner_role, logged_params: ["id"] }
+  http_config = http.Config {
+    max_body: 65_536,
+    memory: request_memory,
+    staff_role: owner_role,
+    logged_params: ["id"],
+  }
 
   // Check the settings first, since opening the data may upgrade it, and that can't be undone.
   http_config.validate(host)
