@@ -99,5 +99,6 @@
 - An owner who is shut out keeps her name, so nobody can join by it. If she was also a walker, that
   account and any open route stay on the board, but she can't sign in to them.
 - Accounts and routes are never deleted.
+- Other walkers' open routes, however long, never make a request too large.
 - The quotas are 5,000 corners, 5,000 blocks, 10,000 metres a block, 1,000 mailboxes a side, 720
   minutes and 5,000 flyers a route, 10,000 cents a flyer, and 50 routes for a walker in 24 hours.

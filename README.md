@@ -156,8 +156,8 @@ a route's expiry, but says nothing of what was saved before the rule was added.
 - A saved report has just the locked and missed mailboxes that its request named.
 - A find moves the number that it's given from `lost` to `carried`, and leaves the walker's other
   flyers alone.
-- The planner is barred from just the sides that are held or outside the mailing. So a side is free
-  again once it's reported, or its route ends or expires.
+- The planner is barred from just the map's sides that are held or outside the mailing. So a side is
+  free again once it's reported, or its route ends or expires.
 - Starting a mailing leaves the map as it was, with every mailbox waiting. The new mailing has just
   the blocks that were listed, or all if none were. The closed one keeps a copy of each block on the
   map that may still get a late report.
@@ -203,6 +203,8 @@ a route's expiry, but says nothing of what was saved before the rule was added.
 - That the handlers, the pages of `GET /routes` and the replies to writes give away nothing of
   another walker's account or routes, beyond which sides are free and how the map is covered.
 - Walkers who act at once, crashes, disk faults and retries.
+- That other walkers' open routes don't make a request too large, with 150 of the longest open on
+  the built server.
 - The largest map, on the built server. The slowest route that we found took 0.5 s to plan, and closing
   a mailing that visited every block took 0.6 s. Other writes wait for those.
 

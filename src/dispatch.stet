@@ -4,7 +4,7 @@ import server/saved_state { Tx }
 import ./access
 import ./loops { BagSize, Loop, Minutes, Outing }
 import ./planner/planner
-import ./routes { Route, Status }
+import ./routes { Route }
 import ./state { State }
 import ./stock
 import ./streets { Hand, MapId }
@@ -106,54 +106,29 @@ fn check_is_free(state: State, walker_id: Str, now: Moment) {
 }
 
 spec fn is_off_limits(state: State, block: Text, hand: Hand) -> Bool {
-  state.blocks.row(block) is not none and not state.is_in_mailing(block)
-    or any id: Text { state.is_held_by(id, block, hand) }
+  state.blocks.row(block) is not none
+    and (not state.is_in_mailing(block) or any id: Text { state.is_held_by(id, block, hand) })
 }
 
-// A route may walk along these, but not serve them.
+// A route may walk along these, but not serve them. This asks the index about each side of the map,
+// since the open routes themselves can be far larger than a request's memory.
 fn sides_to_avoid(state: State) -> Set<(Text, Hand)> {
+  // A side is free again once it's reported, or its route is ended or expires.
   claim every side: (Text, Hand) { result.has(side) == is_off_limits(state, side.0, side.1) }
 
-  var sides = held_sides(state)
-  spec held = sides
+  var sides = Set<(Text, Hand)>()
   ids = state.blocks.all().keys()
   for done, id in ids {
     invariant every side: (Text, Hand) {
-      sides.has(side)
-        == (held.has(side) or ids[..done].has(side.0) and not state.is_in_mailing(side.0))
+      sides.has(side) == (ids[..done].has(side.0) and is_off_limits(state, side.0, side.1))
     }
 
-    if state.is_in_mailing(id) { continue }
-    sides.add((id, :left))
-    sides.add((id, :right))
+    is_outside = not state.is_in_mailing(id)
+    if is_outside or state.is_held(id, :left) { sides.add((id, :left)) }
+    if is_outside or state.is_held(id, :right) { sides.add((id, :right)) }
   }
 
   sides
-}
-
-fn held_sides(state: State) -> Set<(Text, Hand)> {
-  // A side is free again once it's reported, or its route is ended or expires.
-  claim every side: (Text, Hand) {
-    result.has(side) == any id: Text { state.is_held_by(id, side.0, side.1) }
-  }
-
-  open_routes = state.routes.all_with_key(it => it.status, Status.open.name).to_list()
-  prove every id: Text {
-    if state.routes.row(id) is some(route) and route.status is :open {
-      any entry in open_routes { identical(entry.1, route) }
-    }
-  }
-
-  var held = Set<(Text, Hand)>()
-  for done, entry in open_routes {
-    invariant every side: (Text, Hand) {
-      held.has(side) == any i in 0..done { open_routes[i].1.holds(side.0, side.1) }
-    }
-
-    held.extend(entry.1.held_sides())
-  }
-
-  held
 }
 
 // The sides that weren't reported are free for the next walker, and can be reported late until

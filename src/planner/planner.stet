@@ -20,6 +20,12 @@ pub fn plan(blocks: [(Text, Block)], held: Set<(Text, Hand)>, outing: Outing) ->
     every step in walk.steps { keeps_off(step, held) }
   }
 
+  claim if result is some(walk) {
+    every step in walk.steps {
+      step.drop is none or any entry in blocks { entry.0 == step.block }
+    }
+  }
+
   town = Town(blocks, outing.start)
   candidates = nearest(free_sides(town, blocks, held, outing), outing)
   if candidates.is_empty() { return none }

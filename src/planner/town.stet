@@ -17,6 +17,9 @@ pub type Town {
 pub const home = 0
 
 pub fn Town.new(blocks: [(Text, Block)], start: Str) -> Town {
+  claim result.links.size == blocks.size
+  claim every i in 0..blocks.size { result.links[i].id == blocks[i].0 }
+
   var numbers = Map<Text, Size>(), links = List<Link>()
   numbers[start] = home
   for (id, block) in blocks {
