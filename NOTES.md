@@ -1,9 +1,7 @@
 # Notes
 
 ## Open questions
-- What should become of old flyers that turn up after a mailing has started with a new one? Found
-  flyers count toward the next route, which would break rule 15. So today that find gets 409
-  `old_flyer`, and they stay `lost`. They could be counted as `scrapped` instead.
+None.
 
 ## Rules that must always hold
 1. My route is one unbroken walk along real blocks, and brings me back to my corner within the time
@@ -47,7 +45,8 @@
   `rerouted`.
 - `PUT /terms` always needs `cents_per_flyer`, and a null for a pace figure gets 400.
 - Pay is for delivered flyers only, so a locked gate and empty walking earn nothing.
-- The table in README.md is little enough empty walking.
+- The empty walking that README.md gives, for one route and for a whole mailing, is little enough.
+- A route keeps its rate, even a mistyped one, and can't be cancelled.
 - A route's time is its metres and mailboxes at the owner's pace. Crossing a street takes no time,
   and a block can be walked either way. Each pass along a block serves at most one side.
 - A route is chosen from the free sides nearest its corner, 400 at most.
@@ -64,7 +63,7 @@
   an open route, and changes no other total. They're then like any others in the bag. It may be part
   of one loss or cover several, and one for more than `lost` gets 409 `not_lost`.
 - Only flyers that were lost since the latest new flyer can be found. A find for more gets 409
-  `old_flyer`, which comes after `not_lost`.
+  `old_flyer`, which comes after `not_lost`. Older ones stay `lost`, even if they turn up.
 - Losses that were saved before there were finds have no date. If a new flyer had already started,
   they count as the old print, up to as many as the walker's routes of old prints left undelivered.
 - A side is reported once for each route. That frees it at once, so its missed mailboxes can go to

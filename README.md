@@ -205,7 +205,7 @@ a route's expiry, but says nothing of what was saved before the rule was added.
 - Walkers who act at once, crashes, disk faults and retries.
 - That other walkers' open routes don't make a request too large, with 150 of the longest open on
   the built server.
-- The largest map, on the built server. The slowest route that we found took 0.5 s to plan, and closing
+- The largest map, on the built server. The slowest route that we found took 0.8 s to plan, and closing
   a mailing that visited every block took 0.6 s. Other writes wait for those.
 
 Each row is about 300 loops, with room for a quarter to three quarters of the work. The least and
@@ -219,3 +219,7 @@ the shortest are among loops that deliver as many flyers, and split at most one 
 | The time | All | 3% | 0% | 8% | 94%, and at worst 63% |
 | The time | About half | 21% | 15% | 5% | 93%, and at worst 41% |
 | The time | Terraces and long lanes | 19% | 10% | 9% | 95%, and at worst 49% |
+
+A whole mailing has more empty walking than the table shows, since walkers also have to get to the
+streets that are left. On grids, the owner measured 34 to 51% when every route began at one central
+corner, and 23% when each began beside waiting work.
