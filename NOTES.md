@@ -75,7 +75,8 @@ None.
   side, a mailbox that it would mark is no longer waiting, or the map no longer has a block with that
   id and those corners, the same way around. For a closed mailing, that goes by the map and coverage
   that it closed with, and its late reports since. Later holds, deliveries, retries and map changes
-  make no difference.
+  make no difference. Once a later route of its mailing has been given the side, only the owner can
+  send that report.
 - A side is known by its block's id and its hand. So it counts as given to a later route even if the
   block was corrected, turned around or entered again in between. Just walking along it doesn't count.
 - A route's deadline is 48 hours after its `expires_at`, even if it was ended sooner. From then its
