@@ -4,7 +4,8 @@ import json
 import server/scenarios { Reply, TestClient, wait }
 import ./main as server
 import ./scenes {
-  account_path, hired, log_in_owner, owner_settings, refusal, route_path, sides_of, start_mailing,
+  account_path, end_early, hired, log_in_owner, owner_settings, refusal, route_path, sides_of,
+  start_mailing, try_end,
 }
 import ./streets { Survey }
 
@@ -63,7 +64,7 @@ test "no request needs memory for other walkers' open routes" {
 
     ann = hired(owner, "ann")
     (account, last) = (account_path(ann), id_of(chain - 1))
-    expect ann.post("{route_path(ask_from(ann, chain))}/end", "").status() == 200
+    end_early(ann, ask_from(ann, chain))
     expect owner.delete("/blocks/{last}").status() == 204
     expect put_block(owner, chain - 1).status() == 200
     for reply in [
@@ -82,7 +83,7 @@ test "no request needs memory for other walkers' open routes" {
       owner.post("{account}/returns", `{"flyers":1}`),
       report_side(owner, route),
       report_side(walkers[0], routes[0]),
-      walkers[1].post("{route_path(routes[1])}/end", ""),
+      try_end(walkers[1], routes[1]),
       report_side(walkers[1], routes[1]),
       owner.post("{account_path(walkers[2])}/dismiss", ""),
       owner.post("/blocks/{id_of(0)}/retry", ""),

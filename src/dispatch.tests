@@ -2,8 +2,8 @@ import json
 import tasks
 import server/scenarios { kill, start, wait }
 import ./scenes {
-  account_path, ask_for_route, hired, open_board, refusal, report, route_path, sides_of,
-  with_server,
+  account_path, ask_for_route, end_early, hired, open_board, refusal, report, route_path, sides_of,
+  try_end, with_server,
 }
 import ./streets { Survey }
 
@@ -16,11 +16,11 @@ test "what's left of an ended route goes to the next walker" {
     route = ask_for_route(ann)
     _ = report(ann, route, "ab left")
     expect refusal(ask_for_route(bo)) == "409 no_work"
-    expect bo.post("{route_path(route)}/end", "").status() == 404
+    expect try_end(bo, route).status() == 404
 
     ender = if each(true, false) { ann } else { owner }
-    expect ender.post("{route_path(route)}/end", "").text_at("status") == "ended"
-    expect refusal(ann.post("{route_path(route)}/end", "")) == "409 route_closed"
+    expect try_end(ender, route).text_at("status") == "ended"
+    expect refusal(try_end(ann, route)) == "409 route_closed"
     expect sides_of(ask_for_route(bo)) == ["ab right", "bc left", "bc right"]
     expect refusal(report(ann, route, "ab right")) == "409 rerouted"
   })
@@ -76,7 +76,7 @@ test "a late report and a new route that come at once never both get a side" {
     owner = open_board()
     (ann, bo) = (hired(owner, "ann"), hired(owner, "bo"))
     late = ask_for_route(ann)
-    if each(true, false) { wait(3h) } else { _ = ann.post("{route_path(late)}/end", "") }
+    if each(true, false) { wait(3h) } else { end_early(ann, late) }
     (reported, next) = simulate(
       only: [],
       () => tasks.all(() => report(ann, late, "ab left"), () => ask_for_route(bo)),
@@ -117,7 +117,7 @@ fn survey_between(from: Str, to: Str) -> Text {
 test "a walker gets at most 50 routes in a day" {
   with_server(() => {
     ann = hired(open_board(), "ann")
-    for _ in 0..50 { _ = ann.post("{route_path(ask_for_route(ann))}/end", "") }
+    for _ in 0..50 { end_early(ann, ask_for_route(ann)) }
     expect refusal(ask_for_route(ann)) == "429 too_many_routes"
     wait(24h)
     expect ask_for_route(ann).status() == 201
@@ -148,7 +148,7 @@ test "a late report uses flyers that the walker's next route counted on" {
     for side in sides_of(late) { expect report(ann, late, side).status() == 200 }
     expect refusal(report(ann, next, "bc left")) == "409 not_carried"
 
-    _ = ann.post("{route_path(next)}/end", "")
+    end_early(ann, next)
     expect report(ann, ask_for_route(ann), "bc left").int_at("delivered") == 5
   })
 }
@@ -159,7 +159,7 @@ test "a late report can lock a gate that the owner has retried" {
     (ann, bo) = (hired(owner, "ann"), hired(owner, "bo"))
     late = ask_for_route(ann)
     wait(49h)
-    expect refusal(owner.post("{route_path(late)}/end", "")) == "409 route_closed"
+    expect refusal(try_end(owner, late)) == "409 route_closed"
     _ = report(bo, ask_for_route(bo), "ab left", locked: [3])
     expect owner.post("/blocks/ab/retry", "").json_at("left.locked") == "[]"
 

@@ -4,7 +4,7 @@ import server/access_test { Customer }
 import server/request_search
 import server/scenarios { TestClient }
 import ./scenes {
-  account_path, ask_for_route, change_password, enter_block, hired, log_in, log_in_owner,
+  account_path, ask_for_route, change_password, end_early, enter_block, hired, log_in, log_in_owner,
   open_board, report, route_path, sides_of, start_mailing, with_server,
 }
 
@@ -27,7 +27,7 @@ fn set_up_walker(name: Str) -> Customer {
   walker = log_in(name)
   _ = owner.put("/corners/spare", `{"name":"Spare"}`)
   _ = owner.delete("/corners/spare")
-  _ = walker.post("{route_path(ask_for_route(walker, bag: 10))}/end", "")
+  end_early(walker, ask_for_route(walker, bag: 10))
 
   route = ask_for_route(walker, bag: 10)
   sides = sides_of(route) catch _ { panic("a route has steps") }

@@ -4,19 +4,14 @@
 import server/scenarios { TestClient, anonymous }
 import server/two_worlds
 import ./scenes {
-  account_path, ask_for_route, hired, open_board, report, route_path, sign_up, with_server,
+  account_path, ask_for_route, ended_route, hired, open_board, report, sign_up, try_end,
+  with_server,
 }
 
 with scenarios
 
 // Bo is a walker, and Di has only joined.
 fn outsiders_with(bo: TestClient) -> List<TestClient> { [bo, sign_up("di"), anonymous()] }
-
-fn take_and_end_route(walker: TestClient) -> scenarios.Reply {
-  ended = walker.post("{route_path(ask_for_route(walker, bag: 10))}/end", "")
-  expect ended.status() == 200
-  ended
-}
 
 test "nobody else can tell that Ann had a route" {
   set_time_limit(5m)
@@ -26,12 +21,12 @@ test "nobody else can tell that Ann had a route" {
     outsiders = outsiders_with(bo)
 
     // Hers comes between two of Bo's, where a page of his list has to step over it.
-    _ = take_and_end_route(bo)
-    hidden = worlds.secretly(owner: ann, outsiders: outsiders, () => take_and_end_route(ann))
-    _ = take_and_end_route(bo)
+    _ = ended_route(bo, bag: 10)
+    hidden = worlds.secretly(owner: ann, outsiders: outsiders, () => ended_route(ann, bag: 10))
+    _ = ended_route(bo, bag: 10)
 
     for outsider in outsiders {
-      _ = outsider.post("{route_path(hidden)}/end", "")
+      _ = try_end(outsider, hidden)
       for side in ["ab left", "bc left"] { _ = report(outsider, hidden, side) }
     }
 

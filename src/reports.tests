@@ -2,8 +2,9 @@ import tasks
 import time
 import server/scenarios { TestClient, day, kill, move_clock, start, wait }
 import ./scenes {
-  account_path, ask_for_route, ended_route, enter_block, flyers_of, hired, one_block_board,
-  open_board, refusal, report, route_path, sides_of, start_mailing, two_block_board, with_server,
+  account_path, ask_for_route, end_early, ended_route, enter_block, flyers_of, hired,
+  one_block_board, open_board, refusal, report, route_path, sides_of, start_mailing,
+  two_block_board, with_server,
 }
 
 with scenarios
@@ -115,7 +116,7 @@ test "work on an ended route is paid, unless its side has gone to someone else" 
   with_server(() => {
     (owner, ann, route) = one_block_board()
     ender = if each(true, false) { ann } else { owner }
-    expect ender.post("{route_path(route)}/end", "").status() == 200
+    end_early(ender, route)
 
     late = report(ann, route, "ab left")
     expect late.status() == 200
@@ -147,7 +148,7 @@ test "only the owner reports for a dismissed walker, who is paid at the route's 
 test "an ended route's flyers can't be reported once they're handed back" {
   with_server(() => {
     (owner, ann, route) = one_block_board()
-    expect owner.post("{route_path(route)}/end", "").status() == 200
+    end_early(owner, route)
     expect owner.post("{account_path(ann)}/returns", `{"flyers":10}`).status() == 200
     expect refusal(report(ann, route, "ab left")) == "409 not_carried"
     expect owner.get("/board").int_at("mailboxes.waiting") == 10
@@ -157,9 +158,7 @@ test "an ended route's flyers can't be reported once they're handed back" {
 test "a walker can report until 48 hours after a route expires, and the owner at any time" {
   with_server(() => {
     (owner, ann, route) = one_block_board()
-    if each(true, false) {
-      expect ann.post("{route_path(route)}/end", "").status() == 200
-    }
+    if each(true, false) { end_early(ann, route) }
 
     expires_at = time.parse(route.text_at("expires_at")) else panic("it's a time")
 
@@ -213,7 +212,7 @@ test "a walker's own later route counts too, but not one of another mailing" {
     (owner, ann, bob) = two_block_board()
     _ = owner.put("/terms", `{"cents_per_flyer":1000}`)
     first = ask_for_route(ann, minutes: 30)
-    expect owner.post("{route_path(first)}/end", "").status() == 200
+    end_early(owner, first)
     _ = owner.put("/terms", `{"cents_per_flyer":10}`)
     second = ended_route(ann)
     expect refusal(report(ann, first, "ab left")) == "409 rerouted"

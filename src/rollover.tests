@@ -3,7 +3,7 @@ import tasks
 import time
 import server/scenarios { Reply, TestClient, kill, wait }
 import ./scenes {
-  account_path, ask_for_route, ended_route, enter_block, refusal, report, route_path, sides_of,
+  account_path, ask_for_route, end_early, ended_route, enter_block, refusal, report, sides_of,
   start_mailing, two_block_board, with_server,
 }
 import ./streets { Survey }
@@ -11,10 +11,6 @@ import ./streets { Survey }
 with scenarios
 
 fn ask(walker: TestClient) -> Reply { ask_for_route(walker, minutes: 30) }
-
-fn end(walker: TestClient, route: Reply) {
-  expect walker.post("{route_path(route)}/end", "").status() == 200
-}
 
 // A mailing's delivered, locked and waiting mailboxes, and its cents.
 fn totals(mailing: Reply) -> (Int, Int, Int, Int) {
@@ -102,7 +98,7 @@ test "whatever fails, a start that's retried makes one mailing, and keeps the la
     (owner, ann, _) = two_block_board()
     route = ask(ann)
     _ = report(ann, route, "ab left", locked: [3])
-    end(ann, route)
+    end_early(ann, route)
 
     keyed = owner.with_header("idempotency-key", "easter")
     started = simulate(() => start_mailing(keyed))
@@ -144,7 +140,7 @@ test "a closed mailing judges a late report by its own coverage, even of a remov
     anns = ended_route(ann)
     bobs = ask(bob)
     _ = report(bob, bobs, "ab left")
-    end(bob, bobs)
+    end_early(bob, bobs)
     _ = start_mailing(owner)
     expect owner.delete("/blocks/ab").status() == 204
     expect totals(owner.get("/mailings/2")) == (0, 0, 5, 0)
@@ -248,7 +244,7 @@ test "a mailing with a list serves and counts just those blocks" {
     expect board.int_at("mailboxes.total") == 5
     expect board.json_at("sides") == `{"finished":0,"held":2,"free":0}`
 
-    end(ann, route)
+    end_early(ann, route)
     expect totals(start_mailing(owner, `{"name":"All"}`)) == (0, 0, 29, 0)
     expect enter_block(owner, "cd", 1, 0).json_at("in_mailing") == "true"
     expect totals(owner.get("/mailings/3")) == (0, 0, 30, 0)
@@ -336,7 +332,7 @@ test "a new flyer scraps the stock, and ends the reports of all earlier routes" 
     (owner, ann, _) = two_block_board()
     first = ask(ann)
     _ = report(ann, first, "ab left")
-    end(ann, first)
+    end_early(ann, first)
     _ = owner.post("{account_path(ann)}/returns", `{"flyers":9}`)
     expect start_mailing(owner, new_flyer).json_at("new_flyer") == "true"
     board = owner.get("/board")

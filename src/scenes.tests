@@ -86,10 +86,16 @@ pub fn ask_for_route(walker: TestClient, minutes: Int = 60, bag: Int = 50) -> Re
   )
 }
 
+pub fn try_end(client: TestClient, route: Reply) -> Reply {
+  client.post("{route_path(route)}/end", "")
+}
+
+pub fn end_early(client: TestClient, route: Reply) { expect try_end(client, route).status() == 200 }
+
 // Asks for a route of half an hour, and ends it with nothing reported.
 pub fn ended_route(walker: TestClient, bag: Int = 50) -> Reply {
   route = ask_for_route(walker, minutes: 30, bag: bag)
-  expect walker.post("{route_path(route)}/end", "").status() == 200
+  end_early(walker, route)
   route
 }
 

@@ -2,8 +2,8 @@ import json
 import tasks
 import server/scenarios { Reply, TestClient, anonymous, kill, start }
 import ./scenes {
-  account_path, ask_for_route, flyers_of, refusal, report, route_path, sign_up, start_mailing,
-  two_block_board, with_server,
+  account_path, ask_for_route, end_early, flyers_of, refusal, report, route_path, sign_up,
+  start_mailing, two_block_board, with_server,
 }
 
 with scenarios
@@ -25,10 +25,6 @@ fn lose(walker: TestClient, flyers: Int) {
 
 fn find(walker: TestClient, flyers: Int) -> Reply {
   walker.post("{account_path(walker)}/finds", form(flyers))
-}
-
-fn end(walker: TestClient, route: Reply) {
-  expect walker.post("{route_path(route)}/end", "").status() == 200
 }
 
 test "a find moves flyers from lost to carried, and changes nothing else" {
@@ -71,7 +67,7 @@ test "a find can cover several losses, and counts toward the next route" {
   with_server(() => {
     Scene { owner, ann, route, .. } = Scene()
     for flyers in [7, 8] { lose(ann, flyers) }
-    end(ann, route)
+    end_early(ann, route)
     expect find(ann, 15).status() == 200
     expect ask_for_route(ann, minutes: 30).int_at("flyers") == 15
     expect ann.get("/me").int_at("flyers.issued") == 15
@@ -145,7 +141,7 @@ test "a loss can be found in a later mailing that has the same flyer" {
   with_server(() => {
     Scene { owner, ann, route, .. } = Scene()
     lose(ann, 15)
-    end(ann, route)
+    end_early(ann, route)
     expect start_mailing(owner).status() == 201
     expect find(ann, 15).int_at("flyers.carried") == 15
   })
@@ -155,7 +151,7 @@ test "nobody can find flyers that were lost before a new flyer" {
   with_server(() => {
     Scene { owner, ann, account, route, .. } = Scene()
     lose(ann, 15)
-    end(ann, route)
+    end_early(ann, route)
     change_print(owner)
     if each(false, true) {
       expect start_mailing(owner).status() == 201
@@ -176,9 +172,9 @@ test "a walker who lost both prints can find just the new one, until it's replac
   with_server(() => {
     Scene { owner, ann, route, .. } = Scene()
     lose(ann, 15)
-    end(ann, route)
+    end_early(ann, route)
     change_print(owner)
-    end(ann, ask_for_route(ann))
+    end_early(ann, ask_for_route(ann))
     lose(ann, 4)
     expect refusal(find(ann, 5)) == "409 old_flyer"
     expect find(ann, 4).int_at("flyers.carried") == 15
@@ -193,7 +189,7 @@ test "of a find and a new flyer that come at once, just one is accepted" {
   with_server(() => {
     Scene { owner, ann, account, route, .. } = Scene()
     lose(ann, 15)
-    end(ann, route)
+    end_early(ann, route)
     (found, started) = simulate(
       only: [],
       () => tasks.all(

@@ -2,8 +2,8 @@ import json
 import server/scenarios { anonymous }
 import /src/older_data { with_saved_ring }
 import /src/scenes {
-  ask_for_route, hired, open_board, report, sides_of, log_in_owner, enter_block, refusal, sign_up,
-  with_server, one_block_board, route_path,
+  ask_for_route, end_early, enter_block, hired, log_in_owner, one_block_board, open_board, refusal,
+  report, sides_of, sign_up, with_server,
 }
 
 with scenarios
@@ -102,7 +102,7 @@ fn ring_at(corner: Str) -> Text {
 test "a block can't be given the same corner at both ends" {
   with_server(() => {
     (owner, ann, route) = one_block_board()
-    _ = ann.post("{route_path(route)}/end", "")
+    end_early(ann, route)
     blocks = owner.get("/blocks").body
     for (id, corner) in [("ring", "a"), ("ab", "a"), ("ab", "b")] {
       refused = owner.put("/blocks/{id}", ring_at(corner))
@@ -124,7 +124,7 @@ test "a ring that's already saved is given out, and can be corrected where it is
     expect report(ann, route, "aa left").int_at("delivered") == 3
     expect refusal(owner.put("/blocks/aa", ring_at("a"))) == "409 in_use"
 
-    _ = ann.post("{route_path(route)}/end", "")
+    end_early(ann, route)
     expect owner.put("/blocks/aa", ring_at("a")).int_at("metres") == 250
     expect report(ann, route, "aa right").int_at("delivered") == 5
   })

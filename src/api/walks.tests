@@ -1,8 +1,8 @@
 import tasks
 import server/scenarios
 import /src/scenes {
-  ask_for_route, enter_block, flyers_of, hired, log_in_owner, open_board, refusal, route_path,
-  sides_of, sign_up, with_server,
+  ask_for_route, end_early, enter_block, flyers_of, hired, log_in_owner, open_board, refusal,
+  route_path, sides_of, sign_up, with_server,
 }
 
 with scenarios
@@ -72,7 +72,7 @@ test "a walker lists their own routes, and the owner everyone's" {
   with_server(() => {
     owner = open_board()
     (ann, bo) = (hired(owner, "ann"), hired(owner, "bo"))
-    _ = ann.post("{route_path(ask_for_route(ann))}/end", "")
+    end_early(ann, ask_for_route(ann))
     _ = ask_for_route(ann, bag: 10)
     newest = ask_for_route(bo).text_at("id")
 
