@@ -3,7 +3,7 @@ import error
 import server/members
 import server/rules
 import server/saved_state { Tx }
-import server/scenarios { anonymous, run_command, start }
+import server/scenarios { run_command, start }
 import server/store
 import ./flyers { Ledger }
 import ./loops { Drop, Loop, Outing, Step }
@@ -11,7 +11,9 @@ import ./main
 import ./pay { CentsPerFlyer, Terms, Wages }
 import ./routes { Delivered, Report, Route, Status }
 import ./state { State, Walker, owner_role }
-import ./scenes { log_in, log_in_owner, owner_settings, refusal, restart_as, start_mailing }
+import ./scenes {
+  log_in, log_in_owner, owner_settings, refusal, restart_as, start_mailing, try_login,
+}
 import ./stock
 import ./streets { Block, Corner, Survey }
 
@@ -216,10 +218,7 @@ test "two owners from before both get in, until another is added" with scenarios
     restart_as("quinn")
     expect log_in("quinn").get("/board").body == board.body
     expect earlier.map(owner => owner.get("/board").status()) == [401, 401]
-    for name in ["olga", "petra"] {
-      login = anonymous().post("/login", "name={name}&password={name}+password", :form)
-      expect refusal(login) == "403 shut_out"
-    }
+    for name in ["olga", "petra"] { expect refusal(try_login(name)) == "403 shut_out" }
   })
 }
 

@@ -1,15 +1,12 @@
 import json
 import random
-import server/scenarios { Reply, TestClient, anonymous, as_user, kill, power_loss, start }
+import server/scenarios { TestClient, as_user, kill, power_loss, start }
 import ./scenes {
-  ask_for_route, log_in, log_in_owner, refusal, report, restart_as, two_block_board, with_server,
+  ask_for_route, log_in, log_in_owner, refusal, report, restart_as, try_join, try_login,
+  two_block_board, with_server,
 }
 
 with scenarios
-
-fn enter(path: Str, name: Str) -> Reply {
-  anonymous().post(path, "name={name}&password={name}+password", :form)
-}
 
 test "a start that adds an owner shuts out the earlier one, and the board carries on" {
   with_server(() => {
@@ -28,7 +25,7 @@ test "a start that adds an owner shuts out the earlier one, and the board carrie
       kill()
       restart_as(name)
       expect [petra, olga, ann].map(client => client.get("/board").status()) == [200, 401, 403]
-      expect refusal(enter("/login", "olga")) == "403 shut_out"
+      expect refusal(try_login("olga")) == "403 shut_out"
     }
   })
 }
@@ -53,7 +50,7 @@ test "whatever is started, and whoever joins or is hired, just the newest owner 
       is_new = not accounts.has(name)
       match rng.below(6) {
         0 => {
-          joined = enter("/join", name)
+          joined = try_join(name)
           expect (joined.status() < 300) == is_new
           if is_new {
             accounts[name] = Account {
@@ -81,7 +78,7 @@ test "whatever is started, and whoever joins or is hired, just the newest owner 
 
       for known, account in accounts {
         expect account.session.get("/board").status() == account.standing.status
-        expect (enter("/login", known).status() == 200) == (account.standing is not :shut_out)
+        expect (try_login(known).status() == 200) == (account.standing is not :shut_out)
       }
     }
   })
@@ -91,7 +88,7 @@ test "whatever fails as an owner is added, just one of the two gets in" {
   with_server(() => {
     olga = log_in_owner()
     simulate(() => restart_as("petra"))
-    is_added = enter("/login", "petra").status() == 200
+    is_added = try_login("petra").status() == 200
     expect olga.get("/board").status() == if is_added { 401 } else { 200 }
   })
 }

@@ -11,13 +11,19 @@ pub fn restart_as(name: Str) {
   start(["OWNER_NAME={name}", "OWNER_PASSWORD={name} password"])
 }
 
-pub fn sign_up(name: Str) -> TestClient { enter("/join", name) }
-pub fn log_in(name: Str) -> TestClient { enter("/login", name) }
-pub fn log_in_owner() -> TestClient { log_in("olga") }
-
-fn enter(path: Str, name: Str) -> TestClient {
-  as_user(name).with_login(anonymous().post(path, "name={name}&password={name}+password", :form))
+// Unless a test gives another, Ann's password is "ann password", and so on.
+fn send_login(path: Str, name: Str, password: Str?) -> Reply {
+  usual = "{name} password"
+  anonymous()
+    .post(path, json.object().put("name", name).put("password", password else usual).finish())
 }
+
+pub fn try_join(name: Str, password: Str? = none) -> Reply { send_login("/join", name, password) }
+pub fn try_login(name: Str, password: Str? = none) -> Reply { send_login("/login", name, password) }
+
+pub fn sign_up(name: Str) -> TestClient { as_user(name).with_login(try_join(name)) }
+pub fn log_in(name: Str) -> TestClient { as_user(name).with_login(try_login(name)) }
+pub fn log_in_owner() -> TestClient { log_in("olga") }
 
 pub fn change_password(client: TestClient, old_password: Str, new_password: Str) -> Reply {
   form = json.object().put("old_password", old_password).put("new_password", new_password)

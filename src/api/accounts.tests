@@ -6,16 +6,10 @@ import server/scenarios {
 import /src/older_data { with_two_owners }
 import /src/scenes {
   account_path, change_password, hired, log_in_owner, one_block_board, refusal, report, route_path,
-  sign_up, with_server,
+  sign_up, try_join, try_login, with_server,
 }
 
 with scenarios
-
-fn send_login(path: Str, name: Str, password: Str) -> Reply {
-  anonymous().post(path, json.object().put("name", name).put("password", password).finish())
-}
-
-fn try_login(name: Str, password: Str) -> Reply { send_login("/login", name, password) }
 
 fn set_password(client: TestClient, account: Str, password: Str) -> Reply {
   client.post("{account}/password", json.object().put("password", password).finish())
@@ -25,6 +19,15 @@ fn gets_in(client: TestClient) -> Bool {
   status = client.get("/routes").status()
   expect status == 200 or status == 401
   status == 200
+}
+
+test "a name and a password can be sent as a form too" {
+  with_server(() => {
+    for path in ["/join", "/login"] {
+      reply = anonymous().post(path, "name=ann&password=ann+password", :form)
+      expect gets_in(as_user("ann").with_login(reply))
+    }
+  })
 }
 
 test "a walker changes their password, and goes on with their route" {
@@ -87,9 +90,9 @@ test "only the owner sets the password of a walker, hired or dismissed" {
 test "the owner can't set the password of someone who was never hired" {
   with_server(() => {
     di = sign_up("di")
-    path = "/walkers/{try_login("di", "di password").text_at("id")}"
+    path = "/walkers/{try_login("di").text_at("id")}"
     expect set_password(log_in_owner(), path, "a better one").status() == 404
-    expect gets_in(di) and try_login("di", "di password").status() == 200
+    expect gets_in(di) and try_login("di").status() == 200
   })
 }
 
@@ -100,9 +103,9 @@ test "an owner's password is never set, even if she's hired as a walker" {
       expect owner.post("/walkers", json.object().put("name", name).finish()).status() == 200
     }
 
-    path = "/walkers/{try_login(name, "{name} password").text_at("id")}"
+    path = "/walkers/{try_login(name).text_at("id")}"
     expect refusal(set_password(owner, path, "a better one")) == "403 outranked"
-    expect gets_in(owner) and try_login(name, "{name} password").status() == 200
+    expect gets_in(owner) and try_login(name).status() == 200
   })
 }
 
@@ -118,10 +121,10 @@ test "a password that /join refuses is refused as a new one, which changes nothi
       "e\u{301}léonore",
     ]
     for password in refused {
-      expect refusal(send_login("/join", "Éléonore", password)) == "400 bad_password"
+      expect refusal(try_join("Éléonore", password)) == "400 bad_password"
     }
 
-    walker = as_user("ella").with_login(send_login("/join", "Éléonore", "her first one"))
+    walker = as_user("ella").with_login(try_join("Éléonore", "her first one"))
     owner = log_in_owner()
     expect owner.post("/walkers", `{"name":"Éléonore"}`).status() == 200
     for password in refused {
