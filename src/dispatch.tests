@@ -2,8 +2,8 @@ import json
 import tasks
 import server/scenarios { kill, start, wait }
 import ./scenes {
-  account_path, ask_for_route, end_early, hired, open_board, refusal, report, route_path, sides_of,
-  try_end, with_server,
+  account_path, ask_for_route, earned, end_early, hired, open_board, refusal, report, route_path,
+  sides_of, try_end, with_server,
 }
 import ./streets { Survey }
 
@@ -67,7 +67,7 @@ test "a late report counts, unless someone else has had the side" {
     expect refusal(report(ann, late, "ab left")) == "409 rerouted"
     expect refusal(report(ann, late, "ab right")) == "409 rerouted"
     expect report(ann, late, "bc left").int_at("delivered") == 5
-    expect ann.get("/me").int_at("cents.earned") == 50
+    expect earned(ann) == 50
   })
 }
 
@@ -83,9 +83,9 @@ test "a late report and a new route that come at once never both get a side" {
     )
 
     if sides_of(next).has("ab left") {
-      expect refusal(reported) == "409 rerouted" and ann.get("/me").int_at("cents.earned") == 0
+      expect refusal(reported) == "409 rerouted" and earned(ann) == 0
     } else {
-      expect reported.status() == 200 and ann.get("/me").int_at("cents.earned") == 50
+      expect reported.status() == 200 and earned(ann) == 50
     }
   })
 }
@@ -135,7 +135,7 @@ test "once a walker is dismissed, the owner can report a side for just one route
     (first, second) = if each(true, false) { (late, current) } else { (current, late) }
     expect report(owner, first, "ab left").int_at("delivered") == 5
     expect refusal(report(owner, second, "ab left")) == "409 rerouted"
-    expect ann.get("/me").int_at("cents.earned") == 50
+    expect earned(ann) == 50
   })
 }
 

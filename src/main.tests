@@ -4,8 +4,8 @@ import server/access_test { Customer }
 import server/request_search
 import server/scenarios { TestClient }
 import ./scenes {
-  account_path, ask_for_route, change_password, end_early, enter_block, hired, log_in, log_in_owner,
-  open_board, report, route_path, sides_of, start_mailing, with_server,
+  account_path, ask_for_route, change_password, earned, end_early, enter_block, hired, log_in,
+  log_in_owner, open_board, report, route_path, sides_of, start_mailing, with_server,
 }
 
 with scenarios
@@ -87,7 +87,7 @@ test "whatever fails, an acknowledged write is kept and a retry doesn't count tw
     )
 
     // A call that was cut off has no status, so this matches on how it ended.
-    if reported.end is :status(200) { expect ann.get("/me").int_at("cents.earned") == 50 }
+    if reported.end is :status(200) { expect earned(ann) == 50 }
     if asked.end is :status(201) { expect bo.get(route_path(asked)).status() == 200 }
 
     expect report(keyed(ann, "report"), route, "ab left").status() == 200

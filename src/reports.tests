@@ -1,10 +1,9 @@
 import tasks
-import time
 import server/scenarios { TestClient, day, kill, move_clock, start, wait }
 import ./scenes {
-  account_path, ask_for_route, end_early, ended_route, enter_block, flyers_of, hired,
-  one_block_board, open_board, refusal, report, route_path, sides_of, start_mailing,
-  two_block_board, with_server,
+  account_path, ask_for_route, carried, earned, end_early, ended_route, enter_block, expiry_of,
+  flyers_of, hired, on_hand, one_block_board, open_board, refusal, report, route_path, sides_of,
+  start_mailing, two_block_board, wait_until, with_server,
 }
 
 with scenarios
@@ -49,7 +48,7 @@ test "a route pays the rate that it was issued at" {
     route = ask_for_route(ann)
     _ = owner.put("/terms", `{"cents_per_flyer":1}`)
     _ = report(owner, route, "ab left")
-    expect ann.get("/me").int_at("cents.earned") == 50
+    expect earned(ann) == 50
   })
 }
 
@@ -89,7 +88,7 @@ test "a side that's reported twice at once is paid once" {
     statuses =
       simulate(only: [], () => tasks.map_index(2, _ => report(ann, route, "ab left").status()))
     expect statuses.sorted() == [200, 409]
-    expect ann.get("/me").int_at("cents.earned") == 50
+    expect earned(ann) == 50
   })
 }
 
@@ -107,11 +106,6 @@ test "the reply to a report is small, however long the route is" {
   })
 }
 
-fn earned_and_carried(walker: TestClient) -> (Int, Int) {
-  account = walker.get("/me")
-  (account.int_at("cents.earned"), account.int_at("flyers.carried"))
-}
-
 test "work on an ended route is paid, unless its side has gone to someone else" {
   with_server(() => {
     (owner, ann, route) = one_block_board()
@@ -121,13 +115,13 @@ test "work on an ended route is paid, unless its side has gone to someone else" 
     late = report(ann, route, "ab left")
     expect late.status() == 200
     expect late.text_at("status") == "ended" and late.int_at("delivered") == 6
-    expect earned_and_carried(ann) == (60, 4)
+    expect earned(ann) == 60 and carried(ann) == 4
 
     next = ask_for_route(hired(owner, "bob"), minutes: 30)
     expect sides_of(next) == ["ab right"] and next.int_at("flyers") == 4
     board = owner.get("/board").body
     expect refusal(report(ann, route, "ab right")) == "409 rerouted"
-    expect owner.get("/board").body == board and earned_and_carried(ann) == (60, 4)
+    expect owner.get("/board").body == board and earned(ann) == 60 and carried(ann) == 4
   })
 }
 
@@ -140,7 +134,7 @@ test "only the owner reports for a dismissed walker, who is paid at the route's 
 
     expect report(owner, route, "ab left", locked: [3]).status() == 200
     expect report(owner, route, "ab right").text_at("status") == "ended"
-    expect earned_and_carried(ann) == (90, 1)
+    expect earned(ann) == 90 and carried(ann) == 1
     expect refusal(report(owner, route, "ab left")) == "409 already_reported"
   })
 }
@@ -160,9 +154,7 @@ test "a walker can report until 48 hours after a route expires, and the owner at
     (owner, ann, route) = one_block_board()
     if each(true, false) { end_early(ann, route) }
 
-    expires_at = time.parse(route.text_at("expires_at")) else panic("it's a time")
-
-    wait(expires_at + 48h - 1s - Clock.now())
+    wait_until(expiry_of(route) + 48h - 1s)
     expect report(ann, route, "ab left").status() == 200
     wait(1s)
     expect refusal(report(ann, route, "ab right")) == "409 too_late"
@@ -170,7 +162,7 @@ test "a walker can report until 48 hours after a route expires, and the owner at
 
     wait(day * 7)
     expect report(owner, route, "ab right").status() == 200
-    expect earned_and_carried(ann) == (100, 0)
+    expect earned(ann) == 100 and carried(ann) == 0
   })
 }
 
@@ -186,8 +178,6 @@ test "a walker hears that a report is too late before that its side has moved on
     }
   })
 }
-
-fn earned(walker: TestClient) -> Int { walker.get("/me").int_at("cents.earned") }
 
 test "once a later route has been given a side, only the owner reports it on an earlier one" {
   with_server(() => {
@@ -255,8 +245,6 @@ test "the later route is the one that was issued later, even if the clock was se
     expect report(bob, bobs, "ab left").status() == 200
   })
 }
-
-fn on_hand(owner: TestClient) -> Int { owner.get("/board").int_at("flyers.on_hand") }
 
 test "the owner's report issues what the walker is short of, if the stock covers it" {
   with_server(() => {

@@ -1,10 +1,10 @@
 import json
 import tasks
-import time
 import server/scenarios { Reply, TestClient, kill, wait }
 import ./scenes {
-  account_path, ask_for_route, end_early, ended_route, enter_block, refusal, report, sides_of,
-  start_mailing, two_block_board, with_server,
+  account_path, ask_for_route, carried, earned, end_early, ended_route, enter_block, expiry_of,
+  new_flyer, on_hand, refusal, report, sides_of, start_mailing, two_block_board, wait_until,
+  with_server,
 }
 import ./streets { Survey }
 
@@ -34,7 +34,7 @@ test "the next mailing serves every mailbox again, and the accounts carry on" {
 
     second = ask(ann)
     expect second.int_at("flyers") == 15 and second.int_at("mailing") == 2
-    expect owner.get("/board").int_at("flyers.on_hand") == 71
+    expect on_hand(owner) == 71
     for side in sides_of(second) { _ = report(ann, second, side) }
 
     if each(false, true) {
@@ -42,7 +42,7 @@ test "the next mailing serves every mailbox again, and the accounts carry on" {
       scenarios.start([])
     }
 
-    expect ann.get("/me").int_at("cents.earned") == 290
+    expect earned(ann) == 290
     board = owner.get("/board")
     expect ["mailing", "mailboxes.delivered", "flyers.delivered"].map(path => board.int_at(path))
       == [2, 15, 29]
@@ -120,15 +120,13 @@ test "a late report counts toward its own mailing, at its own rate, until the us
     expect next.int_at("flyers") == 15
 
     expect report(ann, late, "ab left").status() == 200
-    account = ann.get("/me")
-    expect account.int_at("cents.earned") == 60 and account.int_at("flyers.carried") == 9
+    expect earned(ann) == 60 and carried(ann) == 9
     expect totals(owner.get("/mailings/1")) == (6, 0, 9, 60)
     expect totals(owner.get("/mailings/2")) == (0, 0, 15, 0)
     expect report(bob, next, "ab left").status() == 200
-    expect bob.get("/me").int_at("cents.earned") == 120
+    expect earned(bob) == 120
 
-    expires_at = time.parse(late.text_at("expires_at")) else panic("it's a time")
-    wait(expires_at + 48h - Clock.now())
+    wait_until(expiry_of(late) + 48h)
     expect refusal(report(ann, late, "ab right")) == "409 too_late"
     expect report(owner, late, "ab right").status() == 200
   })
@@ -295,8 +293,6 @@ test "a list has 1 to 5,000 ids, all on the map" {
     expect start_mailing(owner, listing(List<Text>.filled(5_000, "ab"))).int_at("number") == 2
   })
 }
-
-const new_flyer = `{"name":"Easter","new_flyer":true}`
 
 test "a start's refusals come in order, and change nothing" {
   with_server(() => {

@@ -5,7 +5,7 @@ import random
 import server/scenarios { Reply, TestClient, kill, start, wait }
 import ./model { Account, Asking, Board, Hand, Mark, NextMailing, Offer, Step, Survey, Visit }
 import ./older_data { with_saved_ring }
-import ./scenes { account_path, hired, log_in, log_in_owner }
+import ./scenes { account_path, amount, hired, log_in, log_in_owner }
 
 with scenarios
 
@@ -281,8 +281,6 @@ fn Run.hand_back(edit self, walker: Int, flyers: Int) {
 fn Run.add_stock(edit self, flyers: Int) {
   @agree("stock", @owner.post("/stock", amount("flyers", flyers)), @board.add_stock(flyers))
 }
-
-fn amount(unit: Str, count: Int) -> Text { json.object().put(unit, count).finish() }
 
 fn Run.change_account(edit self, walker: Int) {
   path = account_path(@walkers[walker])

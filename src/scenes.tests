@@ -1,6 +1,7 @@
 // Helpers for the tests that run the real server on a simulated network, disk and clock.
 import json
-import server/scenarios { Reply, TestClient, anonymous, as_user, start }
+import time
+import server/scenarios { Reply, TestClient, anonymous, as_user, start, wait }
 import ./main
 
 pub const owner_settings = ["OWNER_NAME=olga", "OWNER_PASSWORD=olga password"]
@@ -29,6 +30,9 @@ pub fn change_password(client: TestClient, old_password: Str, new_password: Str)
   form = json.object().put("old_password", old_password).put("new_password", new_password)
   client.post("/password", form.finish())
 }
+
+// A body such as {"flyers":5}.
+pub fn amount(unit: Str, count: Int) -> Text { json.object().put(unit, count).finish() }
 
 // A refusal's status and code, as in "409 in_use".
 pub fn refusal(reply: Reply) -> Text { "{reply.status()} {reply.text_at("error")}" }
@@ -105,6 +109,9 @@ pub fn ended_route(walker: TestClient, bag: Int = 50) -> Reply {
   route
 }
 
+// A form for `start_mailing`.
+pub const new_flyer = `{"name":"Easter","new_flyer":true}`
+
 pub fn start_mailing(owner: TestClient, form: Str = `{"name":"Easter"}`) -> Reply {
   owner.post("/mailings", form)
 }
@@ -120,8 +127,20 @@ pub fn sides_of(route: Reply) -> List<Text> {
 }
 
 pub fn flyers_of(walker: TestClient) -> Text { walker.get("/me").json_at("flyers") }
+pub fn carried(walker: TestClient) -> Int { walker.get("/me").int_at("flyers.carried") }
+pub fn earned(walker: TestClient) -> Int { walker.get("/me").int_at("cents.earned") }
+pub fn on_hand(owner: TestClient) -> Int { owner.get("/board").int_at("flyers.on_hand") }
 
 pub fn route_path(route: Reply) -> Text { "/routes/{route.text_at("id")}" }
+
+pub fn expiry_of(route: Reply) -> Moment {
+  time.parse(route.text_at("expires_at")) else panic("it's a time")
+}
+
+// One `wait` can end a fraction of a millisecond early.
+pub fn wait_until(moment: Moment) {
+  while Clock.now() < moment { wait(max(moment - Clock.now(), 1ms)) }
+}
 
 // `side` is written as in "ab left".
 pub fn report(

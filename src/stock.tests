@@ -1,9 +1,8 @@
-import json
 import tasks
 import server/scenarios { Reply, TestClient, anonymous, kill, start }
 import ./scenes {
-  account_path, ask_for_route, end_early, flyers_of, refusal, report, route_path, sign_up,
-  start_mailing, two_block_board, with_server,
+  account_path, amount, ask_for_route, earned, end_early, flyers_of, new_flyer, on_hand, refusal,
+  report, route_path, sign_up, start_mailing, two_block_board, with_server,
 }
 
 with scenarios
@@ -17,14 +16,12 @@ fn Scene.new() -> Scene {
   Scene { owner, ann, bob, account: account_path(ann), route: ask_for_route(ann, minutes: 30) }
 }
 
-fn form(flyers: Int) -> Text { json.object().put("flyers", flyers).finish() }
-
 fn lose(walker: TestClient, flyers: Int) {
-  expect walker.post("{account_path(walker)}/losses", form(flyers)).status() == 200
+  expect walker.post("{account_path(walker)}/losses", amount("flyers", flyers)).status() == 200
 }
 
 fn find(walker: TestClient, flyers: Int) -> Reply {
-  walker.post("{account_path(walker)}/finds", form(flyers))
+  walker.post("{account_path(walker)}/finds", amount("flyers", flyers))
 }
 
 test "a find moves flyers from lost to carried, and changes nothing else" {
@@ -59,7 +56,7 @@ test "found flyers can be delivered for pay" {
     expect find(ann, 6).status() == 200
     expect report(ann, route, "ab left").status() == 200
     expect flyers_of(ann) == `{"issued":15,"delivered":6,"returned":0,"lost":9,"carried":0}`
-    expect ann.get("/me").int_at("cents.earned") == 60
+    expect earned(ann) == 60
   })
 }
 
@@ -71,7 +68,7 @@ test "a find can cover several losses, and counts toward the next route" {
     expect find(ann, 15).status() == 200
     expect ask_for_route(ann, minutes: 30).int_at("flyers") == 15
     expect ann.get("/me").int_at("flyers.issued") == 15
-    expect owner.get("/board").int_at("flyers.on_hand") == 85
+    expect on_hand(owner) == 85
   })
 }
 
@@ -80,21 +77,22 @@ test "a refused find changes nothing, and a repeated one counts once" {
     Scene { ann, bob, account, .. } = Scene()
     lose(ann, 5)
     for flyers in [6, 1_000_000] { expect refusal(find(ann, flyers)) == "409 not_lost" }
-    for body in [form(0), form(-1), form(1_000_001), `{"flyers":1.5}`, `{}`] {
+    out_of_range = [0, -1, 1_000_001].map(flyers => amount("flyers", flyers))
+    for body in out_of_range + [`{"flyers":1.5}`, `{}`] {
       expect ann.post("{account}/finds", body).status() == 400
     }
 
     for other in [bob, sign_up("di")] {
-      expect other.post("{account}/finds", form(1)).status() == 404
+      expect other.post("{account}/finds", amount("flyers", 1)).status() == 404
     }
 
-    expect anonymous().post("{account}/finds", form(1)).status() == 401
+    expect anonymous().post("{account}/finds", amount("flyers", 1)).status() == 401
     expect refusal(find(bob, 1)) == "409 not_lost"
     expect flyers_of(ann) == `{"issued":15,"delivered":0,"returned":0,"lost":5,"carried":10}`
 
     keyed = ann.with_header("idempotency-key", "bus")
     for _ in 0..2 {
-      expect keyed.post("{account}/finds", form(3)).status() == 200
+      expect keyed.post("{account}/finds", amount("flyers", 3)).status() == 200
     }
 
     expect flyers_of(ann) == `{"issued":15,"delivered":0,"returned":0,"lost":2,"carried":13}`
@@ -108,11 +106,11 @@ test "a dismissed walker and the owner can both report a find, which can then be
     lose(ann, 15)
     expect owner.post("{account}/dismiss", "").status() == 200
     expect find(ann, 10).status() == 200
-    expect owner.post("/walkers/nobody/finds", form(5)).status() == 404
-    expect owner.post("{account}/finds", form(5)).status() == 200
-    expect owner.post("{account}/returns", form(15)).status() == 200
+    expect owner.post("/walkers/nobody/finds", amount("flyers", 5)).status() == 404
+    expect owner.post("{account}/finds", amount("flyers", 5)).status() == 200
+    expect owner.post("{account}/returns", amount("flyers", 15)).status() == 200
     expect flyers_of(ann) == `{"issued":15,"delivered":0,"returned":15,"lost":0,"carried":0}`
-    expect owner.get("/board").int_at("flyers.on_hand") == 100
+    expect on_hand(owner) == 100
   })
 }
 
@@ -122,7 +120,7 @@ test "a bag that its walker and the owner report at once is found once" {
     lose(ann, 10)
     replies = simulate(
       only: [],
-      () => tasks.map([ann, owner], client => client.post("{account}/finds", form(10))),
+      () => tasks.map([ann, owner], client => client.post("{account}/finds", amount("flyers", 10))),
     )
 
     expect replies.map(reply => reply.status()).sorted() == [200, 409]
@@ -130,11 +128,9 @@ test "a bag that its walker and the owner report at once is found once" {
   })
 }
 
-const new_flyer = `{"name":"Easter","new_flyer":true}`
-
 fn change_print(owner: TestClient) {
   expect start_mailing(owner, new_flyer).status() == 201
-  expect owner.post("/stock", form(50)).status() == 200
+  expect owner.post("/stock", amount("flyers", 50)).status() == 200
 }
 
 test "a loss can be found in a later mailing that has the same flyer" {
@@ -160,7 +156,7 @@ test "nobody can find flyers that were lost before a new flyer" {
     }
 
     for client in [ann, owner] {
-      expect refusal(client.post("{account}/finds", form(1))) == "409 old_flyer"
+      expect refusal(client.post("{account}/finds", amount("flyers", 1))) == "409 old_flyer"
     }
 
     expect refusal(find(ann, 16)) == "409 not_lost"
@@ -193,7 +189,7 @@ test "of a find and a new flyer that come at once, just one is accepted" {
     (found, started) = simulate(
       only: [],
       () => tasks.all(
-        () => ann.post("{account}/finds", form(15)),
+        () => ann.post("{account}/finds", amount("flyers", 15)),
         () => start_mailing(owner, new_flyer),
       ),
     )
