@@ -4,15 +4,15 @@ import server/access_test { Customer }
 import server/request_search
 import server/scenarios { TestClient }
 import ./scenes {
-  account_path, ask_for_route, change_password, earned, end_early, enter_block, hired, log_in,
-  log_in_owner, open_board, report, route_path, sides_of, start_mailing, with_server,
+  account_path, ask_for_route, change_password, earned, end_early, enter_block, even_board, hired,
+  log_in, log_in_owner, report, route_path, sides_of, start_mailing, with_server,
 }
 
 with scenarios
 
-fn with_open_board(scene: fn()) {
+fn with_board(scene: fn()) {
   with_server(() => {
-    owner = open_board()
+    owner = even_board()
     _ = enter_block(owner, "cd", 30, 30)
     _ = start_mailing(owner)
     scene()
@@ -59,7 +59,7 @@ fn set_up_walker(name: Str) -> Customer {
 test "each endpoint keeps walkers apart" {
   set_time_limit(5m)
 
-  access_test.run(with_open_board, set_up_walker, [
+  access_test.run(with_board, set_up_walker, [
     :shared("GET /terms"),
     :shared("GET /corners"),
     :shared("GET /blocks/*"),
@@ -68,7 +68,7 @@ test "each endpoint keeps walkers apart" {
 
 test "no sequence of requests breaks a rule" (seed: request_search.Seed) {
   set_time_limit(5m)
-  request_search.run(with_open_board, seed, set_up_walker)
+  request_search.run(with_board, seed, set_up_walker)
 }
 
 fn keyed(client: TestClient, key: Str) -> TestClient { client.with_header("idempotency-key", key) }
@@ -76,22 +76,22 @@ fn keyed(client: TestClient, key: Str) -> TestClient { client.with_header("idemp
 // This runs many times, each with a different fault inside `simulate`.
 test "whatever fails, an acknowledged write is kept and a retry doesn't count twice" {
   with_server(() => {
-    owner = open_board()
-    (ann, bo) = (hired(owner, "ann"), hired(owner, "bo"))
+    owner = even_board()
+    (ann, bob) = (hired(owner, "ann"), hired(owner, "bob"))
     route = ask_for_route(ann, bag: 10)
     (reported, asked) = simulate(
       () => tasks.all(
         () => report(keyed(ann, "report"), route, "ab left"),
-        () => ask_for_route(keyed(bo, "ask")),
+        () => ask_for_route(keyed(bob, "ask")),
       )
     )
 
     // A call that was cut off has no status, so this matches on how it ended.
     if reported.end is :status(200) { expect earned(ann) == 50 }
-    if asked.end is :status(201) { expect bo.get(route_path(asked)).status() == 200 }
+    if asked.end is :status(201) { expect bob.get(route_path(asked)).status() == 200 }
 
     expect report(keyed(ann, "report"), route, "ab left").status() == 200
-    expect sides_of(ask_for_route(keyed(bo, "ask"))) == ["bc left", "bc right"]
+    expect sides_of(ask_for_route(keyed(bob, "ask"))) == ["bc left", "bc right"]
     expect owner.get("/board").json_at("flyers")
       == `{"received":100,"on_hand":80,"scrapped":0,"issued":20,"delivered":5,"returned":0,"lost":0,"carried":15}`
   })

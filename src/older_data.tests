@@ -229,7 +229,7 @@ fn with_undated_losses(mailings: [Int]) -> State {
   state.mailing.number = 3
   state.mailing.flyer_since = 2
   OlderRoute { walk, cents_per_flyer, issued_at, .. } = route_along_ab(Moment.epoch())
-  route = Route { walker: "bo", walk, cents_per_flyer, issued_at, status: :ended }
+  route = Route { walker: "bob", walk, cents_per_flyer, issued_at, status: :ended }
   state.routes.put("another's", route)
   for index, mailing in mailings {
     state.routes.put("r{index}", Route { ..route, walker: "ann", delivered: 2, mailing })

@@ -3,14 +3,14 @@ import random
 import server/scenarios { TestClient, as_user, kill, power_loss, start }
 import ./scenes {
   ask_for_route, log_in, log_in_owner, refusal, report, restart_as, try_join, try_login,
-  two_block_board, with_server,
+  uneven_board, with_server,
 }
 
 with scenarios
 
 test "a start that adds an owner shuts out the earlier one, and the board carries on" {
   with_server(() => {
-    (olga, ann, _) = two_block_board()
+    (olga, ann, _) = uneven_board()
     route = ask_for_route(ann, minutes: 30)
     board = olga.get("/board").body
     restart_as("petra")

@@ -4,26 +4,26 @@
 import server/scenarios { TestClient, anonymous }
 import server/two_worlds
 import ./scenes {
-  account_path, ask_for_route, ended_route, hired, open_board, report, sign_up, try_end,
+  account_path, ask_for_route, ended_route, even_board, hired, report, sign_up, try_end,
   with_server,
 }
 
 with scenarios
 
-// Bo is a walker, and Di has only joined.
-fn outsiders_with(bo: TestClient) -> List<TestClient> { [bo, sign_up("di"), anonymous()] }
+// Bob is a walker, and Di has only joined.
+fn outsiders_with(bob: TestClient) -> List<TestClient> { [bob, sign_up("di"), anonymous()] }
 
 test "nobody else can tell that Ann had a route" {
   set_time_limit(5m)
   two_worlds.run(with_server, worlds => {
-    owner = open_board()
-    (ann, bo) = (hired(owner, "ann"), hired(owner, "bo"))
-    outsiders = outsiders_with(bo)
+    owner = even_board()
+    (ann, bob) = (hired(owner, "ann"), hired(owner, "bob"))
+    outsiders = outsiders_with(bob)
 
-    // Hers comes between two of Bo's, where a page of his list has to step over it.
-    _ = ended_route(bo, bag: 10)
+    // Hers comes between two of Bob's, where a page of his list has to step over it.
+    _ = ended_route(bob, bag: 10)
     hidden = worlds.secretly(owner: ann, outsiders: outsiders, () => ended_route(ann, bag: 10))
-    _ = ended_route(bo, bag: 10)
+    _ = ended_route(bob, bag: 10)
 
     for outsider in outsiders {
       _ = try_end(outsider, hidden)
@@ -40,9 +40,9 @@ test "nobody else can tell that Ann had a route" {
 test "nobody else can tell what Ann has lost, found, returned or been paid" {
   set_time_limit(5m)
   two_worlds.run(with_server, worlds => {
-    owner = open_board()
-    (ann, bo) = (hired(owner, "ann"), hired(owner, "bo"))
-    outsiders = outsiders_with(bo)
+    owner = even_board()
+    (ann, bob) = (hired(owner, "ann"), hired(owner, "bob"))
+    outsiders = outsiders_with(bob)
     account = account_path(ann)
     _ = report(ann, ask_for_route(ann, bag: 10), "ab left")
 
@@ -60,20 +60,20 @@ test "nobody else can tell what Ann has lost, found, returned or been paid" {
   })
 }
 
-// The team shares the map, so Bo may see that a side is held or delivered, but not by whom.
+// The team shares the map, so Bob may see that a side is held or delivered, but not by whom.
 test "nobody else can tell whether Ann or Cy is working a street" {
   set_time_limit(5m)
   two_worlds.run(with_server, worlds => {
-    owner = open_board()
-    (ann, bo, cy) = (hired(owner, "ann"), hired(owner, "bo"), hired(owner, "cy"))
+    owner = even_board()
+    (ann, bob, cy) = (hired(owner, "ann"), hired(owner, "bob"), hired(owner, "cy"))
     _ = worlds.secretly_either(
       owner: ann,
-      outsiders: outsiders_with(bo),
+      outsiders: outsiders_with(bob),
       () => report(ann, ask_for_route(ann, bag: 10), "ab left", locked: [2]),
       () => report(cy, ask_for_route(cy, bag: 10), "ab left", locked: [2]),
     )
 
-    expect ask_for_route(bo, minutes: 3).status() == 409
-    expect ask_for_route(bo).status() == 201
+    expect ask_for_route(bob, minutes: 3).status() == 409
+    expect ask_for_route(bob).status() == 201
   })
 }

@@ -1,16 +1,16 @@
 import tasks
 import server/scenarios { TestClient, day, kill, move_clock, start, wait }
 import ./scenes {
-  account_path, ask_for_route, carried, earned, end_early, ended_route, enter_block, expiry_of,
-  flyers_of, hired, on_hand, one_block_board, open_board, refusal, report, route_path, sides_of,
-  start_mailing, two_block_board, wait_until, with_server,
+  account_path, ask_for_route, carried, earned, end_early, ended_route, enter_block, even_board,
+  expiry_of, flyers_of, hired, on_hand, one_block_board, refusal, report, route_path, sides_of,
+  start_mailing, uneven_board, wait_until, with_server,
 }
 
 with scenarios
 
 test "reports update the coverage, the pay and the flyers" {
   with_server(() => {
-    owner = open_board()
+    owner = even_board()
     ann = hired(owner, "ann")
     route = ask_for_route(ann, bag: 10)
     expect report(ann, route, "ab left").text_at("status") == "open"
@@ -30,10 +30,10 @@ test "reports update the coverage, the pay and the flyers" {
 
 test "missed mailboxes go to the next walker at once" {
   with_server(() => {
-    owner = open_board()
-    (ann, bo, cy) = (hired(owner, "ann"), hired(owner, "bo"), hired(owner, "cy"))
+    owner = even_board()
+    (ann, bob, cy) = (hired(owner, "ann"), hired(owner, "bob"), hired(owner, "cy"))
     route = ask_for_route(ann, bag: 10)
-    _ = ask_for_route(bo)
+    _ = ask_for_route(bob)
     _ = report(ann, route, "ab left", missed: [5])
 
     rest = ask_for_route(cy)
@@ -43,7 +43,7 @@ test "missed mailboxes go to the next walker at once" {
 
 test "a route pays the rate that it was issued at" {
   with_server(() => {
-    owner = open_board()
+    owner = even_board()
     ann = hired(owner, "ann")
     route = ask_for_route(ann)
     _ = owner.put("/terms", `{"cents_per_flyer":1}`)
@@ -54,10 +54,10 @@ test "a route pays the rate that it was issued at" {
 
 test "a report has to be about the walker's own route" {
   with_server(() => {
-    owner = open_board()
+    owner = even_board()
     ann = hired(owner, "ann")
     route = ask_for_route(ann, bag: 10)
-    expect report(hired(owner, "bo"), route, "ab left").status() == 404
+    expect report(hired(owner, "bob"), route, "ab left").status() == 404
     expect refusal(report(ann, route, "bc left")) == "400 not_on_route"
     expect refusal(report(ann, route, "ab left", locked: [6])) == "400 not_on_route"
     expect refusal(report(ann, route, "ab left", missed: [6])) == "400 not_on_route"
@@ -68,7 +68,7 @@ test "a report has to be about the walker's own route" {
 
 test "lost and returned flyers can't be delivered" {
   with_server(() => {
-    owner = open_board()
+    owner = even_board()
     ann = hired(owner, "ann")
     route = ask_for_route(ann, bag: 10)
     _ = ann.post("{account_path(ann)}/losses", `{"flyers":4}`)
@@ -83,7 +83,7 @@ test "lost and returned flyers can't be delivered" {
 
 test "a side that's reported twice at once is paid once" {
   with_server(() => {
-    ann = hired(open_board(), "ann")
+    ann = hired(even_board(), "ann")
     route = ask_for_route(ann)
     statuses =
       simulate(only: [], () => tasks.map_index(2, _ => report(ann, route, "ab left").status()))
@@ -96,7 +96,7 @@ test "a side that's reported twice at once is paid once" {
 // write.
 test "the reply to a report is small, however long the route is" {
   with_server(() => {
-    owner = open_board()
+    owner = even_board()
     for end in "cdefghijklmnopqrstuv".chars { _ = enter_block(owner, "a{end}", 1, 1) }
     ann = hired(owner, "ann")
     route = ask_for_route(ann, bag: 100)
@@ -181,7 +181,7 @@ test "a walker hears that a report is too late before that its side has moved on
 
 test "once a later route has been given a side, only the owner reports it on an earlier one" {
   with_server(() => {
-    (owner, ann, bob) = two_block_board()
+    (owner, ann, bob) = uneven_board()
     (anns, bobs) = (ended_route(ann), ended_route(bob))
     expect bobs.int_at("flyers") == 15
     expect refusal(report(ann, anns, "ab left")) == "409 rerouted"
@@ -199,7 +199,7 @@ test "once a later route has been given a side, only the owner reports it on an 
 
 test "a walker's own later route counts too, but not one of another mailing" {
   with_server(() => {
-    (owner, ann, bob) = two_block_board()
+    (owner, ann, bob) = uneven_board()
     _ = owner.put("/terms", `{"cents_per_flyer":1000}`)
     first = ask_for_route(ann, minutes: 30)
     end_early(owner, first)
@@ -216,7 +216,7 @@ test "a walker's own later route counts too, but not one of another mailing" {
 
 test "a later route takes over just the sides that it serves, even in part or to no effect" {
   with_server(() => {
-    (_, ann, bob) = two_block_board()
+    (_, ann, bob) = uneven_board()
     anns = ended_route(ann)
     bobs = ask_for_route(bob, bag: 1)
     [side] = sides_of(bobs) else panic("one flyer is for one side")
@@ -235,7 +235,7 @@ test "a later route takes over just the sides that it serves, even in part or to
 
 test "the later route is the one that was issued later, even if the clock was set back" {
   with_server(() => {
-    (_, ann, bob) = two_block_board()
+    (_, ann, bob) = uneven_board()
     anns = ended_route(ann)
     kill()
     move_clock(-1h)
@@ -248,7 +248,7 @@ test "the later route is the one that was issued later, even if the clock was se
 
 test "the owner's report issues what the walker is short of, if the stock covers it" {
   with_server(() => {
-    (owner, ann, _) = two_block_board()
+    (owner, ann, _) = uneven_board()
     first = ended_route(ann)
     expect start_mailing(owner).status() == 201
     second = ask_for_route(ann, minutes: 30)
@@ -272,7 +272,7 @@ test "the owner's report issues what the walker is short of, if the stock covers
 
 test "a shortfall on an open route is issued once, and not for a report that's refused" {
   with_server(() => {
-    (owner, ann, _) = two_block_board()
+    (owner, ann, _) = uneven_board()
     route = ask_for_route(ann, minutes: 30)
     expect ann.post("{account_path(ann)}/losses", `{"flyers":13}`).status() == 200
     expect refusal(report(ann, route, "ab left")) == "409 not_carried"
@@ -288,7 +288,7 @@ test "a shortfall on an open route is issued once, and not for a report that's r
 
 test "a shortfall and a new route that come at once don't both get the last flyers" {
   with_server(() => {
-    (owner, ann, bob) = two_block_board()
+    (owner, ann, bob) = uneven_board()
     late = ended_route(ann, bag: 10)
     expect ann.post("{account_path(ann)}/losses", `{"flyers":10}`).status() == 200
     expect start_mailing(owner).status() == 201

@@ -3,7 +3,7 @@ import tasks
 import server/scenarios { Reply, TestClient, kill, wait }
 import ./scenes {
   account_path, ask_for_route, carried, earned, end_early, ended_route, enter_block, expiry_of,
-  new_flyer, on_hand, refusal, report, sides_of, start_mailing, two_block_board, wait_until,
+  new_flyer, on_hand, refusal, report, sides_of, start_mailing, uneven_board, wait_until,
   with_server,
 }
 import ./streets { Survey }
@@ -21,7 +21,7 @@ fn totals(mailing: Reply) -> (Int, Int, Int, Int) {
 
 test "the next mailing serves every mailbox again, and the accounts carry on" {
   with_server(() => {
-    (owner, ann, bob) = two_block_board()
+    (owner, ann, bob) = uneven_board()
     first = ask(ann)
     _ = report(ann, first, "ab left", locked: [3])
     for side in ["ab right", "bc left", "bc right"] { _ = report(ann, first, side) }
@@ -65,7 +65,7 @@ test "the next mailing serves every mailbox again, and the accounts carry on" {
 
 test "only the current mailing's visits stop a block from being corrected or removed" {
   with_server(() => {
-    (owner, ann, _) = two_block_board()
+    (owner, ann, _) = uneven_board()
     route = ask(ann)
     for side in sides_of(route) { _ = report(ann, route, side, locked: [1]) }
     _ = start_mailing(owner)
@@ -82,7 +82,7 @@ test "only the current mailing's visits stop a block from being corrected or rem
 
 test "a start and a route that are asked for at once never leave an open route in a closed mailing" {
   with_server(() => {
-    (owner, ann, _) = two_block_board()
+    (owner, ann, _) = uneven_board()
     (started, route) =
       simulate(only: [], () => tasks.all(() => start_mailing(owner), () => ask(ann)))
     if started.status() == 201 {
@@ -95,7 +95,7 @@ test "a start and a route that are asked for at once never leave an open route i
 
 test "whatever fails, a start that's retried makes one mailing, and keeps the last one's visits" {
   with_server(() => {
-    (owner, ann, _) = two_block_board()
+    (owner, ann, _) = uneven_board()
     route = ask(ann)
     _ = report(ann, route, "ab left", locked: [3])
     end_early(ann, route)
@@ -112,7 +112,7 @@ test "whatever fails, a start that's retried makes one mailing, and keeps the la
 
 test "a late report counts toward its own mailing, at its own rate, until the usual deadline" {
   with_server(() => {
-    (owner, ann, bob) = two_block_board()
+    (owner, ann, bob) = uneven_board()
     late = ended_route(ann)
     _ = start_mailing(owner)
     _ = owner.put("/terms", `{"cents_per_flyer":20}`)
@@ -134,7 +134,7 @@ test "a late report counts toward its own mailing, at its own rate, until the us
 
 test "a closed mailing judges a late report by its own coverage, even of a removed block" {
   with_server(() => {
-    (owner, ann, bob) = two_block_board()
+    (owner, ann, bob) = uneven_board()
     anns = ended_route(ann)
     bobs = ask(bob)
     _ = report(bob, bobs, "ab left")
@@ -164,7 +164,7 @@ fn spoil_ab(owner: TestClient) {
 
 test "a change to the map after a mailing closed costs nobody their pay" {
   with_server(() => {
-    (owner, ann, _) = two_block_board()
+    (owner, ann, _) = uneven_board()
     late = ask(ann)
     wait(2h)
     expect start_mailing(owner).status() == 201
@@ -180,7 +180,7 @@ test "a change to the map after a mailing closed costs nobody their pay" {
 
 test "a change to the map before a mailing closed can't be undone for it" {
   with_server(() => {
-    (owner, ann, _) = two_block_board()
+    (owner, ann, _) = uneven_board()
     late = ended_route(ann)
     spoil_ab(owner)
     _ = start_mailing(owner)
@@ -191,7 +191,7 @@ test "a change to the map before a mailing closed can't be undone for it" {
 
 test "a gate that was locked when its mailing closed stays locked there" {
   with_server(() => {
-    (owner, ann, bob) = two_block_board()
+    (owner, ann, bob) = uneven_board()
     late = ended_route(ann)
     _ = report(bob, ended_route(bob), "bc right", locked: [1], missed: [2])
     _ = start_mailing(owner)
@@ -203,7 +203,7 @@ test "a gate that was locked when its mailing closed stays locked there" {
 
 test "two late reports of a side that come along with a start are paid once, in their own mailing" {
   with_server(() => {
-    (owner, ann, bob) = two_block_board()
+    (owner, ann, bob) = uneven_board()
     (anns, bobs) = (ended_route(ann), ended_route(bob))
     replies = simulate(
       only: [],
@@ -224,7 +224,7 @@ const far_end = `{"name":"Far end","blocks":["bc","bc"]}`
 
 test "a mailing with a list serves and counts just those blocks" {
   with_server(() => {
-    (owner, ann, bob) = two_block_board()
+    (owner, ann, bob) = uneven_board()
     expect totals(start_mailing(owner, far_end)) == (0, 0, 5, 0)
     outside = ann.get("/blocks/ab")
     expect outside.json_at("in_mailing") == "false"
@@ -253,7 +253,7 @@ test "a mailing with a list serves and counts just those blocks" {
 
 test "a listed block that's removed drops out until it's entered again" {
   with_server(() => {
-    (owner, ann, _) = two_block_board()
+    (owner, ann, _) = uneven_board()
     _ = start_mailing(owner, far_end)
     expect owner.delete("/blocks/bc").status() == 204
     expect totals(owner.get("/mailings/2")) == (0, 0, 0, 0)
@@ -266,7 +266,7 @@ test "a listed block that's removed drops out until it's entered again" {
 
 test "a late report counts even if its block is outside the current mailing" {
   with_server(() => {
-    (owner, ann, _) = two_block_board()
+    (owner, ann, _) = uneven_board()
     late = ended_route(ann)
     _ = start_mailing(owner, far_end)
     expect report(ann, late, "ab left").int_at("delivered") == 6
@@ -280,7 +280,7 @@ fn listing(ids: [Text]) -> Text {
 
 test "a list has 1 to 5,000 ids, all on the map" {
   with_server(() => {
-    (owner, _, _) = two_block_board()
+    (owner, _, _) = uneven_board()
     for count in [0, 5_001] {
       refused = start_mailing(owner, listing(List<Text>.filled(count, "ab")))
       expect refused.status() == 400 and refused.text_at("field") == "blocks"
@@ -296,7 +296,7 @@ test "a list has 1 to 5,000 ids, all on the map" {
 
 test "a start's refusals come in order, and change nothing" {
   with_server(() => {
-    (owner, ann, _) = two_block_board()
+    (owner, ann, _) = uneven_board()
     for reply in [ann.get("/mailings"), ann.get("/mailings/1"), start_mailing(ann)] {
       expect reply.status() == 403
     }
@@ -325,7 +325,7 @@ test "a start's refusals come in order, and change nothing" {
 
 test "a new flyer scraps the stock, and ends the reports of all earlier routes" {
   with_server(() => {
-    (owner, ann, _) = two_block_board()
+    (owner, ann, _) = uneven_board()
     first = ask(ann)
     _ = report(ann, first, "ab left")
     end_early(ann, first)
@@ -352,7 +352,7 @@ test "a new flyer scraps the stock, and ends the reports of all earlier routes" 
 
 test "a walker hears of an old flyer after that it's too late, and before that the side moved on" {
   with_server(() => {
-    (owner, ann, _) = two_block_board()
+    (owner, ann, _) = uneven_board()
     (first, second) = (ended_route(ann), ended_route(ann))
     _ = report(ann, second, "ab left")
     _ = ann.post("{account_path(ann)}/losses", `{"flyers":9}`)

@@ -9,7 +9,7 @@ import ./scenes { account_path, amount, hired, log_in, log_in_owner }
 
 with scenarios
 
-const names: List<Text> = ["ann", "bo", "cy"]
+const names: List<Text> = ["ann", "bob", "cy"]
 const corners: List<Text> = ["a", "b", "c", "d", "e"]
 const block_ids: List<Text> = ["aa", "k1", "k2", "k3", "k4", "k5", "k6", "k7", "k8", "k9"]
 const steps_in_a_run = 195

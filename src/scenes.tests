@@ -54,39 +54,36 @@ pub fn hired(owner: TestClient, name: Str) -> TestClient {
 
 pub fn account_path(walker: TestClient) -> Text { "/walkers/{walker.get("/me").text_at("id")}" }
 
-// Sets up a street from corner a through b to c, with five mailboxes on each of its four sides, and
-// returns the owner. A block takes a minute, and so do ten mailboxes.
-pub fn open_board() -> TestClient {
+// Enters these blocks, each as its id and its left and right mailboxes, along with the terms and
+// 100 flyers. Returns the owner.
+fn set_up_board(blocks: [(Str, Int, Int)], terms: Str = `{"cents_per_flyer":10}`) -> TestClient {
   owner = log_in_owner()
-  for id in ["ab", "bc"] { expect enter_block(owner, id, 5, 5).status() == 200 }
-  terms = `{"cents_per_flyer":10,"seconds_per_km":600,"seconds_per_mailbox":6}`
+  for (id, left, right) in blocks { expect enter_block(owner, id, left, right).status() == 200 }
   expect owner.put("/terms", terms).status() == 200
-  expect owner.post("/stock", `{"flyers":100}`).status() == 200
+  expect owner.post("/stock", amount("flyers", 100)).status() == 200
   owner
 }
 
-// Sets up just the block ab, with six mailboxes on its left and four on its right, and gives it all
-// to Ann. Returns the owner, Ann and her route.
+// Every side has five mailboxes. A block takes a minute, and so do ten mailboxes. Nobody is hired,
+// so this returns just the owner.
+pub fn even_board() -> TestClient {
+  terms = `{"cents_per_flyer":10,"seconds_per_km":600,"seconds_per_mailbox":6}`
+  set_up_board([("ab", 5, 5), ("bc", 5, 5)], terms)
+}
+
+// No two sides have the same number of mailboxes. Returns the owner, Ann and Bob.
+pub fn uneven_board() -> (TestClient, TestClient, TestClient) {
+  owner = set_up_board([("ab", 6, 4), ("bc", 3, 2)])
+  (owner, hired(owner, "ann"), hired(owner, "bob"))
+}
+
+// Ann's open route has the whole map. Returns the owner, Ann and her route.
 pub fn one_block_board() -> (TestClient, TestClient, Reply) {
-  owner = log_in_owner()
-  expect enter_block(owner, "ab", 6, 4).status() == 200
-  expect owner.put("/terms", `{"cents_per_flyer":10}`).status() == 200
-  expect owner.post("/stock", `{"flyers":100}`).status() == 200
+  owner = set_up_board([("ab", 6, 4)])
   ann = hired(owner, "ann")
   route = ask_for_route(ann, minutes: 30)
   expect route.int_at("flyers") == 10
   (owner, ann, route)
-}
-
-// Sets up the block ab, with six mailboxes on its left and four on its right, and bc, with three
-// and two. Returns the owner, Ann and Bob.
-pub fn two_block_board() -> (TestClient, TestClient, TestClient) {
-  owner = log_in_owner()
-  expect enter_block(owner, "ab", 6, 4).status() == 200
-  expect enter_block(owner, "bc", 3, 2).status() == 200
-  expect owner.put("/terms", `{"cents_per_flyer":10}`).status() == 200
-  expect owner.post("/stock", `{"flyers":100}`).status() == 200
-  (owner, hired(owner, "ann"), hired(owner, "bob"))
 }
 
 pub fn ask_for_route(walker: TestClient, minutes: Int = 60, bag: Int = 50) -> Reply {

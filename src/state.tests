@@ -90,8 +90,8 @@ test "the map has at most 5,000 blocks" {
 }
 
 test "only the owner hires and dismisses" {
-  expect broken_rule("owner", state => state.walkers.put("bo", Walker { name: "bo" })) is none
-  expect broken_rule("bo", state => state.walkers.put("bo", Walker { name: "bo" }))
+  expect broken_rule("owner", state => state.walkers.put("bob", Walker { name: "bob" })) is none
+  expect broken_rule("bob", state => state.walkers.put("bob", Walker { name: "bob" }))
     == "only the owner hires and dismisses"
 }
 
@@ -105,7 +105,7 @@ test "only the owner adds to the stock" {
 
 test "a walker changes only their own account" {
   expect broken_rule("ann", state => { _ = stock.record_loss(edit state, "ann", 1) }) is none
-  expect broken_rule("bo", state => { _ = stock.record_loss(edit state, "ann", 1) })
+  expect broken_rule("bob", state => { _ = stock.record_loss(edit state, "ann", 1) })
     == "a walker changes only their own account"
 }
 
@@ -119,7 +119,7 @@ fn find_one(edit state: State) { _ = stock.record_find(edit state, "ann", 1) }
 
 test "no walker reports a find for another" {
   expect broken_from(with_loss(), each("ann", "owner"), find_one) is none
-  expect broken_from(with_loss(), "bo", find_one) == "a walker changes only their own account"
+  expect broken_from(with_loss(), "bob", find_one) == "a walker changes only their own account"
 }
 
 test "a find goes into the bag, and earns nothing" {
@@ -167,7 +167,7 @@ fn route_for(walker: Str, step: Step) -> Route {
 
 test "a walker changes only their own routes" {
   expect broken_rule("ann", state => state.routes.put("r", route_for("ann", first_step))) is none
-  expect broken_rule("bo", state => state.routes.put("r", route_for("ann", first_step)))
+  expect broken_rule("bob", state => state.routes.put("r", route_for("ann", first_step)))
     == "a walker changes only their own routes"
 }
 
@@ -200,8 +200,8 @@ test "the store refuses a second hold on a side, and a walker's second open rout
   var state = small_board()
   state.routes.put("r", route_for("ann", first_step))
   other_side = Step { ..first_step, drop: Drop { ..first_drop, side: :right } }
-  expect not state.routes.has_conflict("s", route_for("bo", other_side))
-  expect state.routes.has_conflict("s", route_for("bo", first_step))
+  expect not state.routes.has_conflict("s", route_for("bob", other_side))
+  expect state.routes.has_conflict("s", route_for("bob", first_step))
   expect state.routes.has_conflict("s", route_for("ann", other_side))
 }
 
@@ -223,7 +223,7 @@ test "a route keeps its walker and the rate that was on offer" {
   expect broken_rule("ann", state => state.routes.put("r", cheap)) == rule
   expect broken_after_delivery(state => state.routes.remove("r")) == rule
   expect broken_after_delivery(state => {
-    _ = state.routes.update("r", route => route.walker = "bo")
+    _ = state.routes.update("r", route => route.walker = "bob")
   }) == rule
 
   expect broken_after_delivery(state => {
@@ -392,7 +392,7 @@ test "a report lists just the mailboxes that its step was given" {
 test "a side is reported only while it's still the route's" {
   status = each(Status.ended, Status.expired)
   var taken = with_route(status), turned = with_route(status)
-  taken.routes.put("s", route_for("bo", first_step))
+  taken.routes.put("s", route_for("bob", first_step))
   turned.blocks.put("ab", block("b", "a"))
   for before in [taken, turned] {
     expect broken_by_report(before, report_of([1, 2]), [:delivered, :delivered])
@@ -401,7 +401,7 @@ test "a side is reported only while it's still the route's" {
 }
 
 test "only the owner reports a side that a later route was given" {
-  (walker, status) = (each("ann", "bo"), each(Status.ended, Status.expired, Status.finished))
+  (walker, status) = (each("ann", "bob"), each(Status.ended, Status.expired, Status.finished))
   other = Route { ..route_for(walker, first_step), status }
   other_side = Step { ..first_step, drop: Drop { ..first_drop, side: :right } }
   rule = "only the owner reports a side that a later route was given"

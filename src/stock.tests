@@ -2,7 +2,7 @@ import tasks
 import server/scenarios { Reply, TestClient, anonymous, kill, start }
 import ./scenes {
   account_path, amount, ask_for_route, earned, end_early, flyers_of, new_flyer, on_hand, refusal,
-  report, route_path, sign_up, start_mailing, two_block_board, with_server,
+  report, route_path, sign_up, start_mailing, uneven_board, with_server,
 }
 
 with scenarios
@@ -12,7 +12,7 @@ data Scene { owner: TestClient, ann: TestClient, bob: TestClient, account: Text,
 
 // Ann has an open route and carries 15 flyers, and 85 are on hand.
 fn Scene.new() -> Scene {
-  (owner, ann, bob) = two_block_board()
+  (owner, ann, bob) = uneven_board()
   Scene { owner, ann, bob, account: account_path(ann), route: ask_for_route(ann, minutes: 30) }
 }
 

@@ -1,7 +1,7 @@
 import json
 import server/scenarios { kill, start }
 import /src/scenes {
-  account_path, ask_for_route, hired, log_in_owner, open_board, refusal, report, two_block_board,
+  account_path, ask_for_route, even_board, hired, log_in_owner, refusal, report, uneven_board,
   with_server,
 }
 
@@ -37,7 +37,7 @@ fn terms(cents: Int, per_km: Int, per_mailbox: Int) -> Text {
 
 test "a pace figure that's left out stays as it was" {
   with_server(() => {
-    (owner, ann, _) = two_block_board()
+    (owner, ann, _) = uneven_board()
     expect owner.get("/terms").body == terms(10, 800, 20)
     expect owner.put("/terms", terms(10, 1_200, 60)).status() == 200
     kill()
@@ -65,11 +65,11 @@ test "a pace figure that's left out stays as it was" {
 
 test "the board adds up the coverage, the flyers and the pay" {
   with_server(() => {
-    owner = open_board()
-    (ann, bo) = (hired(owner, "ann"), hired(owner, "bo"))
+    owner = even_board()
+    (ann, bob) = (hired(owner, "ann"), hired(owner, "bob"))
     _ = report(ann, ask_for_route(ann, bag: 10), "ab left", locked: [1])
-    _ = report(bo, ask_for_route(bo), "bc left", missed: [1, 2])
-    _ = bo.post("{account_path(bo)}/losses", `{"flyers":1}`)
+    _ = report(bob, ask_for_route(bob), "bc left", missed: [1, 2])
+    _ = bob.post("{account_path(bob)}/losses", `{"flyers":1}`)
     _ = owner.post("{account_path(ann)}/returns", `{"flyers":2}`)
     _ = owner.post("{account_path(ann)}/payments", `{"cents":25}`)
 

@@ -1,11 +1,11 @@
 import server/scenarios
-import /src/scenes { ask_for_route, report, start_mailing, two_block_board, with_server }
+import /src/scenes { ask_for_route, report, start_mailing, uneven_board, with_server }
 
 with scenarios
 
 test "a fresh board is the first mailing" {
   with_server(() => {
-    (owner, ann, _) = two_block_board()
+    (owner, ann, _) = uneven_board()
     route = ask_for_route(ann)
     expect report(ann, route, "ab left", locked: [3]).int_at("mailing") == 1
     expect owner.get("/board").int_at("mailing") == 1
@@ -24,7 +24,7 @@ test "a fresh board is the first mailing" {
 
 test "mailings come in pages, newest first, even if one starts in between" {
   with_server(() => {
-    (owner, _, _) = two_block_board()
+    (owner, _, _) = uneven_board()
     for _ in 2..=4 { _ = start_mailing(owner) }
     first = owner.get("/mailings?limit=2&from={each("", "junk", "0", "5")}")
     expect (first.int_at("items.0.number"), first.int_at("items.1.number")) == (4, 3)

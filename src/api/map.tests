@@ -2,7 +2,7 @@ import json
 import server/scenarios { anonymous }
 import /src/older_data { with_saved_ring }
 import /src/scenes {
-  ask_for_route, end_early, enter_block, hired, log_in_owner, one_block_board, open_board, refusal,
+  ask_for_route, end_early, enter_block, even_board, hired, log_in_owner, one_block_board, refusal,
   report, sides_of, sign_up, with_server,
 }
 
@@ -61,7 +61,7 @@ test "lists come in pages" {
 
 test "the owner finds the locked gates, and has just those tried again" {
   with_server(() => {
-    owner = open_board()
+    owner = even_board()
     ann = hired(owner, "ann")
     route = ask_for_route(ann)
     for side in ["ab left", "ab right", "bc left"] { _ = report(ann, route, side) }
@@ -78,7 +78,7 @@ test "the owner finds the locked gates, and has just those tried again" {
 
 test "a block that has had flyers can grow, but can't lose them" {
   with_server(() => {
-    owner = open_board()
+    owner = even_board()
     ann = hired(owner, "ann")
     _ = report(ann, ask_for_route(ann, bag: 5), "ab left")
     expect refusal(owner.delete("/blocks/ab")) == "409 already_visited"
@@ -115,7 +115,7 @@ test "a block can't be given the same corner at both ends" {
 
 test "a ring that's already saved is given out, and can be corrected where it is" {
   with_saved_ring(() => {
-    owner = open_board()
+    owner = even_board()
     expect refusal(owner.put("/blocks/aa", ring_at("b"))) == "400 same_corner"
 
     ann = hired(owner, "ann")

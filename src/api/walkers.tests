@@ -27,10 +27,10 @@ test "only someone who has joined can be hired" {
 test "an account is shown to its walker and the owner" {
   with_server(() => {
     owner = log_in_owner()
-    (ann, bo) = (hired(owner, "ann"), hired(owner, "bo"))
+    (ann, bob) = (hired(owner, "ann"), hired(owner, "bob"))
     expect owner.get(account_path(ann)).text_at("name") == "ann"
     expect owner.get("/walkers").int_at("items.size") == 2
-    expect bo.get(account_path(ann)).status() == 404
+    expect bob.get(account_path(ann)).status() == 404
   })
 }
 

@@ -1,7 +1,7 @@
 import tasks
 import server/scenarios
 import /src/scenes {
-  ask_for_route, end_early, enter_block, flyers_of, hired, log_in_owner, open_board, refusal,
+  ask_for_route, end_early, enter_block, even_board, flyers_of, hired, log_in_owner, refusal,
   route_path, sides_of, sign_up, with_server,
 }
 
@@ -9,7 +9,7 @@ with scenarios
 
 test "a walker gets a loop that fits their bag, and the flyers for it" {
   with_server(() => {
-    owner = open_board()
+    owner = even_board()
     ann = hired(owner, "ann")
     route = ask_for_route(ann, bag: 10)
     expect sides_of(route) == ["ab left", "ab right"]
@@ -19,13 +19,13 @@ test "a walker gets a loop that fits their bag, and the flyers for it" {
 
     path = route_path(route)
     expect ann.get(path).body == route.body and owner.get(path).body == route.body
-    expect hired(owner, "bo").get(path).status() == 404
+    expect hired(owner, "bob").get(path).status() == 404
   })
 }
 
 test "a loop fits the walker's time" {
   with_server(() => {
-    ann = hired(open_board(), "ann")
+    ann = hired(even_board(), "ann")
     expect refusal(ask_for_route(ann, minutes: 2)) == "409 no_work"
     expect ask_for_route(ann, minutes: 3).int_at("flyers") == 10
   })
@@ -35,7 +35,7 @@ test "a walker needs a job, terms, stock and a real corner, and has one route at
   with_server(() => {
     owner = log_in_owner()
     ann = hired(owner, "ann")
-    expect refusal(ask_for_route(sign_up("bo"))) == "403 not_hired"
+    expect refusal(ask_for_route(sign_up("bob"))) == "403 not_hired"
     expect refusal(ask_for_route(ann)) == "400 no_such_corner"
     _ = enter_block(owner, "ab", 5, 5)
     expect refusal(ask_for_route(ann)) == "409 no_terms"
@@ -49,8 +49,8 @@ test "a walker needs a job, terms, stock and a real corner, and has one route at
 
 test "walkers who ask at once never share a side" {
   with_server(() => {
-    owner = open_board()
-    walkers = ["ann", "bo", "cy"].map(name => hired(owner, name))
+    owner = even_board()
+    walkers = ["ann", "bob", "cy"].map(name => hired(owner, name))
     replies = simulate(only: [], () => tasks.map_index(3, i => ask_for_route(walkers[i], bag: 10)))
     expect replies.map(reply => reply.status()).sorted() == [201, 201, 409]
     sides = replies.filter(reply => reply.status() == 201).flat_map(reply => sides_of(reply))
@@ -60,7 +60,7 @@ test "walkers who ask at once never share a side" {
 
 test "a block can't be changed while an open route goes along it" {
   with_server(() => {
-    owner = open_board()
+    owner = even_board()
     _ = ask_for_route(hired(owner, "ann"), bag: 10)
     expect refusal(enter_block(owner, "ab", 1, 1)) == "409 in_use"
     expect refusal(owner.delete("/blocks/ab")) == "409 in_use"
@@ -70,11 +70,11 @@ test "a block can't be changed while an open route goes along it" {
 
 test "a walker lists their own routes, and the owner everyone's" {
   with_server(() => {
-    owner = open_board()
-    (ann, bo) = (hired(owner, "ann"), hired(owner, "bo"))
+    owner = even_board()
+    (ann, bob) = (hired(owner, "ann"), hired(owner, "bob"))
     end_early(ann, ask_for_route(ann))
     _ = ask_for_route(ann, bag: 10)
-    newest = ask_for_route(bo).text_at("id")
+    newest = ask_for_route(bob).text_at("id")
 
     expect ann.get("/routes").int_at("items.size") == 2
     expect owner.get("/routes").text_at("items.0.id") == newest
