@@ -4,7 +4,7 @@ import json
 import random
 import server/scenarios { Reply, TestClient, kill, start, wait }
 import ./model { Account, Asking, Board, Hand, Mark, NextMailing, Offer, Step, Survey, Visit }
-import ./older_data { with_saved_ring }
+import ./older_boards { with_saved_ring }
 import ./scenes { account_path, amount, hired, log_in, log_in_owner }
 
 with scenarios

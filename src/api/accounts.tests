@@ -3,7 +3,7 @@ import tasks
 import server/scenarios {
   Reply, TestClient, anonymous, as_user, checkpoint, count_writes_containing, power_loss, start,
 }
-import /src/older_data { with_two_owners }
+import /src/older_boards { with_two_owners }
 import /src/scenes {
   account_path, change_password, hired, log_in_owner, one_block_board, refusal, report, route_path,
   sign_up, try_join, try_login, with_server,

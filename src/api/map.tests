@@ -1,6 +1,6 @@
 import json
 import server/scenarios { anonymous }
-import /src/older_data { with_saved_ring }
+import /src/older_boards { with_saved_ring }
 import /src/scenes {
   ask_for_route, end_early, enter_block, even_board, hired, log_in_owner, one_block_board, refusal,
   report, sides_of, sign_up, with_server,
