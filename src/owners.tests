@@ -2,8 +2,8 @@ import json
 import random
 import server/scenarios { TestClient, as_user, kill, power_loss, start }
 import ./scenes {
-  ask_for_route, log_in, log_in_owner, refusal, report, restart_as, try_join, try_login,
-  uneven_board, with_server,
+  account_path, ask_for_route, log_in, log_in_owner, refusal, report, restart_as, try_join,
+  try_login, uneven_board, with_server,
 }
 
 with scenarios
@@ -27,6 +27,26 @@ test "a start that adds an owner shuts out the earlier one, and the board carrie
       expect [petra, olga, ann].map(client => client.get("/board").status()) == [200, 401, 403]
       expect refusal(try_login("olga")) == "403 shut_out"
     }
+  })
+}
+
+test "an owner who is shut out keeps her route and her pay as a walker" {
+  with_server(() => {
+    (olga, ann, _) = uneven_board()
+    expect olga.post("/walkers", `{"name":"olga"}`).status() == 200
+    (account, route) = (account_path(olga), ask_for_route(olga, minutes: 30))
+    expect route.int_at("flyers") == 15
+    restart_as("petra")
+
+    petra = log_in("petra")
+    expect olga.get("/me").status() == 401
+    expect refusal(ask_for_route(ann, minutes: 30)) == "409 no_work"
+    expect report(petra, route, "ab left").status() == 200
+    expect petra.post("{account}/dismiss", "").int_at("cents.earned") == 60
+    expect ask_for_route(ann, minutes: 30).int_at("flyers") == 9
+    expect refusal(petra.post("{account}/password", `{"password":"a better one"}`))
+      == "403 outranked"
+    expect refusal(try_login("olga")) == "403 shut_out"
   })
 }
 

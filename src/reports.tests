@@ -2,9 +2,9 @@ import json
 import tasks
 import server/scenarios { TestClient, day, kill, move_clock, start, wait }
 import ./scenes {
-  account_path, ask_for_route, carried, earned, end_early, ended_route, enter_block, even_board,
-  expiry_of, flyers_of, hired, on_hand, one_block_board, refusal, report, route_path, sides_of,
-  start_mailing, try_end, uneven_board, wait_until, with_server,
+  account_path, amount, ask_for_route, carried, earned, end_early, ended_route, enter_block,
+  even_board, expiry_of, flyers_of, hired, on_hand, one_block_board, refusal, report, route_path,
+  sides_of, start_mailing, try_end, uneven_board, wait_until, with_server,
 }
 import ./streets { Survey }
 
@@ -338,6 +338,23 @@ test "a later route takes over just the sides that it serves, even in part or to
   })
 }
 
+test "a later route takes over a side even if its block was turned around in between" {
+  with_server(() => {
+    (owner, ann, bob) = uneven_board()
+    anns = ended_route(ann)
+    expect enter_block(owner, "ab", 6, 4, is_turned: true).status() == 200
+    bobs = ended_route(bob)
+    expect bobs.int_at("flyers") == 15
+    expect enter_block(owner, "ab", 6, 4).status() == 200
+
+    for (client, route) in [(ann, anns), (bob, bobs), (owner, bobs)] {
+      expect refusal(report(client, route, "ab left")) == "409 rerouted"
+    }
+
+    expect report(owner, anns, "ab left").status() == 200 and earned(ann) == 60
+  })
+}
+
 test "the later route is the one that was issued later, even if the clock was set back" {
   with_server(() => {
     (_, ann, bob) = uneven_board()
@@ -348,6 +365,40 @@ test "the later route is the one that was issued later, even if the clock was se
     bobs = ended_route(bob)
     expect refusal(report(ann, anns, "ab left")) == "409 rerouted"
     expect report(bob, bobs, "ab left").status() == 200
+  })
+}
+
+test "a report is refused for a later route, a wrong mailbox, a changed map, and then a short bag" {
+  with_server(() => {
+    (owner, ann, bob) = uneven_board()
+    route = ended_route(ann)
+    expect ann.post("{account_path(ann)}/losses", amount("flyers", 15)).status() == 200
+    expect enter_block(owner, "ab", 6, 4, is_turned: true).status() == 200
+    expect refusal(report(ann, route, "ab left", locked: [7])) == "400 not_on_route"
+    expect refusal(report(ann, route, "ab left")) == "409 rerouted"
+    expect refusal(report(ann, route, "bc left")) == "409 not_carried"
+
+    _ = ended_route(bob)
+    expect refusal(report(ann, route, "bc left", locked: [7])) == "409 rerouted"
+    expect refusal(report(owner, route, "bc left", locked: [7])) == "400 not_on_route"
+    expect on_hand(owner) == 70
+  })
+}
+
+test "a refusal names the mailbox that isn't waiting, or the flyers that are in the bag" {
+  with_server(() => {
+    (owner, ann, bob) = uneven_board()
+    route = ended_route(ann)
+    expect report(bob, ended_route(bob), "ab left", missed: [1, 3, 5, 6]).status() == 200
+    for (locked, missed, number) in [([2], [1], 4), ([2], [4], 2)] {
+      refused = report(owner, route, "ab left", locked: locked, missed: missed)
+      expect refusal(refused) == "409 rerouted"
+      expect refused.text_at("message") == "mailbox {number} isn't waiting any more"
+    }
+
+    expect ann.post("{account_path(ann)}/losses", amount("flyers", 14)).status() == 200
+    expect owner.post("/stock", amount("flyers", -68)).int_at("on_hand") == 2
+    expect report(owner, route, "ab right").text_at("message") == "the walker carries only 1 flyers"
   })
 }
 

@@ -37,9 +37,16 @@ pub fn amount(unit: Str, count: Int) -> Text { json.object().put(unit, count).fi
 // A refusal's status and code, as in "409 in_use".
 pub fn refusal(reply: Reply) -> Text { "{reply.status()} {reply.text_at("error")}" }
 
-// Enters a block of 100 metres and its corners. Its id names those, so "ab" runs from a to b.
-pub fn enter_block(owner: TestClient, id: Str, left: Int, right: Int) -> Reply {
-  (from, to) = (id[..1], id[1..])
+// Enters a block of 100 metres and its corners. Its id names those, so "ab" runs from a to b,
+// unless it's turned around.
+pub fn enter_block(
+  owner: TestClient,
+  id: Str,
+  left: Int,
+  right: Int,
+  is_turned: Bool = false,
+) -> Reply {
+  (from, to) = if is_turned { (id[1..], id[..1]) } else { (id[..1], id[1..]) }
   for corner in [from, to] { _ = owner.put("/corners/{corner}", `{"name":"A corner"}`) }
   survey =
     json.object().put("street", "Mill Lane").put("from", from).put("to", to).put("metres", 100)

@@ -1,12 +1,13 @@
 import json
 import tasks
 import server/scenarios {
-  Reply, TestClient, anonymous, as_user, checkpoint, count_writes_containing, power_loss, start,
+  Reply, TestClient, anonymous, as_user, checkpoint, count_writes_containing, kill, power_loss,
+  start,
 }
 import /src/older_boards { with_two_owners }
 import /src/scenes {
-  account_path, change_password, hired, log_in_owner, one_block_board, refusal, report, route_path,
-  sign_up, try_join, try_login, with_server,
+  account_path, ask_for_route, change_password, hired, log_in_owner, one_block_board, refusal,
+  report, route_path, sign_up, try_join, try_login, uneven_board, with_server,
 }
 
 with scenarios
@@ -27,6 +28,24 @@ test "a name and a password can be sent as a form too" {
       reply = anonymous().post(path, "name=ann&password=ann+password", :form)
       expect gets_in(as_user("ann").with_login(reply))
     }
+  })
+}
+
+test "logging out ends just that session, and needs a token" {
+  with_server(() => {
+    (_, ann, _) = uneven_board()
+    spare = scenes.log_in("ann")
+    route = ask_for_route(ann, minutes: 30)
+    expect ann.post("/logout", "").status() == 204
+    if each(false, true) {
+      kill()
+      start([])
+    }
+
+    expect ann.get("/me").status() == 401 and spare.get("/me").status() == 200
+    expect spare.get(route_path(route)).text_at("status") == "open"
+    expect anonymous().post("/logout", "").status() == 401
+    expect anonymous().get("/healthz").status() == 200
   })
 }
 

@@ -2,8 +2,8 @@ import json
 import server/scenarios { anonymous }
 import /src/older_boards { with_saved_ring }
 import /src/scenes {
-  ask_for_route, end_early, enter_block, even_board, hired, log_in_owner, one_block_board, refusal,
-  report, sides_of, sign_up, with_server,
+  ask_for_route, end_early, ended_route, enter_block, even_board, hired, log_in_owner,
+  one_block_board, refusal, report, sides_of, sign_up, uneven_board, with_server,
 }
 
 with scenarios
@@ -85,6 +85,25 @@ test "a block that has had flyers can grow, but can't lose them" {
     expect refusal(enter_block(owner, "ab", 4, 5)) == "409 already_visited"
     expect enter_block(owner, "ab", 7, 5).json_at("left")
       == `{"mailboxes":7,"delivered":5,"waiting":2,"locked":[]}`
+  })
+}
+
+test "a locked gate stops a block from being turned around, until it's corrected away" {
+  with_server(() => {
+    (owner, ann, _) = uneven_board()
+    route = ended_route(ann)
+    expect report(ann, route, "ab left", locked: [6], missed: [1, 2, 3, 4, 5]).status() == 200
+    expect report(ann, route, "bc left").status() == 200
+    for (mark, id) in [("locked", "ab"), ("delivered", "bc")] {
+      listed = owner.get("/blocks?has={mark}")
+      expect listed.int_at("items.size") == 1 and listed.text_at("items.0.id") == id
+    }
+
+    expect refusal(enter_block(owner, "ab", 6, 4, is_turned: true)) == "409 already_visited"
+    expect enter_block(owner, "ab", 5, 4).status() == 200
+    expect enter_block(owner, "ab", 5, 4, is_turned: true).status() == 200
+    expect owner.get("/board").json_at("mailboxes")
+      == `{"total":14,"delivered":3,"locked":0,"waiting":11}`
   })
 }
 

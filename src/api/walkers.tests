@@ -1,5 +1,8 @@
 import server/scenarios
-import /src/scenes { account_path, hired, log_in_owner, refusal, sign_up, with_server }
+import /src/scenes {
+  account_path, amount, ask_for_route, carried, hired, log_in_owner, refusal, report, sign_up,
+  uneven_board, with_server,
+}
 
 with scenarios
 
@@ -49,5 +52,25 @@ test "nobody is paid what they haven't earned" {
     owner = log_in_owner()
     ann = hired(owner, "ann")
     expect refusal(owner.post("{account_path(ann)}/payments", `{"cents":1}`)) == "409 not_owed"
+  })
+}
+
+test "a dismissed walker keeps their routes and account, and can report once they're hired again" {
+  with_server(() => {
+    (owner, ann, _) = uneven_board()
+    (account, route) = (account_path(ann), ask_for_route(ann, minutes: 30))
+    expect report(ann, route, "ab left").status() == 200
+    expect owner.post("{account}/dismiss", "").status() == 200
+
+    listed = ann.get("/routes")
+    expect listed.int_at("items.size") == 1 and listed.text_at("items.0.status") == "ended"
+    expect ann.post("{account}/losses", amount("flyers", 2)).status() == 200
+    expect owner.post("{account}/payments", amount("cents", 60)).status() == 200
+    expect refusal(ann.get("/terms")) == "403 not_hired"
+
+    expect owner.post("/walkers", `{"name":"ann"}`).status() == 200
+    expect report(ann, route, "ab right").status() == 200
+    expect carried(ann) == 3
+    expect ann.get("/me").json_at("cents") == `{"earned":100,"paid":60,"owed":40}`
   })
 }

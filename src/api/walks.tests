@@ -1,8 +1,8 @@
 import tasks
 import server/scenarios
 import /src/scenes {
-  ask_for_route, end_early, enter_block, even_board, flyers_of, hired, log_in_owner, refusal,
-  route_path, sides_of, sign_up, with_server,
+  amount, ask_for_route, earned, end_early, enter_block, even_board, flyers_of, hired, log_in_owner,
+  refusal, report, route_path, sides_of, sign_up, uneven_board, with_server,
 }
 
 with scenarios
@@ -79,5 +79,24 @@ test "a walker lists their own routes, and the owner everyone's" {
     expect ann.get("/routes").int_at("items.size") == 2
     expect owner.get("/routes").text_at("items.0.id") == newest
     expect owner.get("/routes?status=open").int_at("items.size") == 2
+  })
+}
+
+test "a route can have the most time, flyers and pay that the limits allow, and no more" {
+  with_server(() => {
+    (owner, ann, _) = uneven_board()
+    for (minutes, bag) in [(0, 50), (721, 50), (30, 0), (30, 5_001)] {
+      expect ask_for_route(ann, minutes: minutes, bag: bag).status() == 400
+    }
+
+    for limit in [0, 201] { expect ann.get("/blocks?limit={limit}").status() == 400 }
+    expect owner.put("/terms", amount("cents_per_flyer", 10_001)).status() == 400
+    expect owner.put("/terms", amount("cents_per_flyer", 10_000)).status() == 200
+
+    route = ask_for_route(ann, minutes: 720, bag: 5_000)
+    expect ["flyers", "metres", "minutes"].map(name => route.int_at(name)) == [15, 400, 11]
+    expect owner.put("/corners/a", `{"name":"The bakery"}`).status() == 200
+    expect ann.get(route_path(route)).body == route.body
+    expect report(ann, route, "ab left").status() == 200 and earned(ann) == 60_000
   })
 }
