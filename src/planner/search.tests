@@ -5,6 +5,7 @@ import /src/streets { Block, Hand }
 import ./planner { plan }
 import ./sketches { block }
 
+// A map has up to five corners. The other two limits leave room for what `uneven_sketches` draws.
 type Number = Int where 0 <= it <= 4
 type Length = Int where 1 <= it <= 4_800
 type Count = Int where 0 <= it <= 120
@@ -20,6 +21,16 @@ data Sketch {
 
 const letters = "abcde"
 const pace = Pace { seconds_per_km: 750, seconds_per_mailbox: 15 }
+
+// The searches work out times for themselves, since a slip in `Pace.time_for` would fool them too.
+const ms_per_metre: Int = pace.seconds_per_km
+const ms_per_flyer = 1_000 * pace.seconds_per_mailbox
+const ms_per_minute = 60_000
+
+fn ms_for(metres: Int, flyers: Int) -> Int { metres * ms_per_metre + flyers * ms_per_flyer }
+
+// The most time and the largest bag that a walker can ask for.
+const roomy = Outing { start: "a", minutes: 720, bag: 5_000, pace }
 
 fn blocks_of(sketches: [Sketch]) -> List<(Text, Block)> {
   List.filled_by(sketches.size, i => {
@@ -61,14 +72,14 @@ test "there's a loop whenever a mailbox is in reach, and it serves only free sid
   minutes: ShortTime,
   bag: SmallBag,
 ) {
-  sketches = drawn.first_items(8)
+  sketches = drawn.first_items(8)  // The search grows fast with each block.
   blocks = blocks_of(sketches)
   var taken = Set<(Text, Hand)>(), is_in_reach = false
   for i, sketch in sketches {
     if sketch.held is some(hand) { taken.add((blocks[i].0, hand)) }
     just_this = List.filled_by(sketches.size, j => if j == i { 1 } else { 0 })
     metres = shortest_walk(sketches, just_this) else continue
-    if has_free_side(sketch) and metres * 750 + 15_000 <= minutes * 60_000 { is_in_reach = true }
+    if has_free_side(sketch) and ms_for(metres, 1) <= minutes * ms_per_minute { is_in_reach = true }
   }
 
   planned = plan(blocks, taken, Outing { start: "a", minutes, bag, pace })
@@ -89,7 +100,8 @@ test "there's a loop whenever a mailbox is in reach, and it serves only free sid
   }
 }
 
-// The first four blocks join all five corners.
+// Seven blocks of 40 to 239 metres, where about half of the sides have 1 to 12 mailboxes. The first
+// four blocks join all five corners.
 fn connected_sketches(edit rng: random.Rng) -> List<Sketch> {
   List.filled_by(7, i => Sketch {
     from: if i < 4 { i + 1 } else { rng.below(5) },
@@ -100,6 +112,7 @@ fn connected_sketches(edit rng: random.Rng) -> List<Sketch> {
   })
 }
 
+// Every side has 1 to 12 mailboxes.
 fn fresh_sketches(edit rng: random.Rng) -> List<Sketch> {
   connected_sketches(edit rng)
     .map(sketch => Sketch { ..sketch, left: 1 + rng.below(12), right: 1 + rng.below(12) })
@@ -114,12 +127,12 @@ fn uneven_sketches(edit rng: random.Rng, lane_scale: Int = 5) -> List<Sketch> {
   })
 }
 
+// No loop is over 25% longer than the shortest, and together they're within 1%.
 test "with room for everything, a loop is close to the shortest that there is" {
   var rng = random.new(1), walked = 0, least = 0
   for _ in 0..200 {
     sketches = connected_sketches(edit rng)
-    outing = Outing { start: "a", minutes: 720, bag: 5_000, pace }
-    walk = plan(blocks_of(sketches), Set(), outing) else continue
+    walk = plan(blocks_of(sketches), Set(), roomy) else continue
     expect walk.flyers() == sketches.sum(sketch => sketch.left + sketch.right)
 
     needed = sketches.map(sketch => Int([sketch.left, sketch.right].count(count => count > 0)))
@@ -136,8 +149,7 @@ test "a neighborhood with mailboxes on every side takes no empty walking" {
   var rng = random.new(2)
   for _ in 0..200 {
     sketches = fresh_sketches(edit rng)
-    outing = Outing { start: "a", minutes: 720, bag: 5_000, pace }
-    expect plan(blocks_of(sketches), Set(), outing)?.empty_metres() == 0
+    expect plan(blocks_of(sketches), Set(), roomy)?.empty_metres() == 0
   }
 }
 
@@ -197,7 +209,7 @@ fn all_choices(sketches: [Sketch]) -> List<Choice> {
 
 // The flyers that this choice delivers in the outing, which is 0 if it doesn't fit.
 fn Choice.flyers_in(self, outing: Outing) -> Int {
-  time_allows = (outing.minutes * 60_000 - @metres * 750) / 15_000
+  time_allows = (outing.minutes * ms_per_minute - @metres * ms_per_metre) / ms_per_flyer
   flyers = min(@most, min(outing.bag, time_allows))
   if flyers >= @fewest { flyers } else { 0 }
 }
@@ -234,7 +246,8 @@ fn score(map: Int, quarters: Int, walk: Loop, choices: [Choice]) -> Score {
 type Streets = fresh | patchy | uneven
 type Shortage = bag | time
 
-// Plans 100 maps with room for a quarter, a half and three quarters of the work.
+// Plans 100 maps with room for a quarter, a half and three quarters of the work. That's 300
+// outings, and each that gets a loop has a score.
 fn scores_for(streets: Streets, shortage: Shortage) -> List<Score> {
   var rng = random.new(3), scores = List<Score>()
   for map in 0..100 {
@@ -246,11 +259,13 @@ fn scores_for(streets: Streets, shortage: Shortage) -> List<Score> {
 
     choices = all_choices(sketches)
     whole = choices[choices.size - 1]
-    whole_minutes = (whole.metres * 750 + whole.most * 15_000) / 60_000
+    whole_minutes = ms_for(whole.metres, whole.most) / ms_per_minute
     for quarters in 1..=3 {
-      minutes = if shortage is :time { max(whole_minutes * quarters / 4, 1) } else { 720 }
-      bag = if shortage is :bag { max(whole.most * quarters / 4, 1) } else { 5_000 }
-      outing = Outing { start: "a", minutes, bag, pace }
+      outing = match shortage {
+        :time => Outing { ..roomy, minutes: max(whole_minutes * quarters / 4, 1) }
+        :bag => Outing { ..roomy, bag: max(whole.most * quarters / 4, 1) }
+      }
+
       match plan(blocks_of(sketches), Set(), outing) {
         some(walk) => scores.push(score(map, quarters, walk, choices))
         none => expect choices.all(choice => choice.flyers_in(outing) == 0)
@@ -315,7 +330,7 @@ fn Bounds.allows_empty_of(self, one: Score) -> Bool {
 }
 
 fn expect_within(scores: [Score], bounds: Bounds) {
-  expect scores.size >= 290
+  expect scores.size >= 290  // of 300 outings, since a few are too short to reach any mailbox
   for one in scores {
     expect bounds.allows_empty_of(one)
     expect 100 * one.flyers >= bounds.worst_flyers * one.most_flyers
@@ -351,7 +366,11 @@ test "when the time runs out first, loops stay within bounds of the best that th
   })
 }
 
-test "on fresh maps, an edit can't take a loop past 320 extra empty metres, or 200 with short time" {
+// This checks the bounds, and not the planner. Raising `worst_empty` to let one loop through would
+// let every other get worse unnoticed, so such a loop goes in `accepted` instead. Here each loop is
+// given as much empty walking as it may have, and then a metre more, which even an accepted one
+// mustn't get away with. The limits are written out again so that raising one fails this test.
+test "the bounds for fresh maps allow 320 extra empty metres, or 200 with short time, and no more" {
   set_time_limit(120s)
   (shortage, bounds, limit) =
     each((Shortage.bag, fresh_bag_bounds, 320), (Shortage.time, fresh_time_bounds, 200))
@@ -374,7 +393,7 @@ fn is_stretched(walk: Loop, choices: [Choice]) -> Bool {
   choices.any(choice => {
     flyers = choice.flyers_in(walk.outing)
     5 * flyers >= 4 * walk.flyers()
-      and choice.metres * 750 + flyers * 15_000 < (walk.empty_metres() - choice.empty_metres) * 750
+      and ms_for(choice.metres, flyers) < (walk.empty_metres() - choice.empty_metres) * ms_per_metre
   })
 }
 
@@ -385,8 +404,7 @@ test "the last fifth of a loop's flyers doesn't double it with empty walking" {
     sketches = uneven_sketches(edit rng, lane_scale: 20)
     choices = all_choices(sketches)
     for minutes in [60, 180, 720] {
-      outing = Outing { start: "a", minutes, bag: 5_000, pace }
-      walk = plan(blocks_of(sketches), Set(), outing) else continue
+      walk = plan(blocks_of(sketches), Set(), Outing { ..roomy, minutes }) else continue
       if is_stretched(walk, choices) { stretched += 1 }
     }
   }
