@@ -43,8 +43,8 @@ fn ask_from(walker: TestClient, corner: Int) -> Reply {
 
 fn report_side(client: TestClient, route: Reply) -> Reply {
   (block, side) = sides_of(route)[0].cut(' ')
-  visit = json.object().put("block", block).put("side", side else panic("a side has a hand"))
-  client.post("{route_path(route)}/reports", visit.finish())
+  form = json.object().put("block", block).put("side", side else panic("a side has a hand"))
+  client.post("{route_path(route)}/reports", form.finish())
 }
 
 test "no request needs memory for other walkers' open routes" {

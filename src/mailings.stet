@@ -9,5 +9,8 @@ pub fn Mailing.first() -> Mailing {
   Mailing { number: 1, name: "First mailing", new_flyer: false, flyer_since: 1 }
 }
 
+// Whether no mailing up to this one has brought a new flyer.
+pub fn Mailing.has_first_flyer(self) -> Bool { @flyer_since == 1 }
+
 // `mailboxes` is how many it had when it closed.
 pub data ClosedMailing { name: Name, new_flyer: Bool, closed_at: Moment, mailboxes: Int }

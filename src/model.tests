@@ -16,7 +16,14 @@ pub data Offer is Json {
 }
 
 pub data Asking is Json { corner: Text, minutes: Int, bag: Int }
-pub data Visit is Json { block: Text, side: Hand, locked: List<Int> = [], missed: List<Int> = [] }
+
+pub data ReportForm is Json {
+  block: Text,
+  side: Hand,
+  locked: List<Int> = [],
+  missed: List<Int> = [],
+}
+
 pub data NextMailing is Json { name: Text, blocks: List<Text>? = none, new_flyer: Bool = false }
 
 pub data Step is Json {
@@ -260,10 +267,10 @@ pub fn Board.take_route(
 }
 
 // How a route was closed makes no difference to whether its work counts.
-pub fn Board.report(edit self, index: Int, visit: Visit, is_owner: Bool, now: Moment) -> Text {
+pub fn Board.report(edit self, index: Int, form: ReportForm, is_owner: Bool, now: Moment) -> Text {
   route = @routes[index]
   if not is_owner and not @accounts[route.walker].is_hired { return "not_hired" }
-  at = route.tasks.find_where(task => task.block == visit.block and task.side == visit.side)
+  at = route.tasks.find_where(task => task.block == form.block and task.side == form.side)
     else return "not_on_route"
   task = route.tasks[at]
   if task.is_done { return "already_reported" }
@@ -271,9 +278,9 @@ pub fn Board.report(edit self, index: Int, visit: Visit, is_owner: Bool, now: Mo
   if route.has_old_flyer { return "old_flyer" }
   if not is_owner and @was_given_again(index, task) { return "rerouted" }
 
-  visited = task.numbers.filter(number => not visit.missed.has(number))
+  visited = task.numbers.filter(number => not form.missed.has(number))
   if route.status is not :open and @has_moved_on(route.mailing, task, visited) { return "rerouted" }
-  flyers = visited.count(number => not visit.locked.has(number))
+  flyers = visited.count(number => not form.locked.has(number))
   in_bag = @accounts[route.walker].carried()
   if flyers > in_bag + (if is_owner { @on_hand() } else { 0 }) { return "not_carried" }
   @accounts[route.walker].issued += max(flyers - in_bag, 0)
@@ -281,12 +288,10 @@ pub fn Board.report(edit self, index: Int, visit: Visit, is_owner: Bool, now: Mo
   is_current = route.mailing == @mailing()
   edit mailboxes = if is_current { @mailboxes } else { @closed[route.mailing - 1].mailboxes }
   for edit box in mailboxes {
-    if box.block != visit.block or box.side != visit.side or not visited.has(box.number) {
-      continue
-    }
+    if box.block != form.block or box.side != form.side or not visited.has(box.number) { continue }
 
     expect box.mark is :waiting
-    box.mark = if visit.locked.has(box.number) { :locked } else { :delivered }
+    box.mark = if form.locked.has(box.number) { :locked } else { :delivered }
   }
 
   @accounts[route.walker].delivered += flyers

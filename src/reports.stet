@@ -9,8 +9,9 @@ import ./state { State }
 import ./stock
 import ./streets { Hand, MailboxNumber, Side }
 
-// Every mailbox that the route has on this side got a flyer, apart from those that are listed.
-pub data Visit is Json {
+// What a walker sends. Every mailbox that the route has on this side got a flyer, apart from those
+// that are listed.
+pub data ReportForm is Json {
   block: Text,
   side: Hand,
   locked: List<MailboxNumber> = [],
@@ -18,30 +19,30 @@ pub data Visit is Json {
 }
 
 // Whether the report is what the walker said of these mailboxes.
-spec fn says(report: Report, visit: Visit, given: [MailboxNumber]) -> Bool {
+spec fn says(report: Report, form: ReportForm, given: [MailboxNumber]) -> Bool {
   every number: MailboxNumber {
-    report.locked.has(number) == visit.locked.has(number)
-      and report.missed.has(number) == visit.missed.has(number)
+    report.locked.has(number) == form.locked.has(number)
+      and report.missed.has(number) == form.missed.has(number)
       and report.delivered.has(number)
-        == (given.has(number) and not visit.locked.has(number) and not visit.missed.has(number))
+        == (given.has(number) and not form.locked.has(number) and not form.missed.has(number))
   }
 }
 
 // Updates the coverage of the route's mailing, the walker's flyers and their pay together, and lets
 // go of the side.
-pub fn record(edit state: State, tx: Tx, route_id: Str, visit: Visit) -> Route {
+pub fn record(edit state: State, tx: Tx, route_id: Str, form: ReportForm) -> Route {
   claim if succeeds {
     state.routes.row(route_id) is some(saved) and identical(saved, result)
   }
 
   claim if succeeds {
-    result.find_drop(visit.block, visit.side) is some((index, drop))
+    result.find_drop(form.block, form.side) is some((index, drop))
       and result.reports.get(index) is some(report)
-      and says(report, visit, drop.mailboxes)
+      and says(report, form, drop.mailboxes)
   }
 
   var route = error.found(state.routes.get(route_id))
-  (index, drop) = route.find_drop(visit.block, visit.side)
+  (index, drop) = route.find_drop(form.block, form.side)
     else fail error.bad_request("that side isn't on this route", code: "not_on_route")
   if route.reports.has(index) {
     fail error.conflict("that side has been reported", code: "already_reported")
@@ -49,18 +50,18 @@ pub fn record(edit state: State, tx: Tx, route_id: Str, visit: Visit) -> Route {
 
   writer = access.writer_for(tx)
   access.check_in_time(writer, route, tx.now)
-  check_takes_report(state, route, visit)
-  if not access.may_claim_side(state, writer, route_id, route.mailing, visit.block, visit.side) {
+  check_takes_report(state, route, form)
+  if not access.may_claim_side(state, writer, route_id, route.mailing, form.block, form.side) {
     fail rerouted()
   }
 
-  report = sort_mailboxes(drop.mailboxes, visit)
+  report = sort_mailboxes(drop.mailboxes, form)
   flyers = report.delivered.size
 
-  var block = state.block_in(route.mailing, visit.block) else fail rerouted()
+  var block = state.block_in(route.mailing, form.block) else fail rerouted()
   if not route.walk.steps[index].is_numbered_as(block) { fail rerouted() }
-  mark_side(edit block.side(visit.side), report)
-  state.put_block_in(route.mailing, visit.block, block)
+  mark_side(edit block.side(form.side), report)
+  state.put_block_in(route.mailing, form.block, block)
 
   var walker = state.walkers.get(route.walker) else panic("a walker is never removed")
   if flyers <= walker.flyers.carried + access.stock_for_reports(state, writer) {
@@ -93,25 +94,25 @@ fn mark_side(edit side: Side, report: Report) {
 
 // Not even the owner reports a side that another route of the same mailing holds. An old flyer's
 // deliveries would come out of a bag of new ones.
-fn check_takes_report(state: State, route: Route, visit: Visit) {
+fn check_takes_report(state: State, route: Route, form: ReportForm) {
   if route.mailing < state.mailing.flyer_since {
     fail error.conflict("this route's flyer has been replaced", code: "old_flyer")
   }
 
   if route.mailing != state.mailing.number { return }
-  if route.status is not :open and state.is_held(visit.block, visit.side) { fail rerouted() }
+  if route.status is not :open and state.is_held(form.block, form.side) { fail rerouted() }
 }
 
 fn rerouted() -> error.Error {
   error.conflict("the route is closed, and that side has moved on", code: "rerouted")
 }
 
-fn sort_mailboxes(mailboxes: [MailboxNumber], visit: Visit) -> Report {
+fn sort_mailboxes(mailboxes: [MailboxNumber], form: ReportForm) -> Report {
   claim if succeeds {
-    coverage.accounts_for(result, mailboxes) and says(result, visit, mailboxes)
+    coverage.accounts_for(result, mailboxes) and says(result, form, mailboxes)
   }
 
-  (given, locked, missed) = (Set.of(mailboxes), Set.of(visit.locked), Set.of(visit.missed))
+  (given, locked, missed) = (Set.of(mailboxes), Set.of(form.locked), Set.of(form.missed))
   if not given.has_all(locked) or not given.has_all(missed) {
     fail error.bad_request("that mailbox isn't on this route", code: "not_on_route")
   }

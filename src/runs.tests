@@ -3,7 +3,7 @@
 import json
 import random
 import server/scenarios { Reply, TestClient, kill, start, wait }
-import ./model { Account, Asking, Board, Hand, Mark, NextMailing, Offer, Step, Survey, Visit }
+import ./model { Account, Asking, Board, Hand, Mark, NextMailing, Offer, ReportForm, Step, Survey }
 import ./older_boards { with_saved_ring }
 import ./scenes { account_path, amount, hired, log_in, log_in_owner }
 
@@ -203,25 +203,25 @@ fn Run.any_route(edit self) -> Int? {
 fn Run.report_any(edit self) {
   index = @any_route() else return
   task = @rng.choice(@board.routes[index].tasks) else panic("a route serves a side")
-  var visit = Visit { block: task.block, side: task.side }
+  var form = ReportForm { block: task.block, side: task.side }
   for number in task.numbers {
     match @rng.below(6) {
-      0 => visit.locked.push(number)
-      1..=2 => visit.missed.push(number)
+      0 => form.locked.push(number)
+      1..=2 => form.missed.push(number)
       else => {}
     }
   }
 
-  @report(index, visit, is_owner: @rng.below(3) == 0)
+  @report(index, form, is_owner: @rng.below(3) == 0)
 }
 
-fn Run.report(edit self, index: Int, visit: Visit, is_owner: Bool = false) {
+fn Run.report(edit self, index: Int, form: ReportForm, is_owner: Bool = false) {
   route = @board.routes[index]
   client = if is_owner { @owner } else { @walkers[route.walker] }
-  reply = client.post("/routes/{route.id}/reports", json.encode(visit))
+  reply = client.post("/routes/{route.id}/reports", json.encode(form))
   kind = if route.mailing == @board.mailing() { route.status.name } else { "for a closed mailing" }
   stocked = @board.on_hand()
-  expected = @board.report(index, visit, is_owner, Clock.now())
+  expected = @board.report(index, form, is_owner, Clock.now())
   @agree("report {kind}", reply, expected)
   if expected == "not_carried" or @board.on_hand() != stocked {
     @seen.add("{if is_owner { "owner" } else { "walker" }}'s short report {expected}")
@@ -333,7 +333,7 @@ fn Run.finish_the_job(edit self) {
     while @ask(turn % names.size, Asking { corner, minutes: 720, bag: 60 }) {
       index = @board.routes.size - 1
       for task in copy @board.routes[index].tasks {
-        @report(index, Visit { block: task.block, side: task.side })
+        @report(index, ReportForm { block: task.block, side: task.side })
       }
     }
   }

@@ -154,9 +154,9 @@ pub fn report(
   locked: [Int] = [],
   missed: [Int] = [],
 ) -> Reply {
-  visit = json.object().put("block", side[..2]).put("side", side[3..])
+  form = json.object().put("block", side[..2]).put("side", side[3..])
   client.post(
     "{route_path(route)}/reports",
-    visit.put("locked", locked).put("missed", missed).finish(),
+    form.put("locked", locked).put("missed", missed).finish(),
   )
 }

@@ -2,7 +2,7 @@
 // would notice if a rule were weakened or removed.
 import error
 import ./loops { Drop, Outing, Pace }
-import ./reports { Visit }
+import ./reports { ReportForm }
 import ./rollover { NextMailing }
 import ./routes { Report }
 import ./stock
@@ -419,7 +419,7 @@ test "only the owner reports a side that a later route was given" {
 
 fn report_first_side(edit state: State) {
   tx = saved_state.fake_tx("ann", Moment.epoch())
-  _ = reports.record(edit state, tx, "r", Visit { block: "ab", side: :left })
+  _ = reports.record(edit state, tx, "r", ReportForm { block: "ab", side: :left })
 }
 
 test "only the owner reports for a dismissed walker" {
@@ -462,10 +462,10 @@ test "only the owner reports from a route's deadline on" {
 test "a report at the very deadline is refused, even if the route has yet to be marked as expired" {
   var state = with_route(each(Status.open, Status.ended, Status.expired))
   tx = saved_state.fake_tx("ann", deadline)
-  expect reports.record(edit state, tx, "r", Visit { block: "ab", side: :left }) fails error.Error {
-    code: "too_late",
-    ..,
-  }
+  expect reports.record(edit state, tx, "r", ReportForm {
+    block: "ab",
+    side: :left,
+  }) fails error.Error { code: "too_late", .. }
 }
 
 test "a reported side is marked as its report says" {

@@ -32,7 +32,7 @@ pub fn take_back(edit state: State, walker_id: Str, flyers: Size) -> Walker {
 // count as old up to as many as the walker's routes of old prints left undelivered.
 fn count_old_losses(state: State, walker_id: Str, walker: Walker) -> Size {
   if walker.old_losses is some(count) { return count }
-  if walker.flyers.lost == 0 or state.mailing.flyer_since == 1 { return 0 }
+  if walker.flyers.lost == 0 or state.mailing.has_first_flyer() { return 0 }
 
   var undelivered = 0
   for row in state.routes.all_with_key(it => it.walker, walker_id) {

@@ -11,7 +11,7 @@ data Session is Json { token: Text }
 pub data Survey is Json { street: Text, from: Text, to: Text, metres: Int, left: Int, right: Int }
 pub data Step { block: Text, from: Text, to: Text, side: Text?, mailboxes: List<Int> = [] }
 pub data Route is Json { id: Text, minutes: Int, flyers: Int, steps: List<Step> }
-pub data Visit is Json { block: Text, side: Text }
+pub data ReportForm is Json { block: Text, side: Text }
 
 pub const quota = 5_000
 pub const longest_name = "🥐".repeat(100)

@@ -4,7 +4,7 @@ import exec
 import json
 import web
 import ./driver {
-  Route, Survey, Visit, enter, hire, longest_name, map_id, put, quota, start, up_to_quota,
+  ReportForm, Route, Survey, enter, hire, longest_name, map_id, put, quota, start, up_to_quota,
 }
 
 // One chain of blocks, with mailboxes only at its far end.
@@ -30,8 +30,8 @@ fn Chain.take_short_turn(self, owner: web.Client, ann: web.Client) {
   route = @ask(ann, quota - 1, 30)
   if route.flyers != 10 or route.steps.size != 2 { panic("the route isn't along one block") }
   for step in route.steps {
-    visit = Visit { block: step.block, side: step.side else continue }
-    _ = ann.post("/routes/{route.id}/reports", :json(json.encode(visit)))
+    form = ReportForm { block: step.block, side: step.side else continue }
+    _ = ann.post("/routes/{route.id}/reports", :json(json.encode(form)))
   }
 
   put(owner, "/blocks/{@id("b", quota - 2)}", @survey(quota - 2))

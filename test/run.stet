@@ -6,7 +6,8 @@ import json { Json }
 import tasks
 import web
 import ./driver {
-  Route, Step, Survey, Visit, enter, hire, longest_name, map_id, put, quota, start, up_to_quota,
+  ReportForm, Route, Step, Survey, enter, hire, longest_name, map_id, put, quota, start,
+  up_to_quota,
 }
 
 data Account is Json { id: Text, name: Text }
@@ -73,7 +74,7 @@ fn time_longest_route(walker: web.Client, map_name: Literal) {
 // Returns the mailboxes that were served.
 fn report(walker: web.Client, route: Route, step: Step) -> List<Text> {
   side = step.side else return []
-  _ = walker.post("/routes/{route.id}/reports", :json(json.encode(Visit {
+  _ = walker.post("/routes/{route.id}/reports", :json(json.encode(ReportForm {
     block: step.block,
     side,
   })))

@@ -6,7 +6,7 @@ import server/verbs { Verbs }
 import /src/access { Viewer }
 import /src/dispatch
 import /src/loops { BagSize, Minutes, Step }
-import /src/reports { Visit }
+import /src/reports { ReportForm }
 import /src/routes { Report, Route, Status }
 import /src/state { State, database }
 import /src/streets { Hand, MailboxNumber, MapId }
@@ -156,14 +156,14 @@ fn ask(caller: SignedIn<Text>, request: Request, asking: Asking) -> Response {
 
 // The owner may report for a walker, as when their phone has died. The reply has no steps, since
 // the store may keep one reply for each side of the route.
-fn add_report(caller: SignedIn<Text>, request: Request, id: Str, visit: Visit) -> Response {
-  claim before reports.record(_, _, route_id, recorded) { route_id == id and recorded == visit }
+fn add_report(caller: SignedIn<Text>, request: Request, id: Str, form: ReportForm) -> Response {
+  claim before reports.record(_, _, route_id, recorded) { route_id == id and recorded == form }
 
   database.write(request, caller, (state, tx) => {
     writer = access.writer_for(tx)
     _ = access.route(state, writer, id)
     access.check_on_team(state, writer)
-    http.json_of(200, summary(id, reports.record(edit state, tx, id, visit)))
+    http.json_of(200, summary(id, reports.record(edit state, tx, id, form)))
   })
 }
 

@@ -1,7 +1,7 @@
 // Builds a walker's loop from the sides that are free.
 import /src/loops { Drop, Loop, Outing, Step }
 import /src/streets { Block, Hand }
-import ./tour { Job, Visit, origin }
+import ./tour { Job, Pass, origin }
 import ./town { Town, home }
 
 // Only the nearest sides are considered, which keeps a loop compact and bounds the work.
@@ -12,12 +12,12 @@ const bags_to_choose_from = 4
 // A free side that the walker has time to serve. `link` is its block's number.
 data Candidate { link: Size, hand: Hand, waiting: Size, metres_away: Int }
 
-// `held` has the sides not to serve: those that other walkers hold, and those outside the mailing.
-// Returns none only if there's no time to get to a single waiting mailbox and back.
-pub fn plan(blocks: [(Text, Block)], held: Set<(Text, Hand)>, outing: Outing) -> Loop? {
+// The loop may walk along `sides_to_avoid`, but doesn't serve them. Returns none only if there's no
+// time to get to a single waiting mailbox and back.
+pub fn plan(blocks: [(Text, Block)], sides_to_avoid: Set<(Text, Hand)>, outing: Outing) -> Loop? {
   claim if result is some(walk) { walk.outing == outing }
   claim if result is some(walk) {
-    every step in walk.steps { keeps_off(step, held) }
+    every step in walk.steps { keeps_off(step, sides_to_avoid) }
   }
 
   claim if result is some(walk) {
@@ -27,39 +27,39 @@ pub fn plan(blocks: [(Text, Block)], held: Set<(Text, Hand)>, outing: Outing) ->
   }
 
   town = Town(blocks, outing.start)
-  candidates = nearest(free_sides(town, blocks, held, outing), outing)
+  candidates = nearest(free_sides(town, blocks, sides_to_avoid, outing), outing)
   if candidates.is_empty() { return none }
 
   (jobs, corners) = jobs_for(town, candidates)
   var steps = List<Step>(), at: Size = home
-  for visit in tour.choose_visits(outing, jobs, town.distances(corners)) {
-    Candidate { link, hand, .. } = candidates[visit.job]
-    step = town.step(town.links[link], corners[visit.from])
-    drop = drop_for(blocks[link].1, hand, step, visit.flyers)
-    steps.append(town.way(at, corners[visit.from]))
+  for pass in tour.choose_passes(outing, jobs, town.distances(corners)) {
+    Candidate { link, hand, .. } = candidates[pass.job]
+    step = town.step(town.links[link], corners[pass.from])
+    drop = drop_for(blocks[link].1, hand, step, pass.flyers)
+    steps.append(town.way(at, corners[pass.from]))
     steps.push(Step { ..step, drop })
-    at = corners[visit.to]
+    at = corners[pass.to]
   }
 
   steps.append(town.way(at, home))
   Loop.checked(outing, steps) else panic("a tour stays within its outing")
 }
 
-pub spec fn keeps_off(step: Step, held: Set<(Text, Hand)>) -> Bool {
-  if step.drop is some(drop) { not held.has((step.block, drop.side)) } else { true }
+pub spec fn keeps_off(step: Step, sides_to_avoid: Set<(Text, Hand)>) -> Bool {
+  if step.drop is some(drop) { not sides_to_avoid.has((step.block, drop.side)) } else { true }
 }
 
-spec fn Candidate.is_free(self, town: Town, held: Set<(Text, Hand)>) -> Bool {
-  @link < town.links.size and not held.has((town.links[@link].id, @hand))
+spec fn Candidate.is_free(self, town: Town, sides_to_avoid: Set<(Text, Hand)>) -> Bool {
+  @link < town.links.size and not sides_to_avoid.has((town.links[@link].id, @hand))
 }
 
 fn free_sides(
   town: Town,
   blocks: [(Text, Block)],
-  held: Set<(Text, Hand)>,
+  sides_to_avoid: Set<(Text, Hand)>,
   outing: Outing,
 ) -> List<Candidate> {
-  claim every candidate in result { candidate.is_free(town, held) }
+  claim every candidate in result { candidate.is_free(town, sides_to_avoid) }
 
   paths = town.paths_from_home()
   var found = List<Candidate>()
@@ -70,7 +70,7 @@ fn free_sides(
 
     for hand in Hand.all {
       waiting = blocks[number].1.side(hand).count(:waiting)
-      if waiting == 0 or held.has((link.id, hand)) { continue }
+      if waiting == 0 or sides_to_avoid.has((link.id, hand)) { continue }
       found.push(Candidate { link: number, hand, waiting, metres_away: min(there, back) })
     }
   }
