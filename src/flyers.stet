@@ -37,9 +37,7 @@ pub fn Ledger.take_out(edit self, flyers: Size, fate: Fate) {
       and @lost == old @lost + (if fate is :lost { flyers } else { 0 })
   }
 
-  if flyers > @carried {
-    fail error.conflict("the walker carries only {@carried} flyers", code: "not_carried")
-  }
+  if flyers > @carried { fail @not_carried() }
 
   @carried -= flyers
   match fate {
@@ -47,6 +45,11 @@ pub fn Ledger.take_out(edit self, flyers: Size, fate: Fate) {
     :returned => @returned += flyers
     :lost => @lost += flyers
   }
+}
+
+// The refusal for taking out more flyers than the bag has.
+pub fn Ledger.not_carried(self) -> error.Error {
+  error.conflict("the walker carries only {@carried} flyers", code: "not_carried")
 }
 
 // Puts lost flyers back in the bag.

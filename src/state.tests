@@ -6,7 +6,7 @@ import ./reports { ReportForm }
 import ./rollover { NextMailing }
 import ./routes { Report }
 import ./stock
-import ./streets { Mailbox, MailboxNumber, Survey }
+import ./streets { Mailbox, MailboxNumber, NotWaiting, Survey }
 import ./team
 
 fn block(from: Str, to: Str) -> Block {
@@ -29,14 +29,14 @@ fn small_board() -> State {
 }
 
 // Returns the rule that `user_id` would break by making this edit, or none if it's allowed.
-fn broken_rule(user_id: Str, make_edit: fn(edit State) fails error.Error) -> Text? {
+fn broken_rule(user_id: Str, make_edit: fn(edit State) fails error.Error | NotWaiting) -> Text? {
   broken_from(small_board(), user_id, make_edit)
 }
 
 fn broken_from(
   before: State,
   user_id: Str,
-  make_edit: fn(edit State) fails error.Error,
+  make_edit: fn(edit State) fails error.Error | NotWaiting,
   time: Moment = Moment.epoch(),
 ) -> Text? {
   role = if user_id == "owner" { owner_role } else { 0 }
@@ -211,7 +211,7 @@ fn deliver(edit state: State) {
   report_first_side(edit state)
 }
 
-fn broken_after_delivery(make_edit: fn(edit State) fails error.Error) -> Text? {
+fn broken_after_delivery(make_edit: fn(edit State) fails error.Error | NotWaiting) -> Text? {
   var before = small_board()
   deliver(edit before)
   broken_from(before, "owner", make_edit)

@@ -1,5 +1,4 @@
 // The parts of the map.
-import error
 import json { Json }
 
 // The owner chooses these. They appear in paths, so they're limited to what needs no escaping.
@@ -62,6 +61,8 @@ pub fn Side.has_only_marks_of(self, earlier: Side) -> Bool {
   }
 }
 
+pub data NotWaiting { number: MailboxNumber }
+
 // Records a walker's visit to these mailboxes, which all have to be waiting for one.
 pub fn Side.mark(edit self, numbers: [MailboxNumber], outcome: Mailbox) {
   claim @mailboxes.size == old @mailboxes.size, (old self).is_kept_by(self)
@@ -79,10 +80,7 @@ pub fn Side.mark(edit self, numbers: [MailboxNumber], outcome: Mailbox) {
   claim every i in 0..@mailboxes.size { @mailboxes[i] == (old @mailboxes)[i] or numbers.has(i + 1) }
 
   for number in numbers {
-    if not @is_waiting(number) {
-      fail error.conflict("mailbox {number} isn't waiting any more", code: "rerouted")
-    }
-
+    if not @is_waiting(number) { fail NotWaiting { number } }
     @mailboxes[number - 1] = outcome
   }
 }
