@@ -2,7 +2,7 @@
 //
 // api/ has the endpoints, which ask access.stet who may do what, and then call mapping, team,
 // stock, dispatch, reports or rollover to make the change. planner/ builds the loops, and
-// state.stet has the data and its rules, with those about reports in coverage.stet. owners.stet
+// state.stet has the data and its rules, with those about reports in rules/. owners.stet
 // adds the owner at a start, and privacy.stet is only a proof. NOTES.md lists what must always
 // hold.
 

@@ -3,10 +3,10 @@ import error { Sentence }
 import json { Json }
 import server/saved_state { Tx }
 import ./access { Viewer }
-import ./coverage
 import ./flyers { Ledger }
 import ./loops { Drop }
 import ./routes { Report, Route }
+import ./rules/report_rules
 import ./state { State }
 import ./stock
 import ./streets { Block, Hand, MailboxNumber, NotWaiting, Side }
@@ -107,7 +107,7 @@ fn check_side_is_theirs(
 
 fn sort_mailboxes(mailboxes: [MailboxNumber], form: ReportForm) -> Report {
   claim if succeeds {
-    coverage.accounts_for(result, mailboxes) and says(result, form, mailboxes)
+    report_rules.accounts_for(result, mailboxes) and says(result, form, mailboxes)
   }
 
   (given, locked, missed) = (Set.of(mailboxes), Set.of(form.locked), Set.of(form.missed))
@@ -162,7 +162,7 @@ fn marked_block(
 
 fn mark_side(edit side: Side, report: Report) {
   claim side.mailboxes.size == (old side).mailboxes.size
-  claim if succeeds { coverage.is_marked_by(report, old side, side) }
+  claim if succeeds { report_rules.is_marked_by(report, old side, side) }
   claim if succeeds {
     (old side).is_kept_by(side) and (old side).stays_locked_in(side)
   }

@@ -1,12 +1,15 @@
 // The stored data, and the rules that every change to it has to follow.
 import server/saved_state { Tx }
 import server/store
-import ./coverage
 import ./flyers { Ledger }
 import ./loops { Loop, Step }
 import ./mailings { ClosedMailing, Mailing }
 import ./pay { Terms, Wages }
 import ./routes { Route, Status }
+import ./rules/changes {
+  adds_no_report, all_new_reports, all_route_edits, is_unchanged, starts_mailing,
+}
+import ./rules/report_rules
 import ./streets { Block, Corner, Hand, Side }
 
 // The account role of the board's owner. Everyone who signs up has role 0.
@@ -220,7 +223,7 @@ pub State is saved_state.Stored {
     is_owner = tx.role >= owner_role
 
     // Who may change what.
-    same_map = corners.all_changes(before.corners, (_, _, _) => false)
+    same_map = is_unchanged(before.corners, corners)
       and blocks.all_changes(before.blocks, (_, was, now) => was?.survey() == now?.survey())
     kept_map = tx.keeps_rule("only the owner changes the map", is_owner or same_map)
     proved require kept_map
@@ -282,7 +285,7 @@ pub State is saved_state.Stored {
 
     // When a mailing starts, the marks on the map stay with the one that closes.
     closing = before.mailing.number
-    is_start = mailing.number != closing
+    is_start = starts_mailing(before, after)
     stays_delivered = blocks.all_changes(before.blocks, (id, was, now) => {
       block = was else return true
       if is_start { return closed_blocks.get((closing, id)) == block }
@@ -333,7 +336,7 @@ pub State is saved_state.Stored {
       tx.keeps_rule("a route starts now, open and unreported, at the owner's pace", starts_open)
     proved require kept_starts_open
 
-    same_walk = after.all_route_edits(before, (was, now) => {
+    same_walk = all_route_edits(before, after, (was, now) => {
       now.walk == was.walk and now.issued_at == was.issued_at
     })
 
@@ -348,31 +351,31 @@ pub State is saved_state.Stored {
     proved require kept_mailing
 
     stays_closed =
-      after.all_route_edits(before, (was, now) => was.status is :open or now.status == was.status)
+      all_route_edits(before, after, (was, now) => was.status is :open or now.status == was.status)
     kept_closed = tx.keeps_rule("a closed route stays as it was closed", stays_closed)
     proved require kept_closed
 
-    closes_rightly = after.all_route_edits(before, (was, now) => {
+    closes_rightly = all_route_edits(before, after, (was, now) => {
       was.status is not :open or has_earned_status(now, tx.now)
     })
 
     kept_closing = tx.keeps_rule("a route doesn't finish or expire early", closes_rightly)
     proved require kept_closing
 
-    same_reports = after.all_route_edits(before, (was, now) => now.keeps_reports_of(was))
+    same_reports = all_route_edits(before, after, (was, now) => now.keeps_reports_of(was))
     kept_reports = tx.keeps_rule("a report stays as it was made", same_reports)
     proved require kept_reports
 
     // The map shows what was reported, mailbox by mailbox.
-    names_given = coverage.all_new_reports(before, after, coverage.accounts_for_step)
+    names_given = all_new_reports(before, after, report_rules.accounts_for_step)
     kept_given =
       tx.keeps_rule("a report lists just the mailboxes that its step was given", names_given)
     proved require kept_given
 
-    still_theirs = coverage.all_new_reports(
+    still_theirs = all_new_reports(
       before,
       after,
-      (route, index, _) => coverage.may_report(before, route, index),
+      (route, index, _) => report_rules.may_report(before, route, index),
     )
     kept_theirs =
       tx.keeps_rule("a side is reported only while it's still the route's", still_theirs)
@@ -380,11 +383,11 @@ pub State is saved_state.Stored {
 
     kept_latest = tx.keeps_rule(
       "only the owner reports a side that a later route was given",
-      is_owner or coverage.reports_are_on_latest_routes(before, after),
+      is_owner or report_rules.reports_are_on_latest_routes(before, after),
     )
     proved require kept_latest
 
-    still_hired = coverage.all_new_reports(before, after, (route, _, _) => {
+    still_hired = all_new_reports(before, after, (route, _, _) => {
       before.walkers.get(route.walker)?.is_hired == true
     })
 
@@ -392,7 +395,7 @@ pub State is saved_state.Stored {
       tx.keeps_rule("only the owner reports for a dismissed walker", is_owner or still_hired)
     proved require kept_hired
 
-    is_unreported = coverage.all_new_reports(before, after, (_, _, _) => false)
+    is_unreported = adds_no_report(before, after)
     kept_on_hand = tx.keeps_rule(
       "only the owner's report takes flyers from the stock",
       is_owner or is_unreported or stock.on_hand == before.stock.on_hand,
@@ -407,7 +410,7 @@ pub State is saved_state.Stored {
     proved require kept_shortfall
 
     // This doesn't call `Route.deadline`, or a slip there would change the rule too.
-    in_time = after.all_route_edits(before, (was, now) => {
+    in_time = all_route_edits(before, after, (was, now) => {
       tx.now < was.expires_at() + 48h
         or now.delivered == was.delivered and was.keeps_reports_of(now)
     })
@@ -416,18 +419,18 @@ pub State is saved_state.Stored {
       tx.keeps_rule("only the owner reports from a route's deadline on", is_owner or in_time)
     proved require kept_deadline
 
-    reports_land = coverage.all_new_reports(before, after, (route, index, report) => {
-      coverage.is_on_map(before, after, route, index, report)
+    reports_land = all_new_reports(before, after, (route, index, report) => {
+      report_rules.is_on_map(before, after, route, index, report)
     })
 
     kept_reports_land = tx.keeps_rule("a reported side is marked as its report says", reports_land)
     proved require kept_reports_land
 
     kept_marks =
-      tx.keeps_rule("only a report marks a mailbox", coverage.marks_are_reported(before, after))
+      tx.keeps_rule("only a report marks a mailbox", report_rules.marks_are_reported(before, after))
     proved require kept_marks
 
-    counts_reports = after.all_route_edits(before, (was, now) => {
+    counts_reports = all_route_edits(before, after, (was, now) => {
       now.delivered - was.delivered == now.reported_flyers() - was.reported_flyers()
     })
 
@@ -450,7 +453,7 @@ pub State is saved_state.Stored {
     in_turn = if is_start {
       mailing.number > closing and mailing.number - 1 == closing and closed_mailings.has(closing)
     } else {
-      mailing == before.mailing and listed.all_changes(before.listed, (_, _, _) => false)
+      mailing == before.mailing and is_unchanged(before.listed, listed)
     }
 
     kept_turn = tx.keeps_rule("a mailing stays as it is until the next one starts", in_turn)
@@ -461,7 +464,7 @@ pub State is saved_state.Stored {
     })
       and closed_blocks.all_changes(before.closed_blocks, (key, was, now) => {
         block = was else return is_start and key.0 == closing and now == before.blocks.get(key.1)
-        coverage.differs_only_by_reports(before, after, key, block, now else return false)
+        report_rules.differs_only_by_reports(before, after, key, block, now else return false)
       })
 
     kept_history = tx.keeps_rule("only a late report changes a closed mailing", same_history)
@@ -509,7 +512,7 @@ pub State is saved_state.Stored {
     proved require kept_old_losses
 
     same_print =
-      coverage.all_new_reports(before, after, (route, _, _) => route.mailing >= mailing.flyer_since)
+      all_new_reports(before, after, (route, _, _) => route.mailing >= mailing.flyer_since)
     kept_old_flyer = tx.keeps_rule("a route with an old flyer takes no report", same_print)
     proved require kept_old_flyer
 
@@ -565,14 +568,6 @@ pub State is saved_state.Stored {
     is_small = corners.size() <= 5_000 and blocks.size() <= 5_000
     tx.guard_rule("the map is within its quota", is_small, message: "The map is full.")
   }
-}
-
-// Whether `rule` holds of each route that was edited. Other rules cover new and removed ones.
-pub inline fn State.all_route_edits(self, before: State, rule: fn(Route, Route) -> Bool) -> Bool {
-  @routes.all_changes(
-    before.routes,
-    (_, was, now) => rule(was else return true, now else return true),
-  )
 }
 
 fn is_fresh(route: Route, terms: Terms?, time: Moment) -> Bool {

@@ -1,20 +1,9 @@
 // How a change's reports have to agree with the mailboxes that it marks. `State.rules` asks these
 // of every change. They check reports.stet, so don't have that do its work by them.
-import ./routes { Report, Route }
-import ./state { State }
-import ./streets { Block, Hand, MailboxNumber, Side }
-
-// Whether `rule` holds of each report that was added, given its route as it was, and its step's
-// index.
-pub inline fn all_new_reports(
-  before: State,
-  after: State,
-  rule: fn(Route, Size, Report) -> Bool,
-) -> Bool {
-  after.all_route_edits(before, (was, now) => {
-    now.all_reports_since(was, (index, report) => rule(was, index, report))
-  })
-}
+import /src/routes { Report, Route }
+import /src/state { State }
+import /src/streets { Block, Hand, MailboxNumber, Side }
+import ./changes { all_new_reports }
 
 // Whether the report says one thing of each mailbox that the step was given, and names no other.
 pub fn accounts_for_step(route: Route, index: Size, report: Report) -> Bool {
