@@ -6,6 +6,7 @@ import ./access { Viewer }
 import ./flyers { Ledger }
 import ./loops { Drop }
 import ./routes { Report, Route }
+import ./rules/mailbox_rules
 import ./rules/report_rules
 import ./state { State }
 import ./stock
@@ -162,7 +163,7 @@ fn marked_block(
 
 fn mark_side(edit side: Side, report: Report) {
   claim side.mailboxes.size == (old side).mailboxes.size
-  claim if succeeds { report_rules.is_marked_by(report, old side, side) }
+  claim if succeeds { mailbox_rules.is_marked_by(report, old side, side) }
   claim if succeeds {
     (old side).is_kept_by(side) and (old side).stays_locked_in(side)
   }

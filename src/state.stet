@@ -9,6 +9,9 @@ import ./routes { Route, Status }
 import ./rules/changes {
   adds_no_report, all_new_reports, all_route_edits, is_unchanged, starts_mailing,
 }
+import ./rules/flyer_rules
+import ./rules/mailbox_rules
+import ./rules/pay_rules
 import ./rules/report_rules
 import ./streets { Block, Corner, Hand, Side }
 
@@ -220,6 +223,11 @@ pub State is saved_state.Stored {
       closed_blocks,
     } = after
 
+    flyer_rules.enforce(before, after, edit tx)
+    pay_rules.enforce(before, after, edit tx)
+    report_rules.enforce(before, after, edit tx)
+    mailbox_rules.enforce(before, after, edit tx)
+
     is_owner = tx.role >= owner_role
 
     // Who may change what.
@@ -254,78 +262,6 @@ pub State is saved_state.Stored {
     kept_own_routes =
       tx.keeps_rule("a walker changes only their own routes", is_owner or own_routes)
     proved require kept_own_routes
-
-    // The flyers, the coverage and the pay agree with each other.
-    handed_out =
-      walkers.total_change(before.walkers, walker => walker.flyers.issued - walker.flyers.returned)
-    scrapped = stock.scrapped - before.stock.scrapped
-    stock_adds_up = i128(stock.received) - i128(before.stock.received)
-      == i128(stock.on_hand) - i128(before.stock.on_hand) + scrapped + handed_out
-    kept_stock_adds_up =
-      tx.keeps_rule("every flyer is in stock, scrapped or in a walker's ledger", stock_adds_up)
-    proved require kept_stock_adds_up
-
-    only_refills = walkers.all_changes(before.walkers, (_, was, now) => {
-      (a, b) = (was else return true, now else return true)
-      found = a.flyers.lost - b.flyers.lost
-      found <= 0 or b.flyers.carried == a.flyers.carried + found and b.wages == a.wages
-    })
-
-    kept_finds = tx.keeps_rule("a find goes into the bag, and earns nothing", only_refills)
-    proved require kept_finds
-
-    keeps_deal = routes.all_changes(before.routes, (_, was, now) => match (was, now) {
-      (some(a), some(b)) => a.walker == b.walker and a.cents_per_flyer == b.cents_per_flyer
-      (none, some(added)) => added.cents_per_flyer == before.terms?.cents_per_flyer
-      (_, none) => false
-    })
-
-    kept_deal = tx.keeps_rule("a route keeps its walker and the rate that was on offer", keeps_deal)
-    proved require kept_deal
-
-    // When a mailing starts, the marks on the map stay with the one that closes.
-    closing = before.mailing.number
-    is_start = starts_mailing(before, after)
-    stays_delivered = blocks.all_changes(before.blocks, (id, was, now) => {
-      block = was else return true
-      if is_start { return closed_blocks.get((closing, id)) == block }
-      block.left.is_kept_by(now?.left else Side {})
-        and block.right.is_kept_by(now?.right else Side {})
-    })
-
-    kept_delivered =
-      tx.keeps_rule("a mailbox that has had its flyer stays that way", stays_delivered)
-    proved require kept_delivered
-
-    flyers_land = blocks.total_change(before.blocks, block => block.count(:delivered))
-        + closed_blocks.total_change(before.closed_blocks, block => block.count(:delivered))
-      == walkers.total_change(before.walkers, walker => walker.flyers.delivered)
-    kept_flyers_land = tx.keeps_rule("each delivered flyer is in one mailbox", flyers_land)
-    proved require kept_flyers_land
-
-    deliveries_add_up = routes.totals_match(
-      before.routes,
-      key: route => route.walker,
-      amount: route => route.delivered,
-      totals: walkers,
-      totals_before: before.walkers,
-      total: walker => walker.flyers.delivered,
-    )
-    kept_deliveries_add_up =
-      tx.keeps_rule("a walker's deliveries are those of their routes", deliveries_add_up)
-    proved require kept_deliveries_add_up
-
-    pay_adds_up = routes.totals_match(
-      before.routes,
-      key: route => route.walker,
-      amount: route => route.delivered * route.cents_per_flyer,
-      totals: walkers,
-      totals_before: before.walkers,
-      total: walker => walker.wages.earned,
-    )
-    kept_pay_adds_up =
-      tx.keeps_rule("a walker earns each route's rate for each flyer delivered", pay_adds_up)
-    proved require kept_pay_adds_up
 
     // A route is a record of what happened, so it's only ever added to.
     starts_open = routes.all_changes(before.routes, (_, was, now) => {
@@ -362,25 +298,6 @@ pub State is saved_state.Stored {
     kept_closing = tx.keeps_rule("a route doesn't finish or expire early", closes_rightly)
     proved require kept_closing
 
-    same_reports = all_route_edits(before, after, (was, now) => now.keeps_reports_of(was))
-    kept_reports = tx.keeps_rule("a report stays as it was made", same_reports)
-    proved require kept_reports
-
-    // The map shows what was reported, mailbox by mailbox.
-    names_given = all_new_reports(before, after, report_rules.accounts_for_step)
-    kept_given =
-      tx.keeps_rule("a report lists just the mailboxes that its step was given", names_given)
-    proved require kept_given
-
-    still_theirs = all_new_reports(
-      before,
-      after,
-      (route, index, _) => report_rules.may_report(before, route, index),
-    )
-    kept_theirs =
-      tx.keeps_rule("a side is reported only while it's still the route's", still_theirs)
-    proved require kept_theirs
-
     kept_latest = tx.keeps_rule(
       "only the owner reports a side that a later route was given",
       is_owner or report_rules.reports_are_on_latest_routes(before, after),
@@ -402,13 +319,6 @@ pub State is saved_state.Stored {
     )
     proved require kept_on_hand
 
-    only_shortfall = is_unreported or walkers.all_changes(before.walkers, (_, was, now) => {
-      now?.flyers.issued == was?.flyers.issued or now?.flyers.carried == 0
-    })
-
-    kept_shortfall = tx.keeps_rule("a report issues just what the bag is short of", only_shortfall)
-    proved require kept_shortfall
-
     // This doesn't call `Route.deadline`, or a slip there would change the rule too.
     in_time = all_route_edits(before, after, (was, now) => {
       tx.now < was.expires_at() + 48h
@@ -418,24 +328,6 @@ pub State is saved_state.Stored {
     kept_deadline =
       tx.keeps_rule("only the owner reports from a route's deadline on", is_owner or in_time)
     proved require kept_deadline
-
-    reports_land = all_new_reports(before, after, (route, index, report) => {
-      report_rules.is_on_map(before, after, route, index, report)
-    })
-
-    kept_reports_land = tx.keeps_rule("a reported side is marked as its report says", reports_land)
-    proved require kept_reports_land
-
-    kept_marks =
-      tx.keeps_rule("only a report marks a mailbox", report_rules.marks_are_reported(before, after))
-    proved require kept_marks
-
-    counts_reports = all_route_edits(before, after, (was, now) => {
-      now.delivered - was.delivered == now.reported_flyers() - was.reported_flyers()
-    })
-
-    kept_count = tx.keeps_rule("a route's deliveries are those of its reports", counts_reports)
-    proved require kept_count
 
     stays_locked = blocks.all_changes(before.blocks, (_, was, now) => {
       block = was else return true
@@ -447,6 +339,8 @@ pub State is saved_state.Stored {
     proved require kept_locked
 
     // One mailing follows another.
+    closing = before.mailing.number
+    is_start = starts_mailing(before, after)
     kept_starter = tx.keeps_rule("only the owner starts a mailing", is_owner or not is_start)
     proved require kept_starter
 
@@ -464,7 +358,7 @@ pub State is saved_state.Stored {
     })
       and closed_blocks.all_changes(before.closed_blocks, (key, was, now) => {
         block = was else return is_start and key.0 == closing and now == before.blocks.get(key.1)
-        report_rules.differs_only_by_reports(before, after, key, block, now else return false)
+        mailbox_rules.differs_only_by_reports(before, after, key, block, now else return false)
       })
 
     kept_history = tx.keeps_rule("only a late report changes a closed mailing", same_history)
@@ -481,6 +375,7 @@ pub State is saved_state.Stored {
     tx.guard_rule("a new route serves only the mailing's blocks", stays_inside)
 
     // An old print never goes out again.
+    scrapped = stock.scrapped - before.stock.scrapped
     changes_print_rightly = if is_start and mailing.new_flyer {
       mailing.flyer_since == mailing.number
         and scrapped == before.stock.on_hand
