@@ -2,9 +2,9 @@
 //
 // api/ has the endpoints, which ask access.stet who may do what, and then call mapping, team,
 // stock, dispatch, reports or rollover to make the change. planner/ builds the loops, and
-// state.stet has the data and its rules, with those about reports in rules/. owners.stet
-// adds the owner at a start, and privacy.stet is only a proof. NOTES.md lists what must always
-// hold.
+// progress.stet adds up the coverage. state.stet has the data, and rules/ has what every change to
+// it has to follow, a subject to a module. owners.stet adds the owner at a start, and privacy.stet
+// is only a proof. NOTES.md lists what must always hold.
 
 import cores
 import settings

@@ -1,12 +1,13 @@
-// These tests break each rule in `State.rules` on purpose. The handlers never do, so nothing else
-// would notice if a rule were weakened or removed.
+// These tests break each rule in rules/ on purpose. The handlers never do, so nothing else would
+// notice if a rule were weakened or removed. A change that breaks several gets the first one's
+// name, in the order of `State.rules`.
 import error
-import ./loops { Drop, Outing, Pace }
+import ./loops { Drop, Loop, Outing, Pace, Step }
 import ./reports { ReportForm }
 import ./rollover { NextMailing }
-import ./routes { Report }
+import ./routes { Report, Status }
 import ./stock
-import ./streets { Mailbox, MailboxNumber, NotWaiting, Survey }
+import ./streets { Mailbox, MailboxNumber, NotWaiting, Side, Survey }
 import ./team
 
 fn block(from: Str, to: Str) -> Block {

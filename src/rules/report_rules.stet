@@ -56,15 +56,3 @@ fn may_report(state: State, route: Route, index: Size) -> Bool {
   is_taken = route.mailing == state.mailing.number and state.is_held(step.block, drop.side)
   step.is_numbered_as(block) and (route.status is :open or not is_taken)
 }
-
-// Whether each report that was added is on the last route of its mailing to be given that side.
-pub fn reports_are_on_latest_routes(before: State, after: State) -> Bool {
-  after.routes.all_changes(before.routes, (id, was, now) => {
-    (route, reported) = (was else return true, now else return true)
-    reported.all_reports_since(route, (index, _) => {
-      step = route.walk.steps.get(index) else return false
-      drop = step.drop else return false
-      not before.is_served_after(id, route.mailing, step.block, drop.side)
-    })
-  })
-}
