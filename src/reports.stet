@@ -55,11 +55,11 @@ pub fn record(edit state: State, tx: Tx, route_id: Str, form: ReportForm) -> Rou
   check_side_is_theirs(state, writer, route_id, route, form)  // rerouted
   report = sort_mailboxes(drop.mailboxes, form)               // not_on_route, listed_twice
   block = marked_block(state, route, index, form, report)     // rerouted
-  flyers = report.delivered.size
-  check_has_flyers(state, writer, walker.flyers, flyers)  // not_carried
+  check_has_flyers(state, writer, walker.flyers, report)      // not_carried
 
   state.put_block_in(route.mailing, form.block, block)
 
+  flyers = report.delivered.size
   stock.top_up(edit state.stock, edit walker.flyers, flyers)
   walker.flyers.take_out(flyers, :delivered)
   walker.wages.earn(flyers * route.cents_per_flyer)
@@ -177,8 +177,8 @@ fn mark_side(edit side: Side, report: Report) {
 }
 
 // What the bag is short of has to come from the stock, which only the owner's report may draw on.
-fn check_has_flyers(state: State, writer: Viewer, bag: Ledger, flyers: Size) {
-  shortfall = flyers - bag.carried
+fn check_has_flyers(state: State, writer: Viewer, bag: Ledger, report: Report) {
+  shortfall = report.delivered.size - bag.carried
   if shortfall > access.stock_for_reports(state, writer) { fail bag.not_carried() }
 }
 

@@ -196,7 +196,7 @@ pub fn State.is_served_after(self, route_id: Str, mailing: Int, block: Str, hand
   @routes.all_with_key(it => it.serves, (mailing, block, hand.name)).keys().any(id => id > route_id)
 }
 
-pub spec fn State.holds_each_side_once(self) -> Bool {
+spec fn State.holds_each_side_once(self) -> Bool {
   every first: Text, second: Text, block: Text, hand: Hand {
     if @is_held_by(first, block, hand) and @is_held_by(second, block, hand) { first == second }
   }
@@ -235,5 +235,11 @@ pub State is saved_state.Stored {
     mailing_rules.enforce(before, after, edit tx)
     print_rules.enforce(before, after, edit tx)
     map_rules.enforce(before, after, edit tx)
+
+    // The unique index `holds` guards this one. It has to stay in this function, which passes the
+    // modules' proofs on to each endpoint only while it has a `proved require` of its own.
+    if not tx.skips_proof {
+      proved require if before.holds_each_side_once() { after.holds_each_side_once() }
+    }
   }
 }

@@ -3,7 +3,7 @@ import server/saved_state { Tx }
 import /src/state { State }
 import ./changes { adds_no_report }
 
-pub inline fn enforce(before: State, after: State, edit tx: Tx) {
+pub fn enforce(before: State, after: State, edit tx: Tx) {
   State { walkers, stock, .. } = after
 
   handed_out =

@@ -6,7 +6,7 @@ import /src/state { State }
 import /src/streets { Block, Hand, Side }
 import ./changes { all_new_reports, starts_mailing }
 
-pub inline fn enforce(before: State, after: State, edit tx: Tx) {
+pub fn enforce(before: State, after: State, edit tx: Tx) {
   State { blocks, closed_blocks, walkers, .. } = after
 
   // When a mailing starts, the marks on the map stay with the one that closes.

@@ -5,7 +5,7 @@ import /src/state { State }
 import ./changes { is_unchanged, starts_mailing }
 import ./mailbox_rules
 
-pub inline fn enforce(before: State, after: State, edit tx: Tx) {
+pub fn enforce(before: State, after: State, edit tx: Tx) {
   State { routes, mailing, listed, closed_mailings, closed_blocks, .. } = after
   is_start = starts_mailing(before, after)
   closing = before.mailing.number

@@ -2,7 +2,7 @@
 import server/saved_state { Tx }
 import /src/state { State }
 
-pub inline fn enforce(before: State, after: State, edit tx: Tx) {
+pub fn enforce(before: State, after: State, edit tx: Tx) {
   State { corners, blocks, routes, .. } = after
 
   leaves_walks_true = blocks.all_changes(before.blocks, (id, was, now) => {

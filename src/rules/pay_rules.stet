@@ -2,7 +2,7 @@
 import server/saved_state { Tx }
 import /src/state { State }
 
-pub inline fn enforce(before: State, after: State, edit tx: Tx) {
+pub fn enforce(before: State, after: State, edit tx: Tx) {
   State { walkers, routes, .. } = after
 
   keeps_deal = routes.all_changes(before.routes, (_, was, now) => match (was, now) {

@@ -6,17 +6,12 @@ import /src/streets { Side }
 import ./changes { adds_no_report, all_new_reports, all_route_edits, is_unchanged, starts_mailing }
 
 // None of these binds the owner, so a rule that's for everyone belongs in another module.
-pub inline fn enforce(before: State, after: State, edit tx: Tx) {
+pub fn enforce(before: State, after: State, edit tx: Tx) {
   if tx.role >= owner_role { return }
 
-  leave_the_board_to_the_owner(before, after, edit tx)
-  keep_to_own_work(before, after, edit tx)
-  leave_doubtful_reports_to_the_owner(before, after, edit tx)
-}
+  State { corners, blocks, walkers, routes, stock, terms, .. } = after
 
-inline fn leave_the_board_to_the_owner(before: State, after: State, edit tx: Tx) {
-  State { corners, blocks, walkers, stock, terms, .. } = after
-
+  // The owner runs the board.
   same_map = is_unchanged(before.corners, corners)
     and blocks.all_changes(before.blocks, (_, was, now) => was?.survey() == now?.survey())
   kept_map = tx.keeps_rule("only the owner changes the map", same_map)
@@ -47,22 +42,20 @@ inline fn leave_the_board_to_the_owner(before: State, after: State, edit tx: Tx)
 
   kept_starter = tx.keeps_rule("only the owner starts a mailing", not starts_mailing(before, after))
   proved require kept_starter
-}
 
-inline fn keep_to_own_work(before: State, after: State, edit tx: Tx) {
-  own_account = after.walkers.all_changes(before.walkers, (id, _, _) => id == tx.user_id)
+  // A walker keeps to their own work.
+  own_account = walkers.all_changes(before.walkers, (id, _, _) => id == tx.user_id)
   kept_own_account = tx.keeps_rule("a walker changes only their own account", own_account)
   proved require kept_own_account
 
-  own_routes = after.routes.all_changes(before.routes, (_, was, now) => {
+  own_routes = routes.all_changes(before.routes, (_, was, now) => {
     (was else now)?.walker == tx.user_id or is_expiry(was, now, tx.now)
   })
 
   kept_own_routes = tx.keeps_rule("a walker changes only their own routes", own_routes)
   proved require kept_own_routes
-}
 
-inline fn leave_doubtful_reports_to_the_owner(before: State, after: State, edit tx: Tx) {
+  // Some reports need the owner's word.
   kept_latest = tx.keeps_rule(
     "only the owner reports a side that a later route was given",
     reports_are_on_latest_routes(before, after),
@@ -77,7 +70,7 @@ inline fn leave_doubtful_reports_to_the_owner(before: State, after: State, edit 
   proved require kept_hired
 
   // A new route takes flyers from the stock too, but adds no report.
-  same_on_hand = after.stock.on_hand == before.stock.on_hand or adds_no_report(before, after)
+  same_on_hand = stock.on_hand == before.stock.on_hand or adds_no_report(before, after)
   kept_on_hand = tx.keeps_rule("only the owner's report takes flyers from the stock", same_on_hand)
   proved require kept_on_hand
 

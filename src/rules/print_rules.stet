@@ -3,7 +3,7 @@ import server/saved_state { Tx }
 import /src/state { State }
 import ./changes { all_new_reports, starts_mailing }
 
-pub inline fn enforce(before: State, after: State, edit tx: Tx) {
+pub fn enforce(before: State, after: State, edit tx: Tx) {
   State { walkers, stock, mailing, .. } = after
   starts_new_flyer = starts_mailing(before, after) and mailing.new_flyer
 

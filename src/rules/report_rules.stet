@@ -6,7 +6,7 @@ import /src/state { State }
 import /src/streets { MailboxNumber }
 import ./changes { all_new_reports, all_route_edits }
 
-pub inline fn enforce(before: State, after: State, edit tx: Tx) {
+pub fn enforce(before: State, after: State, edit tx: Tx) {
   same_reports = all_route_edits(before, after, (was, now) => now.keeps_reports_of(was))
   kept_reports = tx.keeps_rule("a report stays as it was made", same_reports)
   proved require kept_reports

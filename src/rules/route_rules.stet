@@ -7,17 +7,7 @@ import /src/state { State }
 import /src/streets { Block, Hand }
 import ./changes { all_route_edits }
 
-pub inline fn enforce(before: State, after: State, edit tx: Tx) {
-  start_rightly(before, after, edit tx)
-  keep_the_record(before, after, edit tx)
-
-  // The unique index `holds` guards this one.
-  if not tx.skips_proof {
-    proved require if before.holds_each_side_once() { after.holds_each_side_once() }
-  }
-}
-
-inline fn start_rightly(before: State, after: State, edit tx: Tx) {
+pub fn enforce(before: State, after: State, edit tx: Tx) {
   State { blocks, routes, .. } = after
 
   starts_open = routes.all_changes(before.routes, (_, was, now) => {
@@ -28,7 +18,7 @@ inline fn start_rightly(before: State, after: State, edit tx: Tx) {
     tx.keeps_rule("a route starts now, open and unreported, at the owner's pace", starts_open)
   proved require kept_starts_open
 
-  // The rest depend on the planner, so they are only guarded.
+  // These three rest on the planner, so they are only guarded.
   stays_inside = routes.all_new_values(
     before.routes,
     route => route.walk,
@@ -50,10 +40,8 @@ inline fn start_rightly(before: State, after: State, edit tx: Tx) {
 
   no_repeats = routes.all_new_values(before.routes, route => route.walk, has_no_repeats)
   tx.guard_rule("a new route has each side and mailbox only once", no_repeats)
-}
 
-// A route is a record of what happened, so it's only ever added to.
-inline fn keep_the_record(before: State, after: State, edit tx: Tx) {
+  // From then on it's a record of what happened, so it's only ever added to.
   same_walk = all_route_edits(before, after, (was, now) => {
     now.walk == was.walk and now.issued_at == was.issued_at
   })
@@ -61,7 +49,7 @@ inline fn keep_the_record(before: State, after: State, edit tx: Tx) {
   kept_walk = tx.keeps_rule("a route keeps its walk and its time of issue", same_walk)
   proved require kept_walk
 
-  same_mailing = after.routes.all_changes(before.routes, (_, was, now) => {
+  same_mailing = routes.all_changes(before.routes, (_, was, now) => {
     now?.mailing == (was?.mailing else after.mailing.number)
   })
 
