@@ -1,5 +1,6 @@
-// A slow, plain board, written from SPEC.md and NOTES.md, for runs.tests to compare the server
-// with. It imports none of the server's code. Each change returns "ok", or the code of its refusal.
+// A slow, plain board, written from SPEC.md, README.md and NOTES.md, for runs.tests to compare the
+// server with. It imports none of the server's code. Each change returns "ok", or the code of its
+// refusal.
 import json { Json }
 
 pub type Mark = waiting | delivered | locked
